@@ -1,0 +1,87 @@
+// Air moves along the links between the centers of neighboring cells. A building closes each link
+// that its outline touches, so even one that's far thinner than a cell lets nothing through.
+
+import ./geometry { Cell, Line, Outline, Position, Segment, blocks, encloses }
+
+pub table Direction | dx: Int | dy: Int {
+  east              | 1       | 0
+  north             | 0       | 1
+  north_east        | 1       | 1
+  north_west        | -1      | 1
+  west              | -1      | 0
+  south             | 0       | -1
+  south_west        | -1      | -1
+  south_east        | 1       | -1
+}
+
+pub inline fn Direction.bit(self) -> u8 { u8(1) << Int(self) }
+
+pub const all_closed: u8 = 255
+
+// The air is stepped in blocks of 16 cells, between a fixed cell at each end of a row.
+pub type Side = Int where 18 <= it <= geometry.max_side
+
+// The size of a grid. Its cells are stored in rows, from south to north and then west to east.
+pub data Extent { width: Side, height: Side }
+
+pub fn Extent.cell_count(self) -> Size { @width * @height }
+pub fn Extent.index(self, cell: Cell) -> Size { cell.y * @width + cell.x }
+
+// Returns whether a cell has a neighbor on every side.
+pub fn Extent.surrounds(self, cell: Cell) -> Bool {
+  0 < cell.x < @width - 1 and 0 < cell.y < @height - 1
+}
+
+pub type Walls {
+  pub readonly extent: Extent,
+  // For each cell, a bit for each direction in which air can't leave or arrive.
+  pub readonly closed: List<u8>,
+} where closed.size == extent.cell_count()
+
+// The outlines have to stay at least two cells from the grid's edge, where nothing is closed.
+pub fn Walls.new(extent: Extent, outlines: [Outline]) -> Walls {
+  var closed = List.filled(extent.cell_count(), u8(0))
+  for outline in outlines {
+    (first, last) = cells_near(outline)
+    for y in max(first.y, 1)..min(last.y + 1, extent.height - 1) {
+      for x in max(first.x, 1)..min(last.x + 1, extent.width - 1) {
+        cell = Cell { x, y }
+        closed[extent.index(cell)] |= links_closed_by(outline, cell)
+      }
+    }
+  }
+
+  Walls { extent, closed }
+}
+
+// A solid cell has no open link, so it never holds any wind.
+pub fn Walls.is_solid(self, cell: Cell) -> Bool { @closed[@extent.index(cell)] == all_closed }
+
+// Returns two corners of a box that holds every cell whose links could reach the outline.
+fn cells_near(outline: [Position]) -> (Cell, Cell) {
+  var west = geometry.max_side - 1, south = geometry.max_side - 1, east = 0, north = 0
+  for corner in outline {
+    (x, y) = (corner.x / geometry.units_per_cell, corner.y / geometry.units_per_cell)
+    (west, south) = (min(west, max(x - 1, 0)), min(south, max(y - 1, 0)))
+    (east, north) = (max(east, x + 1), max(north, y + 1))
+  }
+
+  last = geometry.max_side - 1
+  (Cell { x: west, y: south }, Cell { x: min(east, last), y: min(north, last) })
+}
+
+fn links_closed_by(outline: [Position], cell: Cell) -> u8 {
+  if encloses(outline, cell.center()) { return all_closed }
+
+  var closed: u8 = 0
+  for direction in Direction.all {
+    if blocks(outline, link(cell, direction)) { closed |= direction.bit() }
+  }
+
+  closed
+}
+
+fn link(cell: Cell, direction: Direction) -> Segment {
+  neighbor = Cell { x: cell.x + direction.dx, y: cell.y + direction.dy }
+  Segment { from: cell.center(), to: neighbor.center() }
+}
