@@ -83,6 +83,8 @@ pub type Problem =
   | bad_wind(Size)
   | no_winds
   | too_many_hours
+  | empty_map
+  | grid_too_large
 
 Problem is Shown {
   fn text(self) -> Text {
@@ -94,6 +96,8 @@ Problem is Shown {
       :bad_wind(index) => "wind {index} has a direction, a speed or hours that are out of range"
       :no_winds => "there are no winds to study"
       :too_many_hours => "the winds blow for more hours than a year has"
+      :empty_map => "there are no buildings, hedges or spots"
+      :grid_too_large => "the grid would pass max_cells, or 65,536 cells a side: use a larger cell_size or less margin"
     }
   }
 }

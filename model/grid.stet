@@ -1,0 +1,82 @@
+// Lays one grid over both layouts, so that any difference between them comes from the proposal.
+
+import ./geometry { Position, max_side, units_per_cell }
+import ./site { Point, Problem, Settings, Site }
+import ./walls { Extent }
+
+// The cells at each edge through which the open wind enters. They aren't part of any result.
+pub const border = 16
+
+// Even with no margin, the air has this many cells in which to get around the site.
+const min_margin = 4.0
+
+pub type Grid {
+  pub readonly extent: Extent,
+  pub readonly cell_size: F64,
+  // The site's south-west corner, in whole cells from the map's origin. Keeping to whole cells
+  // means that a building covers the same ones whatever else is on the map.
+  corner: Point,
+  // The cells between that corner and the grid's edge.
+  padding: F64,
+}
+
+// The site and the settings have to have passed their checks.
+pub fn Grid.new(site: Site, settings: Settings) -> Grid fails Problem {
+  (low, high) = bounds(points_of(site)) else fail :empty_map
+  cell_size = settings.cell_size
+  corner = Point { x: (low.x / cell_size).floor(), y: (low.y / cell_size).floor() }
+  columns = (high.x / cell_size).ceil() - corner.x
+  rows = (high.y / cell_size).ceil() - corner.y
+  padding = max((settings.margin * max(columns, rows)).ceil(), min_margin) + F64(border)
+
+  width = (columns + 2.0 * padding).to_int(2 * border, max_side) else fail :grid_too_large
+  height = (rows + 2.0 * padding).to_int(2 * border, max_side) else fail :grid_too_large
+  if width * height > settings.max_cells { fail :grid_too_large }
+  Grid { extent: Extent { width, height }, cell_size, corner, padding }
+}
+
+fn points_of(site: Site) -> List<Point> {
+  var points = site.spots.map(spot => spot.at)
+  for layout in [site.existing, site.proposed] {
+    for building in layout.buildings { points.extend(building.outline) }
+    for hedge in layout.hedges {
+      for point in hedge.path {
+        for offset in [-hedge.width / 2.0, hedge.width / 2.0] {
+          points.push(Point { x: point.x + offset, y: point.y + offset })
+        }
+      }
+    }
+  }
+
+  points
+}
+
+// Returns the south-west and north-east corners of the box around some points.
+pub fn bounds(points: [Point]) -> (Point, Point)? {
+  first = try points.first()
+  var low = first, high = first
+  for point in points {
+    low = Point { x: min(low.x, point.x), y: min(low.y, point.y) }
+    high = Point { x: max(high.x, point.x), y: max(high.y, point.y) }
+  }
+
+  (low, high)
+}
+
+// Converts a point on the map to cells from the grid's south-west corner.
+pub fn Grid.in_cells(self, point: Point) -> Point {
+  Point {
+    x: (point.x / @cell_size - @corner.x) + @padding,
+    y: (point.y / @cell_size - @corner.y) + @padding,
+  }
+}
+
+pub fn Grid.position(self, point: Point) -> Position {
+  Point { x, y } = @in_cells(point)
+  Position { x: to_units(x), y: to_units(y) }
+}
+
+fn to_units(cells: F64) -> geometry.Coordinate {
+  units = (cells * F64(units_per_cell)).round()
+  units.to_int(0, max_side * units_per_cell) else panic("the grid covers every point of its site")
+}

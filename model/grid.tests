@@ -1,0 +1,60 @@
+import ./site { Hedge }
+import ./streets { at, built, kiosk_site, open_ground, rectangle, seat }
+
+test "the grid covers both layouts and the spots, with a margin and a border" {
+  var site = kiosk_site()
+  site.existing = built([rectangle(-3.0, 0.0, -1.0, 2.0)])
+
+  // The site runs from -3 to 5 and from 0 to 13, which is 5 cells by 7.
+  grid = Grid.new(site, Settings {})
+  expect grid.extent == Extent { width: 5 + 2 * 23, height: 7 + 2 * 23 }
+  expect grid.position(at(-4.0, 1.0)) == Position { x: 23 * 1024, y: 23 * 1024 + 512 }
+}
+
+test "a hedge's width is inside the grid" {
+  var site = Site { ..kiosk_site(), proposed: open_ground, spots: [] }
+  site.existing.hedges.push(Hedge { path: [at(0.0, 0.0)], width: 20.0, porosity: 0.5 })
+  expect Grid.new(site, Settings { margin: 0.0 }).extent == Extent { width: 50, height: 50 }
+}
+
+test "a national grid's large coordinates lose nothing" {
+  site = Site { ..kiosk_site(), proposed: open_ground, spots: [seat(530_000.5, 5_710_001.0)] }
+  expect Grid.new(site, Settings {}).position(site.spots[0].at)
+    == Position { x: 20 * 1024 + 256, y: 20 * 1024 + 512 }
+}
+
+test "a map with nothing on it is refused" {
+  site = Site { ..kiosk_site(), proposed: open_ground, spots: [] }
+  expect Grid.new(site, Settings {}) fails :empty_map
+}
+
+test "a grid that's too large is refused" {
+  expect Grid.new(kiosk_site(), Settings { max_cells: 49 * 53 }) succeeds
+  expect Grid.new(kiosk_site(), Settings { max_cells: 49 * 53 - 1 }) fails :grid_too_large
+
+  settings = each(
+    Settings { cell_size: 1e-320 },
+    Settings { margin: 1e308 },
+    Settings { cell_size: 1e-4, max_cells: Int.max_value() },
+  )
+
+  expect Grid.new(kiosk_site(), settings) fails :grid_too_large
+}
+
+test "any site that gets a grid is clear of its border" (points: List<(F64, F64)>, cell_size: F64) {
+  site = Site { ..kiosk_site(), proposed: open_ground, spots: points.map(((x, y)) => seat(x, y)) }
+  settings = Settings { cell_size }
+  grid = {
+    site.check()
+    settings.check()
+    Grid.new(site, settings)
+  } catch _ {
+    return
+  }
+
+  for spot in site.spots {
+    Position { x, y } = grid.position(spot.at)
+    expect 20 * 1024 <= x <= (grid.extent.width - 20) * 1024
+    expect 20 * 1024 <= y <= (grid.extent.height - 20) * 1024
+  }
+}
