@@ -1,0 +1,61 @@
+// A hedge lets air through, and slows it as a screen would.
+
+import ./geometry
+import ./grid { Grid }
+import ./site { Hedge, Point }
+
+// Returns the drag in each cell. Where hedges overlap, their drags add up.
+pub fn drag_of(hedges: [Hedge], grid: Grid) -> List<F32> {
+  var drag = List.filled(grid.extent.cell_count(), F32(0))
+  for hedge in hedges { add_drag(hedge, grid, edit drag) }
+
+  drag
+}
+
+fn add_drag(hedge: Hedge, on: Grid, edit drag: [F32]) {
+  path = hedge.path.map(point => on.in_cells(point))
+  (low, high) = grid.bounds(path) else panic("a checked hedge has a path")
+
+  // A hedge that's thinner than a cell is spread over one, and its edges are blended over another.
+  // That gives the same resistance wherever it falls among the cells.
+  width = max(hedge.width / on.cell_size, 1.0)
+  reach = (width + 1.0) / 2.0
+  full_drag = pressure_loss(hedge.porosity) / (2.0 * width)
+  for y in line_at(low.y - reach)..=line_at(high.y + reach) {
+    for x in line_at(low.x - reach)..=line_at(high.x + reach) {
+      center = Point { x: F64(x) + 0.5, y: F64(y) + 0.5 }
+      cover = (reach - distance_to_path(center, path)).clamp(0.0, 1.0)
+      drag[y * on.extent.width + x] += F32(cover * full_drag)
+    }
+  }
+}
+
+// The pressure that's lost across a screen, as a multiple of the dynamic pressure of the air that
+// passes through it.
+fn pressure_loss(porosity: F64) -> F64 { (1.0 - porosity) / (porosity * porosity) }
+
+fn line_at(cells: F64) -> geometry.Line {
+  cells.floor().to_int(0, geometry.max_side - 1) else panic("the grid covers its hedges")
+}
+
+fn distance_to_path(point: Point, path: [Point]) -> F64 {
+  var nearest = F64.infinity()
+  for i, to in path {
+    nearest = min(nearest, distance_to_segment(point, path[max(i - 1, 0)], to))
+  }
+
+  nearest
+}
+
+fn distance_to_segment(point: Point, from: Point, to: Point) -> F64 {
+  (dx, dy) = (to.x - from.x, to.y - from.y)
+  (x, y) = (point.x - from.x, point.y - from.y)
+  length_squared = dx * dx + dy * dy
+  along = if length_squared > 0.0 {
+    ((x * dx + y * dy) / length_squared).clamp(0.0, 1.0)
+  } else {
+    0.0
+  }
+
+  (x - along * dx).hypot(y - along * dy)
+}
