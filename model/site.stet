@@ -85,6 +85,7 @@ pub type Problem =
   | too_many_hours
   | empty_map
   | grid_too_large
+  | spot_in_narrow_gap(Size)
 
 Problem is Shown {
   fn text(self) -> Text {
@@ -98,6 +99,8 @@ Problem is Shown {
       :too_many_hours => "the winds blow for more hours than a year has"
       :empty_map => "there are no buildings, hedges or spots"
       :grid_too_large => "the grid would pass max_cells, or 65,536 cells a side: use a larger cell_size or less margin"
+      :spot_in_narrow_gap(index) =>
+        "spot {index} is in a gap that's too narrow for the grid: use a smaller cell_size"
     }
   }
 }

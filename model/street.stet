@@ -1,0 +1,46 @@
+// One layout, as the grid sees it.
+
+import ./geometry { Cell, Outline, Position, Segment, blocks, encloses, units_per_cell }
+import ./grid { Grid }
+import ./hedges
+import ./site { Layout, Problem, Spot }
+import ./walls { Walls }
+
+pub data Street {
+  walls: Walls,
+  drag: List<F32>,
+  // For each spot, the cell where its wind is measured, or none if a building stands on it.
+  probes: List<Cell?>,
+}
+
+pub fn Street.new(layout: Layout, spots: [Spot], grid: Grid) -> Street fails Problem {
+  claim if succeeds { result.probes.size == spots.size }
+
+  outlines = layout.buildings.map(building => building.outline.map(corner => grid.position(corner)))
+  walls = Walls.new(grid.extent, outlines)
+  var probes = List<Cell?>()
+  for index, spot in spots {
+    at = grid.position(spot.at)
+    if outlines.any(outline => encloses(outline, at)) {
+      probes.push(none)
+    } else {
+      probes.push(nearest_open_cell(at, outlines, walls) else fail :spot_in_narrow_gap(index))
+    }
+  }
+
+  Street { walls, drag: hedges.drag_of(layout.hedges, grid), probes }
+}
+
+// The nearest cell may be inside a building or behind a thin one, where a gusty seat would be
+// measured as calm. So this looks for one that's in plain sight.
+fn nearest_open_cell(at: Position, outlines: [Outline], walls: Walls) -> Cell? {
+  (x, y) = (at.x / units_per_cell, at.y / units_per_cell)
+  List
+    .filled_by(9, i => Cell { x: x - 1 + i % 3, y: y - 1 + i / 3 })
+    .filter(cell => not walls.is_solid(cell) and is_in_sight(at, cell.center(), outlines))
+    .min_by(cell => (cell.center().x - at.x).pow(2) + (cell.center().y - at.y).pow(2))
+}
+
+fn is_in_sight(from: Position, to: Position, outlines: [Outline]) -> Bool {
+  not outlines.any(outline => blocks(outline, Segment { from, to }))
+}

@@ -1,0 +1,29 @@
+import ./site { Building, Settings, Site }
+import ./streets { built, kiosk_site, rectangle, seat }
+
+// Returns the center of the cell where a seat is measured, in meters. Cells are 2 m across.
+fn measured_at(spot: Spot, buildings: [Building]) -> (Int, Int)? {
+  site = Site { ..kiosk_site(), proposed: built(buildings), spots: [spot] }
+  grid = Grid.new(site, Settings {})
+  origin = grid.position(streets.at(0.0, 0.0))
+  center = (try Street.new(site.proposed, site.spots, grid).probes[0]).center()
+  ((center.x - origin.x) / 512, (center.y - origin.y) / 512)
+}
+
+test "a seat in the open is measured in its own cell" {
+  expect measured_at(seat(6.2, 3.9), [rectangle(0.0, 0.0, 4.0, 8.0)]) == (7, 3)
+}
+
+test "a seat under a building isn't measured" {
+  expect measured_at(each(seat(1.0, 1.0), seat(4.0, 3.0)), [rectangle(0.0, 0.0, 4.0, 8.0)]) is none
+}
+
+test "a seat against a wall is measured on its own side" {
+  wall = each(rectangle(0.0, 0.0, 5.2, 8.0), rectangle(5.15, 0.0, 5.2, 8.0))
+  expect measured_at(seat(5.3, 3.0), [wall]) == (7, 3)
+}
+
+test "a seat in a gap that the grid can't see is refused, and not called calm" {
+  alley = [rectangle(0.0, 0.0, 3.5, 12.0), rectangle(4.5, 0.0, 8.0, 12.0)]
+  expect measured_at(seat(4.0, 6.0), alley) fails :spot_in_narrow_gap(0)
+}
