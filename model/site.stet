@@ -50,7 +50,7 @@ pub data Settings {
   margin: F64 = 1.0,
   // The open wind's speed in cells a step, from 0.01 to 0.3. Lower is steadier, and takes longer.
   lattice_speed: F64 = 0.06,
-  // How long to wait before sampling, in crossings of the grid by the open wind, from 0 to 1,000.
+  // How long to wait before sampling, in crossings of the grid by the open wind, from 1 to 1,000.
   warmup_crossings: F64 = 2.0,
   // How long to sample for, in crossings, from 0 to 1,000. It's at least a step for each sample.
   sampling_crossings: F64 = 4.0,
@@ -115,7 +115,7 @@ pub fn Settings.check(self) fails Problem {
   if not (@cell_size.is_finite() and @cell_size > 0.0) { fail :bad_setting(:cell_size) }
   if not (@margin.is_finite() and @margin >= 0.0) { fail :bad_setting(:margin) }
   if not 0.01 <= @lattice_speed <= 0.3 { fail :bad_setting(:lattice_speed) }
-  if not 0.0 <= @warmup_crossings <= 1000.0 { fail :bad_setting(:warmup_crossings) }
+  if not 1.0 <= @warmup_crossings <= 1000.0 { fail :bad_setting(:warmup_crossings) }
   if not 0.0 <= @sampling_crossings <= 1000.0 { fail :bad_setting(:sampling_crossings) }
   if not 1 <= @samples <= max_samples { fail :bad_setting(:samples) }
   if @max_cells < 1 { fail :bad_setting(:max_cells) }

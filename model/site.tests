@@ -13,7 +13,7 @@ test "a setting that's out of range is named" {
   expect Settings { cell_size: 0.0 }.check() fails :bad_setting(:cell_size)
   expect Settings { margin: bad }.check() fails :bad_setting(:margin)
   expect Settings { lattice_speed: bad }.check() fails :bad_setting(:lattice_speed)
-  expect Settings { warmup_crossings: bad }.check() fails :bad_setting(:warmup_crossings)
+  expect Settings { warmup_crossings: each(bad, 0.9) }.check() fails :bad_setting(:warmup_crossings)
   expect Settings { sampling_crossings: bad }.check() fails :bad_setting(:sampling_crossings)
   expect Settings { samples: each(0, 1_000_001) }.check() fails :bad_setting(:samples)
   expect Settings { max_cells: 0 }.check() fails :bad_setting(:max_cells)
