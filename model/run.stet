@@ -1,0 +1,164 @@
+// Blows one wind through the existing and the proposed streets, side by side.
+
+import math { pi }
+import ./air { Air, Velocity }
+import ./comfort { Schedule, Speed, Tally, to_speed }
+import ./geometry { Cell }
+import ./grid { Grid }
+import ./site { Problem, Settings, Site, Spot, Stage, Wind }
+import ./street { Street }
+
+// The air's viscosity is the open wind's speed times a cell's size, divided by this. Real air is
+// far thinner, but a grid can't hold the eddies that would follow.
+const cell_reynolds_number = 50.0
+
+// The wind swings in from this many degrees to one side as it rises. Without that, the wake of a
+// symmetrical building could stay steady, and free of gusts, until long after the warmup.
+const starting_veer = 30.0
+
+// The wind rises from nothing over this share of the warmup, since a sudden start sends out shocks.
+const rising_share = 0.25
+
+data Meter { cell: Cell, limit: Speed, tally: Tally = Tally {} }
+
+// One layout's half of a run. A spot that's under a building has no meter.
+type Trial { air: Air, meters: List<Meter?> }
+
+pub type Run {
+  pub readonly schedule: Schedule,
+  from_degrees: F64,
+  lattice_speed: F64,
+  // Converts cells a step to meters a second.
+  scale: F64,
+  existing: Trial,
+  proposed: Trial,
+  // The steps that both layouts have taken and stayed stable.
+  pub readonly steps: Size = 0,
+  // The layout whose air left the model's limits, after which the run takes no more steps.
+  pub readonly unstable: Stage? = none,
+}
+  claim @steps <= @schedule.total_steps()
+  // Both layouts have just the samples that are due, and none is due during the warmup.
+  claim @existing.has_samples(@schedule.samples_by(@steps))
+  claim @proposed.has_samples(@schedule.samples_by(@steps))
+
+// What a run measured at each spot. A spot that's under a building has no tally.
+pub data Outcome { existing: List<Tally?>, proposed: List<Tally?> }
+
+pub spec fn Outcome.has_samples(self, samples: Int) -> Bool {
+  (every entry in @existing {
+    if entry is some(tally) { tally.samples == samples }
+  })
+    and (every entry in @proposed {
+      if entry is some(tally) { tally.samples == samples }
+    })
+}
+
+// All that the runs of a study have in common.
+pub data Setup {
+  grid: Grid,
+  existing: Street,
+  proposed: Street,
+  spots: List<Spot>,
+  settings: Settings,
+  schedule: Schedule,
+}
+
+pub fn Setup.new(site: Site, settings: Settings) -> Setup fails Problem {
+  claim if succeeds { result.schedule.samples == settings.samples }
+
+  settings.check()
+  site.check()
+  shared_grid = Grid.new(site, settings)
+  Setup {
+    grid: shared_grid,
+    existing: Street.new(site.existing, site.spots, shared_grid),
+    proposed: Street.new(site.proposed, site.spots, shared_grid),
+    spots: site.spots,
+    settings,
+    schedule: Schedule.new(settings, shared_grid.extent),
+  }
+}
+
+pub fn Run.new(setup: Setup, wind: Wind) -> Run {
+  claim result.schedule == setup.schedule and result.steps == 0 and result.unstable is none
+
+  Run {
+    schedule: setup.schedule,
+    from_degrees: wind.from_degrees,
+    lattice_speed: setup.settings.lattice_speed,
+    scale: wind.speed / setup.settings.lattice_speed,
+    existing: Trial.new(setup.existing, setup),
+    proposed: Trial.new(setup.proposed, setup),
+  }
+}
+
+// Takes a step in both layouts, unless the run is over.
+pub fn Run.step(edit self) {
+  claim @schedule == old @schedule
+  claim if @unstable is none { @steps == min(old @steps + 1, @schedule.total_steps()) }
+
+  // Instability is never missed, forgotten or made up.
+  claim (@unstable is not none) == (old @unstable is not none or Air.step returned false)
+
+  if @unstable is not none or @steps == @schedule.total_steps() { return }
+
+  open_wind = @open_wind()
+  if not @existing.air.step(open_wind) {
+    @unstable = :existing
+  } else if not @proposed.air.step(open_wind) {
+    @unstable = :proposed
+  } else {
+    @steps += 1
+    if @schedule.is_sampled(@steps) {
+      @existing.sample(@scale)
+      @proposed.sample(@scale)
+    }
+  }
+}
+
+// Returns the tallies, once the run has taken all of its steps.
+pub fn Run.outcome(self) -> Outcome? {
+  claim (result is not none) == (@unstable is none and @steps == @schedule.total_steps())
+  claim if result is some(outcome) { outcome.has_samples(@schedule.samples) }
+
+  if @unstable is not none or @steps < @schedule.total_steps() { return none }
+  Outcome { existing: @existing.tallies(), proposed: @proposed.tallies() }
+}
+
+fn Run.open_wind(self) -> Velocity {
+  progress = min(F64(@steps + 1) / (rising_share * F64(@schedule.warmup_steps)), 1.0)
+  strength = (1.0 - (pi * progress).cos()) / 2.0
+  from = (@from_degrees + (1.0 - strength) * starting_veer).to_radians()
+  speed = strength * @lattice_speed
+  Velocity { east: F32(-speed * from.sin()), north: F32(-speed * from.cos()) }
+}
+
+spec fn Trial.has_samples(self, samples: Int) -> Bool {
+  every entry in @meters {
+    if entry is some(meter) { meter.tally.samples == samples }
+  }
+}
+
+fn Trial.new(street: Street, setup: Setup) -> Trial {
+  claim result.has_samples(0)
+
+  viscosity = setup.settings.lattice_speed / cell_reynolds_number
+  Trial {
+    air: Air.new(street.walls, street.drag, grid.border, viscosity),
+    meters: List.filled_by(setup.spots.size, i => {
+      Meter { cell: try street.probes[i], limit: to_speed(setup.spots[i].comfort_limit) }
+    }),
+  }
+}
+
+fn Trial.sample(edit self, scale: F64) {
+  for edit entry in @meters {
+    if edit entry is some(meter) {
+      speed = to_speed(F64(@air.velocity(meter.cell).speed()) * scale)
+      meter.tally = meter.tally.plus(speed, meter.limit)
+    }
+  }
+}
+
+fn Trial.tallies(self) -> List<Tally?> { @meters.map(meter => meter?.tally) }
