@@ -1,0 +1,159 @@
+// Rates each spot over all of the winds, and ranks those that the proposal makes worse.
+
+import ./comfort { SampleCount, Tally }
+import ./run { Outcome }
+
+// One spot in one layout, over a year.
+pub data Comfort {
+  // The hours a year for which the air is over the spot's limit.
+  gusty_hours: F64,
+  // The fastest sample in any wind, in meters a second.
+  peak_speed: F64,
+  // What was counted in each wind.
+  winds: List<Tally>,
+}
+
+// The proposed layout's tallies less the existing one's, each multiplied by its wind's hours.
+pub data Change { gusty: Int, excess: Int }
+
+pub data SpotRating {
+  // Each of these is none if a building stands on the spot.
+  existing: Comfort?,
+  proposed: Comfort?,
+  // This is none unless the spot is outdoors in both layouts.
+  change: Change?,
+  // For a spot that worsens, the wind that adds the most to it.
+  worst_wind: Size?,
+}
+
+pub data Report {
+  // The number of samples behind every tally, in both layouts.
+  samples: SampleCount,
+  // These are in the site's order.
+  spots: List<SpotRating>,
+  // The positions in `spots` of those that worsen, worst first.
+  ranking: List<Size>,
+}
+
+// A finished run, and how many hours a year its wind blows.
+pub data Measured { hours: Int, outcome: Outcome }
+
+pub spec fn all_have_samples(runs: [Measured], samples: Int) -> Bool {
+  every each_run in runs { each_run.outcome.has_samples(samples) }
+}
+
+spec fn has_samples(rated: Comfort?, samples: Int) -> Bool {
+  if rated is some(year) {
+    every tally in year.winds { tally.samples == samples }
+  } else {
+    true
+  }
+}
+
+// Every tally in the report, in either layout, is of the same number of samples.
+pub spec fn Report.is_even(self) -> Bool {
+  every spot in @spots {
+    has_samples(spot.existing, @samples) and has_samples(spot.proposed, @samples)
+  }
+}
+
+// A spot worsens if it's gusty more often, or its gusts are further over the limit. Without the
+// second test, a seat that's always gusty could never get worse.
+spec fn worsens(spot: SpotRating) -> Bool {
+  spot.change is some(change) and (change.gusty > 0 or change.excess > 0)
+}
+
+spec fn is_at_least_as_bad(first: SpotRating, second: SpotRating) -> Bool {
+  first.change is some(a)
+    and second.change is some(b)
+    and (a.gusty > b.gusty or (a.gusty == b.gusty and a.excess >= b.excess))
+}
+
+// The ranking has each spot that worsens exactly once, worst first, and has nothing else.
+pub spec fn is_ranking(ranking: [Size], spots: [SpotRating]) -> Bool {
+  (every index in ranking { index < spots.size })
+    and (every index, spot in spots { ranking.has(index) == worsens(spot) })
+    and (every i in 0..ranking.size {
+      every j in i + 1..ranking.size {
+        ranking[i] != ranking[j] and is_at_least_as_bad(spots[ranking[i]], spots[ranking[j]])
+      }
+    })
+}
+
+pub fn Report.new(runs: [Measured], spot_count: Size, samples: SampleCount) -> Report {
+  claim result.samples == samples and result.spots.size == spot_count
+  claim if all_have_samples(runs, samples) { result.is_even() }
+  claim is_ranking(result.ranking, result.spots)
+
+  spots = List.filled_by(spot_count, spot => rate(runs, spot, samples))
+  Report { samples, ranking: rank(spots), spots }
+}
+
+fn rate(runs: [Measured], spot: Size, samples: SampleCount) -> SpotRating {
+  claim if all_have_samples(runs, samples) {
+    has_samples(result.existing, samples) and has_samples(result.proposed, samples)
+  }
+
+  before = runs.filter_map(each_run => each_run.outcome.existing[spot])
+  after = runs.filter_map(each_run => each_run.outcome.proposed[spot])
+  existing = comfort_of(before, runs, samples)
+  proposed = comfort_of(after, runs, samples)
+  if existing is none or proposed is none {
+    return SpotRating { existing, proposed, change: none, worst_wind: none }
+  }
+
+  changes = List.filled_by(runs.size, i => Change {
+    gusty: runs[i].hours * (after[i].gusty - before[i].gusty),
+    excess: runs[i].hours * (after[i].excess - before[i].excess),
+  })
+
+  change = Change {
+    gusty: changes.sum(part => part.gusty),
+    excess: changes.sum(part => part.excess),
+  }
+
+  worst_wind = if change.gusty > 0 {
+    changes.find_max_by(part => part.gusty)
+  } else if change.excess > 0 {
+    changes.find_max_by(part => part.excess)
+  } else {
+    none
+  }
+
+  SpotRating { existing, proposed, change, worst_wind }
+}
+
+// A spot has a tally for every wind, or else it's under a building and has none.
+fn comfort_of(tallies: [Tally], runs: [Measured], samples: SampleCount) -> Comfort? {
+  claim if result is some(year) { year.winds == tallies }
+
+  peak = try tallies.map(tally => tally.peak).max()
+  var gusty = 0
+  for i, tally in tallies { gusty += runs[i].hours * tally.gusty }
+
+  Comfort { gusty_hours: F64(gusty) / F64(samples), peak_speed: F64(peak) / 1000.0, winds: tallies }
+}
+
+fn rank(spots: [SpotRating]) -> List<Size> {
+  claim is_ranking(result, spots)
+
+  var ranking = List<Size>()
+  for index, spot in spots {
+    invariant every ranked in ranking { ranked < index }
+    invariant every i in 0..ranking.size {
+      every j in i + 1..ranking.size { ranking[i] < ranking[j] }
+    }
+
+    if spot.change is some(change) and (change.gusty > 0 or change.excess > 0) {
+      ranking.push(index)
+    }
+  }
+
+  // The sort is stable, so spots that tie stay in the site's order.
+  ranking.sort_by(index => {
+    change = spots[index].change else panic("a spot that worsens has a change")
+    (-change.gusty, -change.excess)
+  })
+
+  ranking
+}

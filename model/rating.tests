@@ -1,0 +1,68 @@
+fn tally(gusty: SampleCount, excess: Size) -> Tally? {
+  Tally { samples: 10, gusty, excess, peak: 4000 + excess }
+}
+
+// Each pair is one spot's tally before and after.
+fn wind_of(hours: Int, spots: [(Tally?, Tally?)]) -> Measured {
+  outcome = Outcome { existing: spots.map(pair => pair.0), proposed: spots.map(pair => pair.1) }
+  Measured { hours, outcome }
+}
+
+fn ranking_of(spots: [(Tally?, Tally?)]) -> List<Size> {
+  Report.new([wind_of(100, spots)], spots.size, 10).ranking
+}
+
+test "spots that worsen are ranked worst first, with ties in the site's order" {
+  slightly = (tally(1, 10), tally(2, 20))
+  sharply = (tally(1, 10), tally(2, 900))
+  often = (tally(0, 0), tally(5, 5))
+  same = (tally(3, 30), tally(3, 30))
+  better = (tally(9, 90), tally(1, 10))
+  expect ranking_of([slightly, same, often, better, slightly, sharply]) == [2, 5, 0, 4]
+  expect ranking_of([]) == []
+}
+
+test "a seat whose gusts get stronger is ranked, even if they're no more frequent" {
+  expect ranking_of([(tally(10, 100), tally(9, 5000)), (tally(10, 100), tally(10, 5000))]) == [1, 0]
+}
+
+test "a spot under a building is rated only where it's outdoors, and isn't ranked" {
+  report =
+    Report.new([wind_of(100, [(tally(1, 1), none), (none, tally(9, 9)), (none, none)])], 3, 10)
+  expect report.spots.map(spot => spot.existing?.gusty_hours) == [10.0, none, none]
+  expect report.spots.map(spot => spot.proposed?.gusty_hours) == [none, 90.0, none]
+  expect report.ranking == []
+}
+
+test "each wind counts for as long as it blows" {
+  runs = [
+    wind_of(10, [(tally(0, 0), tally(10, 700)), (tally(0, 0), tally(10, 10))]),
+    wind_of(1000, [(tally(2, 20), tally(3, 20)), (tally(2, 20), tally(1, 10))]),
+  ]
+
+  Report { spots, ranking, .. } = Report.new(runs, 2, 10)
+  expect spots[0].existing?.gusty_hours == 200.0 and spots[0].proposed?.gusty_hours == 310.0
+  expect spots[0].existing?.peak_speed == 4.02 and spots[0].proposed?.peak_speed == 4.7
+  expect spots[0].change == Change { gusty: 1100, excess: 7000 }
+  expect spots.map(spot => spot.worst_wind) == [1, none] and ranking == [0]
+}
+
+test "the worst wind is the one that does the harm, when only the gusts' strength grows" {
+  runs = [
+    wind_of(5, [(tally(10, 50), tally(10, 40))]),
+    wind_of(5, [(tally(10, 50), tally(9, 900))]),
+  ]
+  expect Report.new(runs, 1, 10).spots[0].worst_wind == 1
+}
+
+test "the largest tallies don't overflow" {
+  most = Tally {
+    samples: 1_000_000,
+    gusty: 1_000_000,
+    excess: 10_000_000_000_000,
+    peak: 10_000_000,
+  }
+
+  report = Report.new([wind_of(8784, [(Tally { samples: 1_000_000 }, most)])], 1, 1_000_000)
+  expect report.spots[0].proposed?.gusty_hours == 8784.0
+}
