@@ -1,3 +1,118 @@
 // Wind at Street Level: compares gusty spots before and after a proposed building.
+//
+// Make a Study of a Site, call `advance` until it's no longer running, and then ask for its report.
 
-pub module
+import ./model/air { Air }
+import ./model/comfort { Schedule }
+import ./model/rating { Measured, Report, all_have_samples, is_ranking }
+import ./model/run { Run, Setup }
+import ./model/site { Problem, Settings, Site, Stage, Wind }
+
+// Where the air left the model's limits. A lower `lattice_speed` usually cures it.
+pub data Instability {
+  // The wind's position in the site's list.
+  wind: Size,
+  stage: Stage,
+  // The step of that wind's run, counting from 1.
+  step: Size,
+}
+
+pub type Status = running | finished | unstable(Instability)
+
+// Why a study has no results to give.
+pub type NoResult = unfinished | unstable(Instability)
+
+type State = running(Run) | finished | unstable(Instability)
+
+// Runs each of a site's winds in turn. It keeps its own copy of what it needs from the site.
+pub type Study { setup: Setup, winds: List<Wind>, measured: List<Measured>, state: State }
+  claim all_have_samples(@measured, @setup.schedule.samples)
+  claim if @state is :finished { @measured.size == @winds.size }
+  claim if @state is :running(current) {
+    current.schedule == @setup.schedule
+      and current.unstable is none
+      and @measured.size < @winds.size
+  }
+
+export fn default_settings() -> Settings { Settings {} }
+
+// Says what's wrong, in English.
+export fn describe(problem: Problem) -> Text { "{problem}" }
+
+export fn Study.new(site: Site, settings: Settings) -> Study fails Problem {
+  claim if succeeds { result.setup.schedule.samples == settings.samples }
+  claim if succeeds {
+    result.status() is :running and result.winds.size == site.winds.size
+  }
+
+  setup = Setup.new(site, settings)
+  first = Run.new(setup, site.winds[0])
+  Study { setup, winds: site.winds, measured: [], state: :running(first) }
+}
+
+// The steps that each wind takes, which are the same for both layouts.
+export fn Study.schedule(self) -> Schedule { @setup.schedule }
+
+export fn Study.status(self) -> Status {
+  match @state {
+    :running(_) => :running
+    :finished => :finished
+    :unstable(instability) => :unstable(instability)
+  }
+}
+
+// The share of the study's steps that have been taken, from 0 to 1.
+export fn Study.progress(self) -> F64 {
+  steps = match @state {
+    :running(current) => current.steps
+    :finished => 0
+    :unstable(instability) => instability.step
+  }
+
+  (F64(@measured.size) + F64(steps) / F64(@setup.schedule.total_steps())) / F64(@winds.size)
+}
+
+// Takes up to so many steps in both layouts. The results don't depend on how the steps are divided
+// among calls. A study that's finished or unstable stays as it is.
+export fn Study.advance(edit self, steps: Int) -> Status {
+  claim result == @status()
+  claim (result is :unstable(_)) == (old @state is :unstable(_) or Air.step returned false)
+  claim if old @state is not :running(_) { identical(self, old self) }
+  claim identical(@setup, old @setup) and identical(@winds, old @winds)
+
+  for _ in 0..steps {
+    if @state is not :running(_) { break }
+    @step()
+  }
+
+  @status()
+}
+
+fn Study.step(edit self) {
+  :running(current) = edit @state else return
+  current.step()
+  wind = @measured.size
+  if current.unstable is some(stage) {
+    @state = :unstable(Instability { wind, stage, step: current.steps + 1 })
+  } else if current.outcome() is some(outcome) {
+    @measured.push(Measured { hours: @winds[wind].hours, outcome })
+
+    // This frees one run's air before the next one's is made.
+    @state = :finished
+    if @winds.get(wind + 1) is some(next) { @state = :running(Run.new(@setup, next)) }
+  }
+}
+
+// Rates and ranks the spots. There's no rating of any kind unless every wind finished stably.
+export fn Study.report(self) -> Report fails NoResult {
+  claim succeeds == (@status() is :finished)
+  claim if @status() is :unstable(instability) { fails NoResult.unstable(instability) }
+  claim if succeeds { result.samples == @schedule().samples and result.is_even() }
+  claim if succeeds { is_ranking(result.ranking, result.spots) }
+
+  match @state {
+    :running(_) => fail :unfinished
+    :unstable(instability) => fail :unstable(instability)
+    :finished => Report.new(@measured, @setup.spots.size, @setup.schedule.samples)
+  }
+}

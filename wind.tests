@@ -1,0 +1,48 @@
+import ./model/streets { kiosk_site, westerly }
+
+// The smallest study that the settings allow. test/hosts.sh runs realistic ones.
+const quick = Settings {
+  margin: 0.0,
+  lattice_speed: 0.125,
+  warmup_crossings: 1.0,
+  sampling_crossings: 0.0,
+  samples: 8,
+}
+
+fn two_winds() -> Site {
+  Site { ..kiosk_site(), winds: [westerly, Wind { from_degrees: 0.0, speed: 1.0, hours: 50 }] }
+}
+
+test "a study runs each wind in turn, and only then gives its report" {
+  var site = two_winds()
+  site.spots[0].comfort_limit = 5.5
+  var study = Study.new(site, quick)
+  steps = study.schedule().total_steps()
+  expect study.advance(-1) == :running and study.progress() == 0.0
+  expect study.advance(steps) == :running and study.progress() == 0.5
+  expect study.advance(steps - 1) == :running
+  expect study.report() fails :unfinished
+
+  expect study.advance(1) == :finished and study.progress() == 1.0
+  expect study.advance(Int.max_value()) == :finished
+
+  // The westerly speeds up beside the kiosk, and the northerly is too gentle to matter.
+  Report { spots, ranking, samples } = study.report()
+  expect samples == 8 and ranking == [0] and spots[0].worst_wind == 0
+  expect spots[0].existing?.gusty_hours == 0.0 and spots[0].proposed?.gusty_hours == 1000.0
+  expect spots[2].proposed is none
+}
+
+test "an unstable study says so, stays so, and gives no rating" {
+  var study = Study.new(two_winds(), Settings { ..quick, lattice_speed: 0.3 })
+  :unstable(instability) = study.advance(Int.max_value()) else panic("it stayed stable")
+  expect instability.wind == 0 and instability.stage == :proposed
+  expect study.advance(1000) == :unstable(instability) and 0.0 < study.progress() < 0.5
+  expect study.report() fails NoResult.unstable(instability)
+}
+
+test "a site or a setting that's wrong is refused, and can be described" {
+  expect Study.new(Site { ..kiosk_site(), winds: [] }, default_settings()) fails :no_winds
+  expect Study.new(kiosk_site(), Settings { samples: 0 }) fails :bad_setting(:samples)
+  expect describe(:bad_setting(:samples)) == "the setting samples is out of range"
+}
