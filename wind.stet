@@ -5,7 +5,7 @@
 import ./model/air { Air }
 import ./model/comfort { Schedule }
 import ./model/rating { Measured, Report, all_have_samples, is_ranking }
-import ./model/run { Run, Setup }
+import ./model/run { Fields, Run, Setup }
 import ./model/site { Problem, Settings, Site, Stage, Wind }
 
 // Where the air left the model's limits. A lower `lattice_speed` usually cures it.
@@ -20,13 +20,20 @@ pub data Instability {
 pub type Status = running | finished | unstable(Instability)
 
 // Why a study has no results to give.
-pub type NoResult = unfinished | unstable(Instability)
+pub type NoResult = unfinished | unstable(Instability) | no_such_wind
 
 type State = running(Run) | finished | unstable(Instability)
 
 // Runs each of a site's winds in turn. It keeps its own copy of what it needs from the site.
-pub type Study { setup: Setup, winds: List<Wind>, measured: List<Measured>, state: State }
+pub type Study {
+  setup: Setup,
+  winds: List<Wind>,
+  measured: List<Measured>,
+  flows: List<Fields>,
+  state: State,
+}
   claim all_have_samples(@measured, @setup.schedule.samples)
+  claim @flows.size == @measured.size <= @winds.size
   claim if @state is :finished { @measured.size == @winds.size }
   claim if @state is :running(current) {
     current.schedule == @setup.schedule
@@ -47,7 +54,7 @@ export fn Study.new(site: Site, settings: Settings) -> Study fails Problem {
 
   setup = Setup.new(site, settings)
   first = Run.new(setup, site.winds[0])
-  Study { setup, winds: site.winds, measured: [], state: :running(first) }
+  Study { setup, winds: site.winds, measured: [], flows: [], state: :running(first) }
 }
 
 // The steps that each wind takes, which are the same for both layouts.
@@ -96,6 +103,7 @@ fn Study.step(edit self) {
     @state = :unstable(Instability { wind, stage, step: current.steps + 1 })
   } else if current.outcome() is some(outcome) {
     @measured.push(Measured { hours: @winds[wind].hours, outcome })
+    @flows.push(current.fields())
 
     // This frees one run's air before the next one's is made.
     @state = :finished
@@ -115,4 +123,15 @@ export fn Study.report(self) -> Report fails NoResult {
     :unstable(instability) => fail :unstable(instability)
     :finished => Report.new(@measured, @setup.spots.size, @setup.schedule.samples)
   }
+}
+
+// Returns the flow in both layouts, for a wind whose run has finished. `wind` is a position in the
+// site's list. The winds before an unstable one keep their fields.
+export fn Study.fields(self, wind: Int) -> Fields fails NoResult {
+  claim succeeds == (0 <= wind < @measured.size)
+
+  if not 0 <= wind < @winds.size { fail :no_such_wind }
+  if @flows.get(wind) is some(fields) { return fields }
+  if @state is :unstable(instability) { fail :unstable(instability) }
+  fail :unfinished
 }

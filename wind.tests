@@ -1,4 +1,4 @@
-import ./model/streets { kiosk_site, westerly }
+import ./model/streets { at, kiosk_site, westerly }
 
 // The smallest study that the settings allow. test/hosts.sh runs realistic ones.
 const quick = Settings {
@@ -33,12 +33,32 @@ test "a study runs each wind in turn, and only then gives its report" {
   expect spots[2].proposed is none
 }
 
+test "a wind's fields lie on the map, and agree with its comfort counts" {
+  var study = Study.new(kiosk_site(), quick)
+  expect study.fields(0) fails :unfinished
+  expect study.advance(Int.max_value()) == :finished
+  for wind in [-1, 1] { expect study.fields(wind) fails :no_such_wind }
+
+  Fields { existing, proposed } = study.fields(0)
+  expect proposed.origin == at(-8.0, -8.0) and (proposed.columns, proposed.rows) == (11, 15)
+  expect existing.cells.all(cell => cell.east.is_near(5.0, 0.2) and cell.north.abs() < 0.2)
+  for i, cell in proposed.cells {
+    expect cell.is_solid == (4 <= i % 11 < 6 and 4 <= i / 11 < 8)
+    expect cell.is_solid == (cell.peak_speed == 0.0)
+  }
+
+  // The first seat is at (3, 13).
+  peak = study.report().spots[0].proposed?.peak_speed else panic("the seat is outdoors")
+  expect F64(proposed.cells[10 * 11 + 5].peak_speed).is_near(peak, 0.001)
+}
+
 test "an unstable study says so, stays so, and gives no rating" {
   var study = Study.new(two_winds(), Settings { ..quick, lattice_speed: 0.3 })
   :unstable(instability) = study.advance(Int.max_value()) else panic("it stayed stable")
   expect instability.wind == 0 and instability.stage == :proposed
   expect study.advance(1000) == :unstable(instability) and 0.0 < study.progress() < 0.5
   expect study.report() fails NoResult.unstable(instability)
+  expect study.fields(0) fails NoResult.unstable(instability)
 }
 
 test "a site or a setting that's wrong is refused, and can be described" {

@@ -71,6 +71,14 @@ pub fn Grid.in_cells(self, point: Point) -> Point {
   }
 }
 
+// Undoes `in_cells`.
+pub fn Grid.on_map(self, cells: Point) -> Point {
+  Point {
+    x: ((cells.x - @padding) + @corner.x) * @cell_size,
+    y: ((cells.y - @padding) + @corner.y) * @cell_size,
+  }
+}
+
 pub fn Grid.position(self, point: Point) -> Position {
   Point { x, y } = @in_cells(point)
   Position { x: to_units(x), y: to_units(y) }

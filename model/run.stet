@@ -3,6 +3,7 @@
 import math { pi }
 import ./air { Air, Velocity }
 import ./comfort { Schedule, Speed, Tally, to_speed }
+import ./flow { Field, Flow }
 import ./geometry { Cell }
 import ./grid { Grid }
 import ./site { Problem, Settings, Site, Spot, Stage, Wind }
@@ -22,7 +23,7 @@ const rising_share = 0.25
 data Meter { cell: Cell, limit: Speed, tally: Tally = Tally {} }
 
 // One layout's half of a run. A spot that's under a building has no meter.
-type Trial { air: Air, meters: List<Meter?> }
+type Trial { air: Air, meters: List<Meter?>, flow: Flow }
 
 pub type Run {
   pub readonly schedule: Schedule,
@@ -53,6 +54,9 @@ pub spec fn Outcome.has_samples(self, samples: Int) -> Bool {
       if entry is some(tally) { tally.samples == samples }
     })
 }
+
+// The two fields have the same cells.
+pub data Fields { existing: Field, proposed: Field }
 
 // All that the runs of a study have in common.
 pub data Setup {
@@ -126,6 +130,16 @@ pub fn Run.outcome(self) -> Outcome? {
   Outcome { existing: @existing.tallies(), proposed: @proposed.tallies() }
 }
 
+// Only a run that has an outcome has fields.
+pub fn Run.fields(self) -> Fields {
+  require @unstable is none, @steps == @schedule.total_steps()
+
+  Fields {
+    existing: @existing.flow.field(@existing.air, @scale),
+    proposed: @proposed.flow.field(@proposed.air, @scale),
+  }
+}
+
 fn Run.open_wind(self) -> Velocity {
   progress = min(F64(@steps + 1) / (rising_share * F64(@schedule.warmup_steps)), 1.0)
   strength = (1.0 - (pi * progress).cos()) / 2.0
@@ -149,10 +163,12 @@ fn Trial.new(street: Street, setup: Setup) -> Trial {
     meters: List.filled_by(setup.spots.size, i => {
       Meter { cell: try street.probes[i], limit: to_speed(setup.spots[i].comfort_limit) }
     }),
+    flow: Flow.new(setup.grid),
   }
 }
 
 fn Trial.sample(edit self, scale: F64) {
+  @flow.sample(@air)
   for edit entry in @meters {
     if edit entry is some(meter) {
       speed = to_speed(F64(@air.velocity(meter.cell).speed()) * scale)
