@@ -1,0 +1,14 @@
+#!/bin/sh
+# Builds the library for C, and runs its callers. It runs in the package's folder.
+set -eu
+
+stet build --lib c wind.stet -o dist/c
+compile() {
+  cc -O2 -Wall -Wextra -Werror -iquote dist/c "hosts/c/$1.c" dist/c/libwind.a -pthread -lm -o "dist/$1"
+}
+
+compile demo
+dist/demo dist/demo.ppm > dist/demo.txt
+grep -qx '1. Bus stop, mostly in wind from 270 degrees' dist/demo.txt
+grep -q '^Car park bench .* indoors$' dist/demo.txt
+test "$(head -n 1 dist/demo.ppm)" = 'P6 270 132 255'
