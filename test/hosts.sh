@@ -12,3 +12,6 @@ dist/demo dist/demo.ppm > dist/demo.txt
 grep -qx '1. Bus stop, mostly in wind from 270 degrees' dist/demo.txt
 grep -q '^Car park bench .* indoors$' dist/demo.txt
 test "$(head -n 1 dist/demo.ppm)" = 'P6 270 132 255'
+
+compile tests
+dist/tests

@@ -1,0 +1,218 @@
+// Runs whole studies through the C interface, and checks that the air behaves like wind.
+#include <math.h>
+#include <stdio.h>
+#include <stdlib.h>
+#include <string.h>
+
+#include "wind.h"
+
+#define COUNT(items) (sizeof(items) / sizeof *(items))
+#define LIST(items) {items, COUNT(items), 0}
+#define BOX(west, south, east, north) \
+  {{(wind_Point[]){{west, south}, {east, south}, {east, north}, {west, north}}, 4, 0}}
+
+#define EXPECT(condition) \
+  do { \
+    if (!(condition)) { \
+      fprintf(stderr, "%s, line %d: expected %s\n", __func__, __LINE__, #condition); \
+      exit(1); \
+    } \
+  } while (0)
+
+static wind_Wind westerly[] = {{.from_degrees = 270, .speed = 5, .hours = 1000}};
+
+static wind_Study begin(const wind_Site *site, wind_Settings settings) {
+  wind_StudyOrProblem study = wind_Study_new(site, &settings);
+  EXPECT(study.kind == wind_StudyOrProblem_ok);
+  return study.ok;
+}
+
+static wind_Study finish(const wind_Site *site) {
+  wind_Study study = begin(site, wind_default_settings());
+  EXPECT(wind_Study_advance(&study, INT64_MAX).kind == wind_Status_finished);
+  return study;
+}
+
+static wind_Report report_of(const wind_Site *site) {
+  wind_Study study = finish(site);
+  wind_ReportOrNoResult report = wind_Study_report(&study);
+  EXPECT(report.kind == wind_ReportOrNoResult_ok);
+  wind_drop_Study(&study);
+  return report.ok;
+}
+
+static wind_Fields fields_of(const wind_Study *study, int64_t wind) {
+  wind_FieldsOrNoResult fields = wind_Study_fields(study, wind);
+  EXPECT(fields.kind == wind_FieldsOrNoResult_ok);
+  return fields.ok;
+}
+
+static wind_FlowCell flow_at(const wind_Field *field, double x, double y) {
+  int64_t column = (int64_t)((x - field->origin.x) / field->cell_size);
+  int64_t row = (int64_t)((y - field->origin.y) / field->cell_size);
+  return field->cells.data[row * field->columns + column];
+}
+
+static bool is_same_flow(const wind_Field *first, const wind_Field *second) {
+  if (first->cells.size != second->cells.size) return false;
+  for (size_t i = 0; i < first->cells.size; i++) {
+    wind_FlowCell a = first->cells.data[i], b = second->cells.data[i];
+    if (a.east != b.east || a.north != b.north || a.peak_speed != b.peak_speed) return false;
+  }
+  return true;
+}
+
+static void open_ground_has_the_open_wind(void) {
+  wind_Spot spots[] = {{{0, 0}, 4.9}, {{40, 20}, 5.1}};
+  wind_Wind winds[] = {{0, 5, 100}, {135, 5, 100}, {290, 5, 100}};
+  wind_Study study = finish(&(wind_Site){.spots = LIST(spots), .winds = LIST(winds)});
+  for (size_t w = 0; w < COUNT(winds); w++) {
+    wind_Fields fields = fields_of(&study, w);
+    double from = winds[w].from_degrees * M_PI / 180;
+    for (size_t i = 0; i < fields.existing.cells.size; i++) {
+      wind_FlowCell cell = fields.existing.cells.data[i];
+      EXPECT(hypot(cell.east + 5 * sin(from), cell.north + 5 * cos(from)) < 0.05);
+    }
+    wind_drop_Fields(&fields);
+  }
+
+  wind_Report report = wind_Study_report(&study).ok;
+  EXPECT(report.spots.data[0].existing.value.gusty_hours == 300);
+  EXPECT(report.spots.data[1].existing.value.gusty_hours == 0);
+  wind_drop_Report(&report);
+  wind_drop_Study(&study);
+}
+
+static void a_funnel_is_ranked_and_a_shelter_is_not(void) {
+  wind_Building before[] = {BOX(0, 6, 16, 30)}, after[] = {BOX(0, 6, 16, 30), BOX(0, -30, 16, -6)};
+  wind_Spot spots[] = {{{19, -19}, 4}, {{9, -1}, 7.5}};
+  wind_Report report = report_of(&(wind_Site){
+    .existing.buildings = LIST(before), .proposed.buildings = LIST(after),
+    .spots = LIST(spots), .winds = LIST(westerly)});
+
+  EXPECT(report.ranking.size == 1 && report.ranking.data[0] == 1);
+  EXPECT(report.spots.data[0].change.value.gusty < 0);
+  for (size_t i = 0; i < COUNT(spots); i++) {
+    EXPECT(report.spots.data[i].existing.value.winds.data[0].samples == 500);
+    EXPECT(report.spots.data[i].proposed.value.winds.data[0].samples == 500);
+  }
+  wind_drop_Report(&report);
+}
+
+static void a_denser_hedge_gives_more_shelter(void) {
+  wind_Point path[] = {{0, -20}, {0, 20}};
+  wind_Hedge sparse[] = {{LIST(path), 1, 0.6}}, dense[] = {{LIST(path), 1, 0.3}};
+  wind_Settings settings = wind_default_settings();
+  settings.margin = 4;
+  wind_Study study = begin(
+    &(wind_Site){.existing.hedges = LIST(sparse), .proposed.hedges = LIST(dense), .winds = LIST(westerly)},
+    settings);
+  EXPECT(wind_Study_advance(&study, INT64_MAX).kind == wind_Status_finished);
+
+  // By Taylor's theory of a screen in open air, 4 / (4 + K) of the wind gets through. K is 1.11 here.
+  // Open air takes a wide margin, since the grid's edges push a little more through.
+  wind_Fields fields = fields_of(&study, 0);
+  EXPECT(fabs(flow_at(&fields.existing, 1, 1).east / 5 - 0.78) < 0.03);
+  double behind_dense = flow_at(&fields.proposed, 9, 1).east;
+  EXPECT(behind_dense > 0 && behind_dense < 0.6 * flow_at(&fields.existing, 9, 1).east);
+  wind_drop_Fields(&fields);
+  wind_drop_Study(&study);
+}
+
+static void no_wind_gets_through_a_wall_one_centimeter_thick(void) {
+  wind_Point ring[] = {
+    {0, -21}, {23, 0}, {0, 19}, {-17, 0}, {0, -21},
+    {0, -20.99}, {-16.99, 0}, {0, 18.99}, {22.99, 0}, {0, -20.99},
+  };
+  wind_Building yard[] = {{LIST(ring)}};
+  wind_Spot spots[] = {{{0, 0}, 0}, {{-16.5, 0}, 0}};
+  wind_Study study = finish(&(wind_Site){
+    .existing.buildings = LIST(yard), .spots = LIST(spots), .winds = LIST(westerly)});
+
+  wind_Fields fields = fields_of(&study, 0);
+  wind_FlowCell middle = flow_at(&fields.existing, 1, 1);
+  EXPECT(!middle.is_solid && middle.peak_speed == 0);
+  wind_Report report = wind_Study_report(&study).ok;
+  for (size_t i = 0; i < COUNT(spots); i++) {
+    EXPECT(report.spots.data[i].existing.is_some && report.spots.data[i].existing.value.peak_speed == 0);
+  }
+  wind_drop_Report(&report);
+  wind_drop_Fields(&fields);
+  wind_drop_Study(&study);
+}
+
+static void results_depend_only_on_the_site(void) {
+  wind_Building block[] = {BOX(0, 0, 20, 20)};
+  wind_Spot spots[] = {{{45, 11}, 5}, {{9, 27}, 5}};
+  wind_Site site = {
+    .existing.buildings = LIST(block), .proposed.buildings = LIST(block),
+    .spots = LIST(spots), .winds = LIST(westerly)};
+  wind_Study whole = finish(&site);
+
+  // This one is run a few steps at a time, on one thread, after its site has been overwritten.
+  wind_Study sliced = begin(&site, wind_default_settings());
+  memset(block[0].outline.data, 0, 4 * sizeof(wind_Point));
+  memset(spots, 0, sizeof spots);
+  wind_limit_threads(1);
+  while (wind_Study_advance(&sliced, 7).kind == wind_Status_running) {}
+  wind_limit_threads(0);
+
+  wind_Fields first = fields_of(&whole, 0), second = fields_of(&sliced, 0);
+  EXPECT(is_same_flow(&first.existing, &second.existing) && is_same_flow(&first.existing, &first.proposed));
+
+  // The wake has gusts, although the block is symmetrical, but nothing has got worse.
+  wind_Report report = wind_Study_report(&sliced).ok;
+  double hours = report.spots.data[0].existing.value.gusty_hours;
+  wind_FlowCell wake = flow_at(&first.existing, 45, 11);
+  EXPECT(wake.peak_speed > 1.5 * hypot(wake.east, wake.north));
+  EXPECT(hours == report.spots.data[0].proposed.value.gusty_hours && report.ranking.size == 0);
+  wind_drop_Report(&report);
+  wind_drop_Fields(&first);
+  wind_drop_Fields(&second);
+  wind_drop_Study(&whole);
+  wind_drop_Study(&sliced);
+}
+
+static void one_unstable_wind_withholds_the_rating(void) {
+  // A wind along the slab barely notices it, and one that meets it head on is too much.
+  wind_Building slab[] = {BOX(0, 0, 2, 60)};
+  wind_Spot spots[] = {{{9, 9}, 5}};
+  wind_Wind winds[] = {{0, 5, 100}, {270, 5, 100}, {180, 5, 100}};
+  wind_Settings settings = wind_default_settings();
+  settings.lattice_speed = 0.2;
+  wind_Study study = begin(
+    &(wind_Site){.proposed.buildings = LIST(slab), .spots = LIST(spots), .winds = LIST(winds)}, settings);
+
+  wind_Status status = wind_Study_advance(&study, INT64_MAX);
+  EXPECT(status.kind == wind_Status_unstable);
+  EXPECT(status.unstable.wind == 1 && status.unstable.stage == wind_Stage_proposed);
+  wind_ReportOrNoResult report = wind_Study_report(&study);
+  EXPECT(report.kind == wind_ReportOrNoResult_failed && report.failed.kind == wind_NoResult_unstable);
+  EXPECT(wind_Study_fields(&study, 1).kind == wind_FieldsOrNoResult_failed);
+  wind_Fields earlier = fields_of(&study, 0);
+  wind_drop_Fields(&earlier);
+  wind_drop_Study(&study);
+}
+
+static void a_bad_map_is_refused_without_stopping_the_caller(void) {
+  wind_Building broken[] = {BOX(0, 0, 10, 10), BOX(20, 0, NAN, 10)};
+  wind_Settings settings = wind_default_settings();
+  wind_Site site = {.proposed.buildings = LIST(broken), .winds = LIST(westerly)};
+  wind_StudyOrProblem study = wind_Study_new(&site, &settings);
+  EXPECT(study.kind == wind_StudyOrProblem_failed && study.failed.kind == wind_Problem_bad_building);
+
+  const char *wanted = "proposed building 1 needs three or more finite corners";
+  wind_Text why = wind_describe(&study.failed);
+  EXPECT(why.size == strlen(wanted) && memcmp(why.data, wanted, why.size) == 0);
+  wind_drop_Text(&why);
+}
+
+int main(void) {
+  open_ground_has_the_open_wind();
+  a_funnel_is_ranked_and_a_shelter_is_not();
+  a_denser_hedge_gives_more_shelter();
+  no_wind_gets_through_a_wall_one_centimeter_thick();
+  results_depend_only_on_the_site();
+  one_unstable_wind_withholds_the_rating();
+  a_bad_map_is_refused_without_stopping_the_caller();
+}
