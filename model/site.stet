@@ -49,7 +49,7 @@ pub data Settings {
   // The open ground on each side, as a multiple of the site's longer side.
   margin: F64 = 1.0,
   // The open wind's speed in cells a step, from 0.01 to 0.3. Lower is steadier, and takes longer.
-  lattice_speed: F64 = 0.06,
+  lattice_speed: F64 = 0.04,
   // How long to wait before sampling, in crossings of the grid by the open wind, from 1 to 1,000.
   warmup_crossings: F64 = 2.0,
   // How long to sample for, in crossings, from 0 to 1,000. It's at least a step for each sample.
