@@ -49,8 +49,19 @@ pub fn Segment.meets(self, other: Segment) -> Bool {
     and not other.is_to_one_side_of(self)
 }
 
+pub spec fn touches(outline: [Position], path: Segment) -> Bool {
+  any corner in 0..outline.size {
+    Segment {
+      from: outline[corner],
+      to: outline[if corner + 1 == outline.size { 0 } else { corner + 1 }],
+    }.meets(path)
+  }
+}
+
 // Returns whether a path touches one of the outline's walls.
 pub fn blocks(outline: [Position], path: Segment) -> Bool {
+  claim result == touches(outline, path)
+
   for corner in 0..outline.size {
     if edge(outline, corner).meets(path) { return true }
   }
