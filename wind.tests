@@ -1,4 +1,5 @@
-import ./model/streets { at, kiosk_site, westerly }
+import ./model/site { Hedge, Layout, Point }
+import ./model/streets { at, kiosk_site, seat, westerly }
 
 // The smallest study that the settings allow. test/hosts.sh runs realistic ones.
 const quick = Settings {
@@ -65,4 +66,20 @@ test "a site or a setting that's wrong is refused, and can be described" {
   expect Study.new(Site { ..kiosk_site(), winds: [] }, default_settings()) fails :no_winds
   expect Study.new(kiosk_site(), Settings { samples: 0 }) fails :bad_setting(:samples)
   expect describe(:bad_setting(:samples)) == "the setting samples is out of range"
+}
+
+// A panic would end the map tool's process.
+test "a wide hedge at a placeholder coordinate is refused" {
+  hedge = Hedge { path: [at(-3.4e38, -3.4e38)], width: 100.0, porosity: 0.5 }
+  site = Site { ..kiosk_site(), proposed: Layout { buildings: [], hedges: [hedge] }, spots: [] }
+  expect Study.new(site, quick) fails :too_far_from_origin
+}
+
+test "any map is either refused or starts to run" (layout: Layout, seats: [Point], cell_size: F64) {
+  // A generated porosity is seldom in range, and would hide whatever else is odd about its hedge.
+  hedges = layout.hedges.map(hedge => Hedge { ..hedge, porosity: 0.05 })
+  spots = seats.map(point => seat(point.x, point.y))
+  site = Site { ..kiosk_site(), proposed: Layout { ..layout, hedges }, spots }
+  var study = Study.new(site, Settings { ..quick, cell_size, max_cells: 10_000 }) catch _ { return }
+  expect study.advance(2) == :running
 }

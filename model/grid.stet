@@ -10,6 +10,9 @@ pub const border = 16
 // Even with no margin, the air has this many cells in which to get around the site.
 const min_margin = 4.0
 
+// Much further out, an F64 can't place a point to within one of a cell's 1,024 units.
+const max_cells_from_origin = 1e12
+
 pub type Grid {
   pub readonly extent: Extent,
   pub readonly cell_size: F64,
@@ -32,6 +35,7 @@ pub fn Grid.new(site: Site, settings: Settings) -> Grid fails Problem {
   width = (columns + 2.0 * padding).to_int(2 * border, max_side) else fail :grid_too_large
   height = (rows + 2.0 * padding).to_int(2 * border, max_side) else fail :grid_too_large
   if width * height > settings.max_cells { fail :grid_too_large }
+  if max(corner.x.abs(), corner.y.abs()) > max_cells_from_origin { fail :too_far_from_origin }
   Grid { extent: Extent { width, height }, cell_size, corner, padding }
 }
 
