@@ -207,6 +207,25 @@ static void a_bad_map_is_refused_without_stopping_the_caller(void) {
   wind_drop_Text(&why);
 }
 
+// A whole study of either grid takes an hour or more, so this only takes its first steps.
+static void the_largest_grids_run(void) {
+  wind_Point far_corners[] = {{2 * (2000 - 40), 2 * (2000 - 40)}, {2 * (65536 - 40), 20}};
+  for (size_t i = 0; i < COUNT(far_corners); i++) {
+    wind_Point far = far_corners[i];
+    wind_Building blocks[] = {BOX(0, 0, 20, 10), BOX(far.x - 20, far.y - 10, far.x, far.y)};
+    wind_Site site = {.proposed.buildings = LIST(blocks), .winds = LIST(westerly)};
+    wind_Settings settings = wind_default_settings();
+    settings.margin = 0;
+    wind_Study study = begin(&site, settings);
+    EXPECT(wind_Study_advance(&study, 50).kind == wind_Status_running && wind_Study_progress(&study) > 0);
+    wind_drop_Study(&study);
+
+    blocks[1].outline.data[2].x += 2;
+    wind_StudyOrProblem larger = wind_Study_new(&site, &settings);
+    EXPECT(larger.kind == wind_StudyOrProblem_failed && larger.failed.kind == wind_Problem_grid_too_large);
+  }
+}
+
 int main(void) {
   open_ground_has_the_open_wind();
   a_funnel_is_ranked_and_a_shelter_is_not();
@@ -215,4 +234,5 @@ int main(void) {
   results_depend_only_on_the_site();
   one_unstable_wind_withholds_the_rating();
   a_bad_map_is_refused_without_stopping_the_caller();
+  the_largest_grids_run();
 }
