@@ -139,7 +139,6 @@ fn rank(spots: [SpotRating]) -> List<Size> {
 
   var ranking = List<Size>()
   for index, spot in spots {
-    invariant every ranked in ranking { ranked < index }
     invariant every i in 0..ranking.size {
       every j in i + 1..ranking.size { ranking[i] < ranking[j] }
     }

@@ -58,7 +58,6 @@ pub fn Walls.new(extent: Extent, outlines: [Outline]) -> Walls {
 
   var closed = List.filled(extent.cell_count(), u8(0))
   for done, outline in outlines {
-    invariant closed.size == extent.cell_count()
     invariant every earlier in outlines[..done] { is_sealed(closed, extent, earlier) }
 
     seal(edit closed, extent, outline)
@@ -81,15 +80,7 @@ fn seal(edit closed: [u8], extent: Extent, outline: [Position]) {
 
   (first, last) = cells_near(outline)
   for y in max(first.y, 1)..min(last.y + 1, extent.height - 1) {
-    invariant has_all_of(closed, old closed)
-    invariant every done: Cell {
-      if extent.surrounds(done) and done.y < y {
-        keeps_out(closed[extent.index(done)], outline, done)
-      }
-    }
-
     for x in max(first.x, 1)..min(last.x + 1, extent.width - 1) {
-      invariant has_all_of(closed, old closed)
       invariant every done: Cell {
         if extent.surrounds(done) and (done.y < y or (done.y == y and done.x < x)) {
           keeps_out(closed[extent.index(done)], outline, done)
