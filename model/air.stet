@@ -4,7 +4,6 @@
 // smaller than a cell are left to a Smagorinsky viscosity. Lengths are in cells and times are in
 // steps.
 
-import arrays
 import parallel
 import ./geometry { Cell }
 import ./walls { Direction, Extent, Side, Walls }
@@ -70,7 +69,10 @@ fn fades(side: Side, border: Size) -> List<F32> {
 pub fn Air.velocity(self, cell: Cell) -> Velocity {
   width = @walls.extent.width
   row = @amounts.chunk(cell.y, planes * width)
-  velocity_of(arrays.map(Direction.all, direction => row[Int(direction) * width + cell.x]))
+  var moving = [F32(0); 8]
+  for plane in 0..8 { moving[plane] = row[plane * width + cell.x] }
+
+  velocity_of(moving)
 }
 
 // Takes one step, and returns whether every cell is still within the model's limits.
