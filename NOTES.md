@@ -13,3 +13,21 @@
 4. A run that becomes unstable is reported as such, and gives no comfort rating.
 5. Every spot that worsens is in the ranking, worst first, and no other spot is.
 6. A proposal that changes nothing makes no spot worse.
+
+## Other rules
+- A run is unstable once any cell, in either layout, moves faster than 0.4 cells a step, is more
+  than 50% from the density of still air, or isn't a number. That includes the warmup.
+- The winds that finished before an unstable one keep their flow fields. Later winds aren't run.
+- A spot that's inside a building or on its outline has no rating in that layout, and isn't ranked.
+  So a seat on newly opened ground is rated, but has nothing to be worse than.
+- A spot is measured at the nearest open cell that it can see, among its own and the eight around
+  it. If there's none, the site is refused.
+- Speeds are compared in whole millimeters a second, and one that equals the limit isn't gusty.
+- Spots that tie in the ranking stay in the site's order.
+- A spot whose gusts are rarer but add up to more above its limit counts as worse, and ranks last.
+- The open wind is steady once it has risen, so gusts come only from the site's own wakes.
+- A wind's speed only scales its results. The pattern of the flow depends on its direction alone.
+- The winds' hours may add up to at most 8,784. Any other hours of the year count as calm.
+- A closed courtyard has no wind at all. An outline that crosses itself is filled by the even-odd
+  rule.
+- A hedge's resistance comes from its porosity, whatever its width. Overlapping hedges add up.
