@@ -12,7 +12,8 @@
 3. Comfort counts use exactly the same number of samples for both layouts.
 4. A run that becomes unstable is reported as such, and gives no comfort rating.
 5. Every spot that worsens is in the ranking, worst first, and no other spot is.
-6. A proposal that changes nothing makes no spot worse.
+6. A proposal that changes nothing makes no spot worse, even if it lists the buildings and hedges in
+   another order, or draws them the other way around.
 
 ## Other rules
 - A run is unstable once any cell, in either layout, moves faster than 0.4 cells a step, is more

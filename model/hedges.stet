@@ -4,15 +4,19 @@ import ./geometry
 import ./grid { Grid }
 import ./site { Hedge, Point }
 
+// Drag is added up in whole numbers. A sum of floats would depend on the order of the hedges, and
+// wakes are so chaotic that its last bit could rank a spot that the proposal hasn't touched.
+const units_per_drag = F64(1 << 32)
+
 // Returns the drag in each cell. Where hedges overlap, their drags add up.
 pub fn drag_of(hedges: [Hedge], grid: Grid) -> List<F32> {
-  var drag = List.filled(grid.extent.cell_count(), F32(0))
+  var drag = List.filled(grid.extent.cell_count(), 0)
   for hedge in hedges { add_drag(hedge, grid, edit drag) }
 
-  drag
+  drag.map(units => F32(F64(units) / units_per_drag))
 }
 
-fn add_drag(hedge: Hedge, on: Grid, edit drag: [F32]) {
+fn add_drag(hedge: Hedge, on: Grid, edit drag: [Int]) {
   path = hedge.path.map(point => on.in_cells(point))
   (low, high) = grid.bounds(path) else panic("a checked hedge has a path")
 
@@ -25,7 +29,8 @@ fn add_drag(hedge: Hedge, on: Grid, edit drag: [F32]) {
     for x in line_at(low.x - reach)..=line_at(high.x + reach) {
       center = Point { x: F64(x) + 0.5, y: F64(y) + 0.5 }
       cover = (reach - distance_to_path(center, path)).clamp(0.0, 1.0)
-      drag[y * on.extent.width + x] += F32(cover * full_drag)
+      units = (cover * full_drag * units_per_drag).round()
+      drag[y * on.extent.width + x] += units.to_int() else panic("a checked hedge's drag is small")
     }
   }
 }
@@ -39,15 +44,20 @@ fn line_at(cells: F64) -> geometry.Line {
 }
 
 fn distance_to_path(point: Point, path: [Point]) -> F64 {
+  if path is [bush] { return distance_to_segment(point, bush, bush) }
+
   var nearest = F64.infinity()
-  for i, to in path {
-    nearest = min(nearest, distance_to_segment(point, path[max(i - 1, 0)], to))
+  for i in 1..path.size {
+    nearest = min(nearest, distance_to_segment(point, path[i - 1], path[i]))
   }
 
   nearest
 }
 
-fn distance_to_segment(point: Point, from: Point, to: Point) -> F64 {
+fn distance_to_segment(point: Point, one_end: Point, other_end: Point) -> F64 {
+  // This rounds the same way whichever end the hedge was drawn from.
+  is_in_order = (one_end.x, one_end.y) <= (other_end.x, other_end.y)
+  (from, to) = if is_in_order { (one_end, other_end) } else { (other_end, one_end) }
   (dx, dy) = (to.x - from.x, to.y - from.y)
   (x, y) = (point.x - from.x, point.y - from.y)
   length_squared = dx * dx + dy * dy

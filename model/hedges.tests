@@ -45,3 +45,22 @@ test "a single point is a round bush" {
   expect loss_across([bush]).is_near(2.0, 1e-5)
   expect drag_of([bush], park()).count(drag => drag > 0.0) == 9
 }
+
+// Wakes are chaotic, so a difference in the last bit would rank a spot that nothing has touched.
+test "the order of the hedges makes no difference, even in the last bit" {
+  hedges = [
+    Hedge { path: [at(0.3, 0.2), at(-15.0, 1.0)], width: 1.5, porosity: 0.3 },
+    Hedge { path: [at(0.3, 0.2), at(1.0, 15.0)], width: 2.5, porosity: 0.45 },
+    Hedge { path: [at(0.3, 0.2), at(18.0, 3.0)], width: 3.0, porosity: 0.6 },
+  ]
+
+  expect drag_of(hedges.reversed(), park()) == drag_of(hedges, park())
+}
+
+type Decimeters = Int where -150 <= it <= 150
+
+test "nor does the end that a hedge is drawn from" (ends: [(Decimeters, Decimeters); 3]) {
+  [point, from, to] =
+    ends.map(((x, y)) => at(F64(x) / 10.0, F64(y) / 10.0)) else panic("there are three")
+  expect distance_to_path(point, [from, to]) == distance_to_path(point, [to, from])
+}

@@ -1,4 +1,5 @@
-import ./site { Building, Settings, Site }
+import ./shapes
+import ./site { Building, Hedge, Settings, Site }
 import ./streets { built, kiosk_site, rectangle, seat }
 
 // Returns the center of the cell where a seat is measured, in meters. Cells are 2 m across.
@@ -26,4 +27,22 @@ test "a seat against a wall is measured on its own side" {
 test "a seat in a gap that the grid can't see is refused, and not called calm" {
   alley = [rectangle(0.0, 0.0, 3.5, 12.0), rectangle(4.5, 0.0, 8.0, 12.0)]
   expect measured_at(seat(4.0, 6.0), alley) fails :spot_in_narrow_gap(0)
+}
+
+test "a layout is the same whatever order it's listed and drawn in" (sketches: shapes.Sketches) {
+  paths = sketches
+    .map(sketch => sketch.map(((x, y)) => streets.at(F64(x) * 0.3, F64(y) * 0.3)))
+    .filter(path => not path.is_empty())
+  layout = Layout {
+    buildings: paths.map(outline => Building { outline }),
+    hedges: paths.map(path => Hedge { path, width: 3.0, porosity: 0.3 }),
+  }
+
+  backward = Layout {
+    buildings: paths.reversed().map(outline => Building { outline: outline.reversed() }),
+    hedges: layout.hedges.reversed().map(hedge => Hedge { ..hedge, path: hedge.path.reversed() }),
+  }
+
+  grid = Grid.new(Site { ..kiosk_site(), existing: layout }, Settings { margin: 0.0 })
+  expect Street.new(backward, [], grid) == Street.new(layout, [], grid)
 }
