@@ -4,6 +4,8 @@
 // smaller than a cell are left to a Smagorinsky viscosity. Lengths are in cells and times are in
 // steps.
 
+part air_rules
+
 import parallel
 import ./geometry { Cell }
 import ./walls { Direction, Extent, Side, Walls }
@@ -39,6 +41,9 @@ pub type Air {
   amounts: List<F32>,
   scratch: List<F32>,
 }
+  claim @amounts.size == planes * @walls.extent.cell_count() and @scratch.size == @amounts.size
+  claim @drag.size == @walls.extent.cell_count()
+  claim @column_fade.size == @walls.extent.width and @row_fade.size == @walls.extent.height
 
 // Starts with still air. The open wind enters through a band of `border` cells around the grid,
 // which also soaks up wakes and sound waves that would otherwise echo.
@@ -77,10 +82,33 @@ pub fn Air.velocity(self, cell: Cell) -> Velocity {
 
 // Takes one step, and returns whether every cell is still within the model's limits.
 pub fn Air.step(edit self, open_wind: Velocity) -> Bool {
+  // A bad cell is noticed wherever it is, and no air crosses a closed link.
+  claim result == (old self).stays_sound()
+  claim @follows(old self, open_wind)
+
+  spec before = self
   Extent { width, height } = @walls.extent
   var is_row_stable = List.filled(height, true)
   edit next = @scratch[..]
   parallel.each_index(height, y => {
+    invariant every cell: Cell {
+      if before.walls.extent.surrounds(cell) and cell.y < y {
+        every plane in 0..planes {
+          identical(
+            next[cell.y * (planes * width) + plane * width + cell.x],
+            before.next_in(cell, open_wind)[plane],
+          )
+        }
+      }
+    }
+
+    invariant is_row_stable.size == height
+    invariant every done in 0..height {
+      is_row_stable[done]
+        == (not 0 < done < min(y, height - 1)
+          or every x in 1..width - 1 { is_sound(before.arrivals(Cell { x, y: done })) })
+    }
+
     if 0 < y < height - 1 {
       row = Row {
         width,
@@ -91,6 +119,14 @@ pub fn Air.step(edit self, open_wind: Velocity) -> Bool {
         drag: @drag.chunk(y, width),
         column_fade: @column_fade,
         fade: @row_fade[y],
+      }
+
+      prove every x in 1..width - 1 { identical(row.stream(x), before.arrivals(Cell { x, y })) }
+      prove every x in 1..width - 1 {
+        identical(
+          row.next_in(x, @relaxation_time, open_wind),
+          before.next_in(Cell { x, y }, open_wind),
+        )
       }
 
       is_row_stable[y] =
@@ -119,28 +155,107 @@ simd fn step_row(row: Row, relaxation_time: F32, open_wind: Velocity, edit out: 
   require row.here.size == planes * row.width, out.size == planes * row.width
   require row.closed.size == row.width, row.drag.size == row.width
   require row.column_fade.size == row.width
+  claim result == every x in 1..row.width - 1 { is_sound(row.stream(x)) }
+  claim every x in 1..row.width - 1 {
+    every plane in 0..planes {
+      identical(out[plane * row.width + x], row.next_in(x, relaxation_time, open_wind)[plane])
+    }
+  }
 
   var is_unstable = [u32(0); lanes]
   for start in 1..row.width - 1 by lanes {
+    invariant (every lane in 0..lanes { is_unstable[lane] == 0 })
+      == every x in 1..min(start, row.width - 1) { is_sound(row.stream(x)) }
+    invariant every x in 1..min(start, row.width - 1) {
+      every plane in 0..planes {
+        identical(out[plane * row.width + x], row.next_in(x, relaxation_time, open_wind)[plane])
+      }
+    }
+
     // The last block overlaps the one before it, and writes the same values there again.
     first = min(start, row.width - 1 - lanes)
     var block = [[F32(0); lanes]; planes]
     for k in 0..lanes {
+      invariant (every lane in 0..lanes { is_unstable[lane] == 0 })
+        == every x in 1..max(start, first + k) { is_sound(row.stream(x)) }
+      invariant every done in 0..k {
+        every plane in 0..planes {
+          identical(
+            block[plane][done],
+            row.next_in(first + done, relaxation_time, open_wind)[plane],
+          )
+        }
+      }
+
       x = first + k
       arrived = moments_of(row.stream(x))
+      prove arrived.is_within_limits() == is_sound(row.stream(x))
       is_unstable[k] |= if arrived.is_within_limits() { 0 } else { 1 }
 
       fade = if row.column_fade[x] > row.fade { row.column_fade[x] } else { row.fade }
       leaving = arrived.mixed(relaxation_time).slowed(row.drag[x]).faded(fade, open_wind).amounts()
+      prove identical(leaving, row.next_in(x, relaxation_time, open_wind))
       for plane in 0..planes { block[plane][k] = leaving[plane] }
     }
 
-    for plane in 0..planes {
-      for k in 0..lanes { out[plane * row.width + first + k] = block[plane][k] }
-    }
+    store(block, row.width, first, edit out)
   }
 
   is_unstable.all(flag => flag == 0)
+}
+
+// Copies a block into each of a row's planes, from the column `first`.
+inline fn store(block: [[F32; lanes]; planes], width: Side, first: Int, edit out: [F32]) {
+  proved require out.size == planes * width and 0 <= first <= width - lanes
+  claim every plane in 0..planes {
+    every x in 0..width {
+      identical(
+        out[plane * width + x],
+        if first <= x < first + lanes {
+          block[plane][x - first]
+        } else {
+          (old out)[plane * width + x]
+        },
+      )
+    }
+  }
+
+  for plane in 0..planes {
+    invariant every p in 0..planes {
+      every x in 0..width {
+        identical(
+          out[p * width + x],
+          if p < plane and first <= x < first + lanes {
+            block[p][x - first]
+          } else {
+            (old out)[p * width + x]
+          },
+        )
+      }
+    }
+
+    for k in 0..lanes {
+      invariant every p in 0..planes {
+        every x in 0..width {
+          identical(
+            out[p * width + x],
+            if (p < plane and first <= x < first + lanes)
+                or (p == plane and first <= x < first + k) {
+              block[p][x - first]
+            } else {
+              (old out)[p * width + x]
+            },
+          )
+        }
+      }
+
+      out[plane * width + first + k] = block[plane][k]
+    }
+  }
+}
+
+spec fn Row.next_in(self, x: Int, relaxation_time: F32, open_wind: Velocity) -> [F32; planes] {
+  collided(@stream(x), relaxation_time, @drag[x], (@column_fade[x], @fade), open_wind)
 }
 
 // Returns the air that arrives at a cell.

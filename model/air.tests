@@ -1,11 +1,11 @@
 import random
 import ./geometry { Outline }
-import ./shapes { Sketches, outline_of, paper_yard, small }
+import ./shapes { Sketches, block, outline_of, paper_yard, small }
 
 const breeze = Velocity { east: 0.06, north: -0.03 }
 
-fn air_around(outlines: [Outline]) -> Air {
-  Air.new(Walls.new(small, outlines), List.filled(small.cell_count(), F32(0)), 3, 0.002)
+fn air_around(outlines: [Outline], extent: Extent = small) -> Air {
+  Air.new(Walls.new(extent, outlines), List.filled(extent.cell_count(), F32(0)), 3, 0.002)
 }
 
 fn Air.amount(self, x: Int, y: Int, plane: Int) -> edit F32 {
@@ -37,9 +37,10 @@ fn equilibrium(i: Int, density: F64, u: F64, v: F64) -> F64 {
 }
 
 fn plain_step(air: Air, x: Int, y: Int) -> List<F64> {
+  Extent { width, height } = air.walls.extent
   arrived = List.filled_by(9, i => {
     back = (i + 4) % 8
-    is_closed = i < 8 and ((air.walls.closed[y * small.width + x] >> back) & 1) == 1
+    is_closed = i < 8 and ((air.walls.closed[y * width + x] >> back) & 1) == 1
     moved = if is_closed {
       air.amount(x, y, back)
     } else {
@@ -63,9 +64,8 @@ fn plain_step(air: Air, x: Int, y: Int) -> List<F64> {
   (xx, yy) = (xx - (xx + yy) / 2.0, yy - (xx + yy) / 2.0)
   stress = (2.0 * (xx * xx + yy * yy + 2.0 * xy * xy)).sqrt()
   time = (0.506 + (0.506 * 0.506 + 18.0 * 0.17 * 0.17 * stress).sqrt()) / 2.0
-  slowing = 1.0 + F64(air.drag[y * small.width + x]) * u.hypot(v)
-  fade =
-    [1.0, 1.0, 0.125].get(min(min(x, small.width - 1 - x), min(y, small.height - 1 - y))) else 0.0
+  slowing = 1.0 + F64(air.drag[y * width + x]) * u.hypot(v)
+  fade = [1.0, 1.0, 0.125].get(min(min(x, width - 1 - x), min(y, height - 1 - y))) else 0.0
   List.filled_by(9, i => {
     (cx, cy) = way(i)
     extra = 4.5 * weight(i) * (cx * cx * xx + cy * cy * yy + 2.0 * cx * cy * xy)
@@ -78,20 +78,29 @@ fn plain_step(air: Air, x: Int, y: Int) -> List<F64> {
   })
 }
 
-test "a step agrees with the plain version" (sketches: Sketches, seed: u32) {
-  var air = air_around(sketches.map(sketch => outline_of(sketch))), rng = random.new(seed)
+fn check_one_step(outlines: [Outline], extent: Extent, seed: u32) {
+  var air = air_around(outlines, extent), rng = random.new(seed)
   for edit amount in air.amounts { amount = F32(0.04 * (rng.float() - 0.5)) }
   for edit drag in air.drag { drag = F32(rng.below(3)) }
 
   before = copy air
   expect air.step(breeze)
-  for y in 1..small.height - 1 {
-    for x in 1..small.width - 1 {
+  for y in 1..extent.height - 1 {
+    for x in 1..extent.width - 1 {
       for i, amount in plain_step(before, x, y) {
         expect (weight(i) + F64(air.amount(x, y, i))).is_near(amount, 1e-7)
       }
     }
   }
+}
+
+test "a step agrees with the plain version" (sketches: Sketches, seed: u32) {
+  check_one_step(sketches.map(sketch => outline_of(sketch)), small, seed)
+}
+
+test "it agrees however a row divides into blocks, and on a grid that's taller than it's wide" {
+  extent = Extent { width: each(18, 19, 33, 34, 35, 83), height: each(18, 41) }
+  check_one_step(paper_yard() + [block(5, 5, extent.width - 3, 7)], extent, 1)
 }
 
 test "over open ground, the air settles to the open wind" {
@@ -140,4 +149,15 @@ test "one bad cell anywhere makes a step unstable" {
   var air = air_around([])
   air.amount(each(1, 16, 17, 19) - ways[plane].0, each(1, 16), plane) = amount
   expect not air.step(breeze)
+}
+
+// The claims share the code's formulas for speed and density, so these are checked here.
+test "the limits are the same for air that's moving in any direction" {
+  (plane, is_over) = (each(0..9), each(false, true))
+  (dx, dy) = ways[plane]
+  limit = if plane == 8 { 0.5 } else { 0.4 / F64(dx).hypot(F64(dy)) }
+  amount = each(-1.0, 1.0) * limit * if is_over { 1.001 } else { 0.999 }
+  var air = air_around([])
+  air.amount(9 - dx, 9 - dy, plane) = F32(amount)
+  expect air.step(breeze) == not is_over
 }
