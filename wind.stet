@@ -40,6 +40,7 @@ pub type Study {
       and current.unstable is none
       and @measured.size < @winds.size
   }
+  claim if @state is :running(current) { current.is_in(@setup) }
 
 export fn default_settings() -> Settings { Settings {} }
 
@@ -50,6 +51,22 @@ export fn Study.new(site: Site, settings: Settings) -> Study fails Problem {
   claim if succeeds { result.setup.schedule.samples == settings.samples }
   claim if succeeds {
     result.status() is :running and result.winds.size == site.winds.size
+  }
+
+  claim if succeeds { result.setup.is_of(site) }
+
+  // Every one of the caller's buildings is sealed, in the walls that its layout's air is stepped
+  // in.
+  claim if succeeds {
+    every building in site.existing.buildings {
+      result.setup.existing.walls.seals(result.setup.grid.outline(building))
+    }
+  }
+
+  claim if succeeds {
+    every building in site.proposed.buildings {
+      result.setup.proposed.walls.seals(result.setup.grid.outline(building))
+    }
   }
 
   setup = Setup.new(site, settings)

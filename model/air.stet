@@ -32,7 +32,7 @@ const lanes = 16
 pub type Air {
   pub readonly walls: Walls,
   // For each cell, the share of its speed that air loses in a step, for each unit of speed.
-  drag: List<F32>,
+  pub readonly drag: List<F32>,
   // For each column and each row, how much of the air is replaced by the open wind in a step.
   column_fade: List<F32>,
   row_fade: List<F32>,

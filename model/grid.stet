@@ -1,7 +1,7 @@
 // Lays one grid over both layouts, so that any difference between them comes from the proposal.
 
-import ./geometry { Position, max_side, units_per_cell }
-import ./site { Point, Problem, Settings, Site }
+import ./geometry { Outline, Position, max_side, units_per_cell }
+import ./site { Building, Point, Problem, Settings, Site }
 import ./walls { Extent }
 
 // The cells at each edge through which the open wind enters. They aren't part of any result.
@@ -86,6 +86,13 @@ pub fn Grid.on_map(self, cells: Point) -> Point {
 pub fn Grid.position(self, point: Point) -> Position {
   Point { x, y } = @in_cells(point)
   Position { x: to_units(x), y: to_units(y) }
+}
+
+pub fn Grid.outline(self, building: Building) -> Outline {
+  claim result.size == building.outline.size
+  claim every i, corner in building.outline { result[i] == @position(corner) }
+
+  building.outline.map(corner => @position(corner))
 }
 
 fn to_units(cells: F64) -> geometry.Coordinate {

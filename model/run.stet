@@ -68,8 +68,18 @@ pub data Setup {
   schedule: Schedule,
 }
 
+// Each street was made from the whole of its own layout.
+pub spec fn Setup.is_of(self, site: Site) -> Bool {
+  identical(@spots, site.spots)
+    and Street.new(site.existing, site.spots, @grid) returns existing
+    and identical(@existing, existing)
+    and Street.new(site.proposed, site.spots, @grid) returns proposed
+    and identical(@proposed, proposed)
+}
+
 pub fn Setup.new(site: Site, settings: Settings) -> Setup fails Problem {
   claim if succeeds { result.schedule.samples == settings.samples }
+  claim if succeeds { result.is_of(site) and identical(result.settings, settings) }
 
   settings.check()
   site.check()
@@ -84,7 +94,13 @@ pub fn Setup.new(site: Site, settings: Settings) -> Setup fails Problem {
   }
 }
 
+// Each layout's air blows among that layout's own walls and hedges.
+pub spec fn Run.is_in(self, setup: Setup) -> Bool {
+  @existing.is_in(setup.existing) and @proposed.is_in(setup.proposed)
+}
+
 pub fn Run.new(setup: Setup, wind: Wind) -> Run {
+  claim result.is_in(setup)
   claim result.schedule == setup.schedule and result.steps == 0 and result.unstable is none
 
   Run {
@@ -101,6 +117,12 @@ pub fn Run.new(setup: Setup, wind: Wind) -> Run {
 pub fn Run.step(edit self) {
   claim @schedule == old @schedule
   claim if @unstable is none { @steps == min(old @steps + 1, @schedule.total_steps()) }
+
+  // Both layouts take one step in the same wind, and nothing else moves their air.
+  claim if @steps > old @steps {
+    @existing.air.follows(old @existing.air, (old self).open_wind())
+      and @proposed.air.follows(old @proposed.air, (old self).open_wind())
+  }
 
   // Instability is never missed, forgotten or made up.
   claim (@unstable is not none) == (old @unstable is not none or Air.step returned false)
@@ -148,6 +170,10 @@ fn Run.open_wind(self) -> Velocity {
   Velocity { east: F32(-speed * from.sin()), north: F32(-speed * from.cos()) }
 }
 
+spec fn Trial.is_in(self, street: Street) -> Bool {
+  @air.walls == street.walls and identical(@air.drag, street.drag)
+}
+
 spec fn Trial.has_samples(self, samples: Int) -> Bool {
   every entry in @meters {
     if entry is some(meter) { meter.tally.samples == samples }
@@ -155,7 +181,7 @@ spec fn Trial.has_samples(self, samples: Int) -> Bool {
 }
 
 fn Trial.new(street: Street, setup: Setup) -> Trial {
-  claim result.has_samples(0)
+  claim result.has_samples(0) and result.is_in(street)
 
   viscosity = setup.settings.lattice_speed / cell_reynolds_number
   Trial {

@@ -14,9 +14,24 @@ pub data Street {
 }
 
 pub fn Street.new(layout: Layout, spots: [Spot], grid: Grid) -> Street fails Problem {
-  claim if succeeds { result.probes.size == spots.size }
+  claim if succeeds {
+    result.probes.size == spots.size and result.walls.extent == grid.extent
+  }
 
-  outlines = layout.buildings.map(building => building.outline.map(corner => grid.position(corner)))
+  claim if succeeds {
+    every building in layout.buildings { result.walls.seals(grid.outline(building)) }
+  }
+
+  claim if succeeds { identical(result.drag, hedges.drag_of(layout.hedges, grid)) }
+  claim if succeeds {
+    every i, spot in spots {
+      (result.probes[i] is none) == any building in layout.buildings {
+        encloses(grid.outline(building), grid.position(spot.at))
+      }
+    }
+  }
+
+  outlines = layout.buildings.map(building => grid.outline(building))
   walls = Walls.new(grid.extent, outlines)
   var probes = List<Cell?>()
   for index, spot in spots {

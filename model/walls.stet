@@ -51,10 +51,13 @@ spec fn is_sealed(closed: [u8], extent: Extent, outline: [Position]) -> Bool {
   }
 }
 
+// No link that touches the outline is open, in any cell whose air is stepped.
+pub spec fn Walls.seals(self, outline: [Position]) -> Bool { is_sealed(@closed, @extent, outline) }
+
 // The outlines have to stay at least two cells from the grid's edge, where nothing is closed.
 pub fn Walls.new(extent: Extent, outlines: [Outline]) -> Walls {
   claim result.extent == extent
-  claim every outline in outlines { is_sealed(result.closed, extent, outline) }
+  claim every outline in outlines { result.seals(outline) }
 
   var closed = List.filled(extent.cell_count(), u8(0))
   for done, outline in outlines {

@@ -141,6 +141,38 @@ static void no_wind_gets_through_a_wall_one_centimeter_thick(void) {
   wind_drop_Study(&study);
 }
 
+static void no_wind_gets_into_any_of_dozens_of_buildings(void) {
+  enum { count = 48 };
+  wind_Point corners[count][4];
+  wind_Building houses[count];
+  for (int i = 0; i < count; i++) {
+    double x = i % 8 * 12, y = i / 8 * 12;
+    memcpy(corners[i], (wind_Point[]){{x, y}, {x + 6, y}, {x + 6, y + 6}, {x, y + 6}}, sizeof corners[i]);
+    houses[i] = (wind_Building){LIST(corners[i])};
+  }
+
+  // The first house is the proposal.
+  wind_Settings settings = wind_default_settings();
+  settings.margin = 0.3;
+  wind_Study study = begin(
+    &(wind_Site){.existing.buildings = {houses + 1, count - 1, 0}, .proposed.buildings = LIST(houses),
+                 .winds = LIST(westerly)},
+    settings);
+  EXPECT(wind_Study_advance(&study, INT64_MAX).kind == wind_Status_finished);
+
+  wind_Fields fields = fields_of(&study, 0);
+  for (int y = 1; y < 72; y += 2) {
+    for (int x = 1; x < 96; x += 2) {
+      bool is_indoors = x % 12 < 6 && y % 12 < 6, was_indoors = is_indoors && (x > 6 || y > 6);
+      wind_FlowCell before = flow_at(&fields.existing, x, y), after = flow_at(&fields.proposed, x, y);
+      EXPECT(before.is_solid == was_indoors && (before.peak_speed == 0) == was_indoors);
+      EXPECT(after.is_solid == is_indoors && (after.peak_speed == 0) == is_indoors);
+    }
+  }
+  wind_drop_Fields(&fields);
+  wind_drop_Study(&study);
+}
+
 static void results_depend_only_on_the_site(void) {
   wind_Building block[] = {BOX(0, 0, 20, 20)};
   wind_Spot spots[] = {{{45, 11}, 5}, {{9, 27}, 5}};
@@ -231,6 +263,7 @@ int main(void) {
   a_funnel_is_ranked_and_a_shelter_is_not();
   a_denser_hedge_gives_more_shelter();
   no_wind_gets_through_a_wall_one_centimeter_thick();
+  no_wind_gets_into_any_of_dozens_of_buildings();
   results_depend_only_on_the_site();
   one_unstable_wind_withholds_the_rating();
   a_bad_map_is_refused_without_stopping_the_caller();
