@@ -31,6 +31,8 @@ pub type Study {
   measured: List<Measured>,
   flows: List<Fields>,
   state: State,
+  // The runs that gave those results. Only the claims keep them.
+  runs: ProofOnly<List<Run>> = proof_only([]),
 }
   claim all_have_samples(@measured, @setup.schedule.samples)
   claim @flows.size == @measured.size <= @winds.size
@@ -40,7 +42,18 @@ pub type Study {
       and current.unstable is none
       and @measured.size < @winds.size
   }
-  claim if @state is :running(current) { current.is_in(@setup) }
+  claim if @state is :running(current) {
+    current.is_in(@setup) and current.blows(@winds[@measured.size], @setup.settings)
+  }
+  // Each wind counts for its own hours, and its tallies and fields come from a whole run of it.
+  claim every i, each_run in @measured { each_run.hours == @winds[i].hours }
+  claim @runs.size == @measured.size and every i, each_run in @runs {
+    each_run.is_in(@setup)
+      and each_run.blows(@winds[i], @setup.settings)
+      and each_run.schedule == @setup.schedule
+      and each_run.outcome() == @measured[i].outcome
+      and identical(each_run.fields(), @flows[i])
+  }
 
 export fn default_settings() -> Settings { Settings {} }
 
@@ -50,10 +63,12 @@ export fn describe(problem: Problem) -> Text { "{problem}" }
 export fn Study.new(site: Site, settings: Settings) -> Study fails Problem {
   claim if succeeds { result.setup.schedule.samples == settings.samples }
   claim if succeeds {
-    result.status() is :running and result.winds.size == site.winds.size
+    result.status() is :running and identical(result.winds, site.winds)
   }
 
-  claim if succeeds { result.setup.is_of(site) }
+  claim if succeeds {
+    result.setup.is_of(site) and identical(result.setup.settings, settings)
+  }
 
   // Every one of the caller's buildings is sealed, in the walls that its layout's air is stepped
   // in.
@@ -121,6 +136,7 @@ fn Study.step(edit self) {
   } else if current.outcome() is some(outcome) {
     @measured.push(Measured { hours: @winds[wind].hours, outcome })
     @flows.push(current.fields())
+    @runs = proof_only(@runs + [current])
 
     // This frees one run's air before the next one's is made.
     @state = :finished
@@ -146,6 +162,7 @@ export fn Study.report(self) -> Report fails NoResult {
 // site's list. The winds before an unstable one keep their fields.
 export fn Study.fields(self, wind: Int) -> Fields fails NoResult {
   claim succeeds == (0 <= wind < @measured.size)
+  claim if succeeds { identical(result, @flows[wind]) }
 
   if not 0 <= wind < @winds.size { fail :no_such_wind }
   if @flows.get(wind) is some(fields) { return fields }

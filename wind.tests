@@ -83,3 +83,25 @@ test "any map is either refused or starts to run" (layout: Layout, seats: [Point
   var study = Study.new(site, Settings { ..quick, cell_size, max_cells: 10_000 }) catch _ { return }
   expect study.advance(2) == :running
 }
+
+test "each wind of a study gives what it would alone, for its own hours" {
+  winds = [
+    Wind { from_degrees: 270.0, speed: 5.0, hours: 7 },
+    Wind { from_degrees: 10.0, speed: 9.0, hours: 300 },
+    Wind { from_degrees: 135.0, speed: 7.0, hours: 0 },
+    Wind { from_degrees: 90.0, speed: 6.0, hours: 5000 },
+  ]
+
+  var together = Study.new(Site { ..kiosk_site(), winds }, quick), hours = 0.0
+  expect together.advance(Int.max_value()) == :finished
+  year = together.report().spots[0].proposed else panic("the seat is outdoors")
+  for i, wind in winds {
+    var alone = Study.new(Site { ..kiosk_site(), winds: [wind] }, quick)
+    expect alone.advance(Int.max_value()) == :finished
+    expect alone.fields(0) == together.fields(i)
+    expect alone.report().spots[0].proposed?.winds == [year.winds[i]]
+    hours += F64(wind.hours * year.winds[i].gusty) / 8.0
+  }
+
+  expect year.gusty_hours == hours and hours == 5307.0
+}

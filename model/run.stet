@@ -99,8 +99,15 @@ pub spec fn Run.is_in(self, setup: Setup) -> Bool {
   @existing.is_in(setup.existing) and @proposed.is_in(setup.proposed)
 }
 
+// The run has this wind's direction and speed.
+pub spec fn Run.blows(self, wind: Wind, settings: Settings) -> Bool {
+  identical(@from_degrees, wind.from_degrees)
+    and identical(@lattice_speed, settings.lattice_speed)
+    and identical(@scale, wind.speed / settings.lattice_speed)
+}
+
 pub fn Run.new(setup: Setup, wind: Wind) -> Run {
-  claim result.is_in(setup)
+  claim result.is_in(setup) and result.blows(wind, setup.settings)
   claim result.schedule == setup.schedule and result.steps == 0 and result.unstable is none
 
   Run {
@@ -147,6 +154,9 @@ pub fn Run.step(edit self) {
 pub fn Run.outcome(self) -> Outcome? {
   claim (result is not none) == (@unstable is none and @steps == @schedule.total_steps())
   claim if result is some(outcome) { outcome.has_samples(@schedule.samples) }
+  claim if result is some(outcome) {
+    @existing.has_tallies(outcome.existing) and @proposed.has_tallies(outcome.proposed)
+  }
 
   if @unstable is not none or @steps < @schedule.total_steps() { return none }
   Outcome { existing: @existing.tallies(), proposed: @proposed.tallies() }
@@ -178,6 +188,10 @@ spec fn Trial.has_samples(self, samples: Int) -> Bool {
   every entry in @meters {
     if entry is some(meter) { meter.tally.samples == samples }
   }
+}
+
+spec fn Trial.has_tallies(self, tallies: [Tally?]) -> Bool {
+  tallies.size == @meters.size and every i, meter in @meters { tallies[i] == meter?.tally }
 }
 
 fn Trial.new(street: Street, setup: Setup) -> Trial {
