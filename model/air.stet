@@ -72,6 +72,8 @@ fn fades(side: Side, border: Size) -> List<F32> {
 }
 
 pub fn Air.velocity(self, cell: Cell) -> Velocity {
+  claim if @walls.extent.surrounds(cell) { identical(result, @velocity_in(cell)) }
+
   width = @walls.extent.width
   row = @amounts.chunk(cell.y, planes * width)
   var moving = [F32(0); 8]

@@ -6,6 +6,20 @@ spec fn Air.held(self, x: Int, y: Int, plane: Int) -> F32 {
   @amounts[y * (planes * @walls.extent.width) + plane * @walls.extent.width + x]
 }
 
+spec fn Air.velocity_in(self, cell: Cell) -> Velocity {
+  Cell { x, y } = cell
+  velocity_of([
+    @held(x, y, 0),
+    @held(x, y, 1),
+    @held(x, y, 2),
+    @held(x, y, 3),
+    @held(x, y, 4),
+    @held(x, y, 5),
+    @held(x, y, 6),
+    @held(x, y, 7),
+  ])
+}
+
 // Air comes from the neighbor on one side only if that link is open. Otherwise the cell gets back
 // what it sent that way.
 spec fn Air.coming_from(self, cell: Cell, side: Direction) -> F32 {

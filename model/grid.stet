@@ -22,6 +22,7 @@ pub type Grid {
   // The cells between that corner and the grid's edge.
   padding: F64,
 }
+  claim @extent.width >= 2 * border and @extent.height >= 2 * border
 
 // The site and the settings have to have passed their checks.
 pub fn Grid.new(site: Site, settings: Settings) -> Grid fails Problem {

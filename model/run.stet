@@ -24,6 +24,13 @@ data Meter { cell: Cell, limit: Speed, tally: Tally = Tally {} }
 
 // One layout's half of a run. A spot that's under a building has no meter.
 type Trial { air: Air, meters: List<Meter?>, flow: Flow }
+  // The flow field and each spot's count have the same number of samples.
+  claim every entry in @meters {
+    if entry is some(meter) { meter.tally.samples == @flow.samples }
+  }
+  claim every entry in @meters {
+    if entry is some(meter) and @flow.samples == 0 { meter.tally == Tally {} }
+  }
 
 pub type Run {
   pub readonly schedule: Schedule,
@@ -40,8 +47,7 @@ pub type Run {
 }
   claim @steps <= @schedule.total_steps()
   // Both layouts have just the samples that are due, and none is due during the warmup.
-  claim @existing.has_samples(@schedule.samples_by(@steps))
-  claim @proposed.has_samples(@schedule.samples_by(@steps))
+  claim @existing.flow.samples == @proposed.flow.samples == @schedule.samples_by(@steps)
 
 // What a run measured at each spot. A spot that's under a building has no tally.
 pub data Outcome { existing: List<Tally?>, proposed: List<Tally?> }
@@ -94,9 +100,9 @@ pub fn Setup.new(site: Site, settings: Settings) -> Setup fails Problem {
   }
 }
 
-// Each layout's air blows among that layout's own walls and hedges.
+// Each layout's air blows among its own walls and hedges, and is measured at its own spots.
 pub spec fn Run.is_in(self, setup: Setup) -> Bool {
-  @existing.is_in(setup.existing) and @proposed.is_in(setup.proposed)
+  @existing.is_in(setup.existing, setup) and @proposed.is_in(setup.proposed, setup)
 }
 
 // The run has this wind's direction and speed.
@@ -129,6 +135,14 @@ pub fn Run.step(edit self) {
   claim if @steps > old @steps {
     @existing.air.follows(old @existing.air, (old self).open_wind())
       and @proposed.air.follows(old @proposed.air, (old self).open_wind())
+  }
+
+  // The counts and the fields are sampled together, and otherwise left alone.
+  claim if @schedule.samples_by(@steps) > @schedule.samples_by(old @steps) {
+    @existing.adds_sample_to(old @existing, @scale)
+      and @proposed.adds_sample_to(old @proposed, @scale)
+  } else {
+    @existing.adds_nothing_to(old @existing) and @proposed.adds_nothing_to(old @proposed)
   }
 
   // Instability is never missed, forgotten or made up.
@@ -165,6 +179,8 @@ pub fn Run.outcome(self) -> Outcome? {
 // Only a run that has an outcome has fields.
 pub fn Run.fields(self) -> Fields {
   require @unstable is none, @steps == @schedule.total_steps()
+  claim identical(result.existing, @existing.flow.field(@existing.air, @scale))
+  claim identical(result.proposed, @proposed.flow.field(@proposed.air, @scale))
 
   Fields {
     existing: @existing.flow.field(@existing.air, @scale),
@@ -180,14 +196,37 @@ fn Run.open_wind(self) -> Velocity {
   Velocity { east: F32(-speed * from.sin()), north: F32(-speed * from.cos()) }
 }
 
-spec fn Trial.is_in(self, street: Street) -> Bool {
-  @air.walls == street.walls and identical(@air.drag, street.drag)
+spec fn Trial.is_in(self, street: Street, setup: Setup) -> Bool {
+  @air.walls == street.walls
+    and identical(@air.drag, street.drag)
+    and identical(@flow.grid, setup.grid)
+    and @meters.size == setup.spots.size <= street.probes.size
+    and every i, entry in @meters {
+      entry?.cell == street.probes[i]
+        and if entry is some(meter) {
+          meter.limit == to_speed(setup.spots[i].comfort_limit)
+        } else {
+          true
+        }
+    }
 }
 
-spec fn Trial.has_samples(self, samples: Int) -> Bool {
-  every entry in @meters {
-    if entry is some(meter) { meter.tally.samples == samples }
-  }
+// The flow and every meter have one more sample than `before`, of the air as it is now.
+spec fn Trial.adds_sample_to(self, before: Trial, scale: F64) -> Bool {
+  @flow.adds(before.flow, @air)
+    and @meters.size == before.meters.size
+    and every i, entry in before.meters {
+      if entry is some(meter) {
+        speed = to_speed(F64(@air.velocity(meter.cell).speed()) * scale)
+        @meters[i] == Meter { ..meter, tally: meter.tally.plus(speed, meter.limit) }
+      } else {
+        @meters[i] is none
+      }
+    }
+}
+
+spec fn Trial.adds_nothing_to(self, before: Trial) -> Bool {
+  identical(@flow, before.flow) and @meters == before.meters
 }
 
 spec fn Trial.has_tallies(self, tallies: [Tally?]) -> Bool {
@@ -195,7 +234,7 @@ spec fn Trial.has_tallies(self, tallies: [Tally?]) -> Bool {
 }
 
 fn Trial.new(street: Street, setup: Setup) -> Trial {
-  claim result.has_samples(0) and result.is_in(street)
+  claim result.flow.samples == 0 and result.is_in(street, setup)
 
   viscosity = setup.settings.lattice_speed / cell_reynolds_number
   Trial {
@@ -208,6 +247,8 @@ fn Trial.new(street: Street, setup: Setup) -> Trial {
 }
 
 fn Trial.sample(edit self, scale: F64) {
+  claim @adds_sample_to(old self, scale) and identical(@air, old @air)
+
   @flow.sample(@air)
   for edit entry in @meters {
     if edit entry is some(meter) {

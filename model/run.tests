@@ -1,4 +1,4 @@
-import ./streets { kiosk_site, westerly }
+import ./streets { built, kiosk_site, rectangle, westerly }
 
 // The schedule is cut short, so that these tests stay quick. test/hosts.sh runs whole ones.
 fn short_run(site: Site, warmup_steps: comfort.Steps, lattice_speed: F64 = 0.1) -> Run {
@@ -50,4 +50,52 @@ test "a run that becomes unstable says which layout did, stops, and has no outco
   var run = short_run(site, 200, lattice_speed: 0.3)
   run.take_steps(212)
   expect run.unstable == stage and run.steps < 200 and run.outcome() is none
+}
+
+// The wind is still rising or settling here, so a sample from any other step would show.
+test "the fields and the counts are of the air at the sampled steps, and at no others" {
+  var site = Site { ..kiosk_site(), existing: built([rectangle(6.0, 2.0, 10.0, 6.0)]) }
+  site.spots[1].comfort_limit = 0.5
+  var run = short_run(site, 40), before = List<Air>(), after = List<Air>()
+  for step in 1..=52 {
+    run.step()
+    if step is 43 | 46 | 49 | 52 {
+      before.push(run.existing.air)
+      after.push(run.proposed.air)
+    }
+  }
+
+  outcome = run.outcome() else panic("the run is over")
+  check_field(run.fields().existing, before)
+  check_field(run.fields().proposed, after)
+
+  // The map's origin is 20 cells from the grid's corner.
+  for (tallies, airs) in [(outcome.existing, before), (outcome.proposed, after)] {
+    expect tallies[0] == plain_tally(airs, Cell { x: 21, y: 26 }, 4000)
+    expect tallies[1] == plain_tally(airs, Cell { x: 22, y: 22 }, 500)
+  }
+}
+
+// A lattice speed of 0.1 stands for the westerly's 5 m/s.
+const plain_scale = 50.0
+
+fn check_field(field: Field, airs: [Air]) {
+  for i, cell in field.cells {
+    seen =
+      airs.map(air => air.velocity(Cell { x: 16 + i % field.columns, y: 16 + i / field.columns }))
+    expect F64(cell.east).is_near(seen.sum(v => F64(v.east)) * plain_scale / 4.0, 1e-5)
+    expect F64(cell.north).is_near(seen.sum(v => F64(v.north)) * plain_scale / 4.0, 1e-5)
+    peak = seen.map(v => F64(v.east).hypot(F64(v.north))).max() else panic("there are four")
+    expect F64(cell.peak_speed).is_near(peak * plain_scale, 1e-5)
+  }
+}
+
+fn plain_tally(airs: [Air], cell: Cell, limit: Int) -> Tally {
+  speeds = airs.map(air => to_speed(F64(air.velocity(cell).speed()) * plain_scale))
+  Tally {
+    samples: speeds.size,
+    gusty: speeds.count(speed => speed > limit),
+    excess: speeds.sum(speed => max(speed - limit, 0)),
+    peak: speeds.max() else panic("there are four"),
+  }
 }
