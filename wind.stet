@@ -35,7 +35,7 @@ pub type Study {
   runs: ProofOnly<List<Run>> = proof_only([]),
 }
   claim all_have_samples(@measured, @setup.schedule.samples)
-  claim @flows.size == @measured.size <= @winds.size
+  claim @flows.size == @measured.size <= @winds.size and @winds.size > 0
   claim if @state is :finished { @measured.size == @winds.size }
   claim if @state is :running(current) {
     current.schedule == @setup.schedule
@@ -150,6 +150,17 @@ export fn Study.report(self) -> Report fails NoResult {
   claim if @status() is :unstable(instability) { fails NoResult.unstable(instability) }
   claim if succeeds { result.samples == @schedule().samples and result.is_even() }
   claim if succeeds { is_ranking(result.ranking, result.spots) }
+  claim if succeeds {
+    result.spots.size == @setup.spots.size and result.follows_from(@measured)
+  }
+
+  // A spot goes without a rating only where a building stands on it.
+  claim if succeeds {
+    every i, spot in result.spots {
+      (spot.existing is none) == (@setup.existing.probes[i] is none)
+        and (spot.proposed is none) == (@setup.proposed.probes[i] is none)
+    }
+  }
 
   match @state {
     :running(_) => fail :unfinished

@@ -1,7 +1,10 @@
 // Rates each spot over all of the winds, and ranks those that the proposal makes worse.
 
+part rating_rules
+
 import ./comfort { SampleCount, Tally }
 import ./run { Outcome }
+import ./site { Stage }
 
 // One spot in one layout, over a year.
 pub data Comfort {
@@ -69,13 +72,16 @@ spec fn is_at_least_as_bad(first: SpotRating, second: SpotRating) -> Bool {
     and (a.gusty > b.gusty or (a.gusty == b.gusty and a.excess >= b.excess))
 }
 
-// The ranking has each spot that worsens exactly once, worst first, and has nothing else.
+// The ranking has each spot that worsens exactly once, worst first, and has nothing else. Spots
+// that tie are in the site's order.
 pub spec fn is_ranking(ranking: [Size], spots: [SpotRating]) -> Bool {
   (every index in ranking { index < spots.size })
     and (every index, spot in spots { ranking.has(index) == worsens(spot) })
     and (every i in 0..ranking.size {
       every j in i + 1..ranking.size {
-        ranking[i] != ranking[j] and is_at_least_as_bad(spots[ranking[i]], spots[ranking[j]])
+        ranking[i] != ranking[j]
+          and is_at_least_as_bad(spots[ranking[i]], spots[ranking[j]])
+          and (spots[ranking[i]].change != spots[ranking[j]].change or ranking[i] < ranking[j])
       }
     })
 }
@@ -84,6 +90,7 @@ pub fn Report.new(runs: [Measured], spot_count: Size, samples: SampleCount) -> R
   claim result.samples == samples and result.spots.size == spot_count
   claim if all_have_samples(runs, samples) { result.is_even() }
   claim is_ranking(result.ranking, result.spots)
+  claim result.follows_from(runs)
 
   spots = List.filled_by(spot_count, spot => rate(runs, spot, samples))
   Report { samples, ranking: rank(spots), spots }
@@ -94,19 +101,27 @@ fn rate(runs: [Measured], spot: Size, samples: SampleCount) -> SpotRating {
     has_samples(result.existing, samples) and has_samples(result.proposed, samples)
   }
 
-  before = runs.filter_map(each_run => each_run.outcome.existing[spot])
-  after = runs.filter_map(each_run => each_run.outcome.proposed[spot])
-  existing = comfort_of(before, runs, samples)
-  proposed = comfort_of(after, runs, samples)
-  if existing is none or proposed is none {
-    return SpotRating { existing, proposed, change: none, worst_wind: none }
-  }
+  claim is_year_of(result.existing, runs, :existing, spot, samples)
+  claim is_year_of(result.proposed, runs, :proposed, spot, samples)
+  claim result.has_change_of(runs, spot)
+  claim result.has_worst_wind_of(runs, spot)
+
+  existing = comfort_of(runs, :existing, spot, samples)
+  proposed = comfort_of(runs, :proposed, spot, samples)
+  (some(before), some(after)) = (existing?.winds, proposed?.winds)
+    else return SpotRating { existing, proposed, change: none, worst_wind: none }
 
   changes = List.filled_by(runs.size, i => Change {
     gusty: runs[i].hours * (after[i].gusty - before[i].gusty),
     excess: runs[i].hours * (after[i].excess - before[i].excess),
   })
 
+  prove every i, each_run in runs {
+    changes[i].gusty == each_run.added_gusty(spot)
+      and changes[i].excess == each_run.added_excess(spot)
+  }
+
+  proof changes_add_up(changes, runs, spot)
   change = Change {
     gusty: changes.sum(part => part.gusty),
     excess: changes.sum(part => part.excess),
@@ -124,13 +139,22 @@ fn rate(runs: [Measured], spot: Size, samples: SampleCount) -> SpotRating {
 }
 
 // A spot has a tally for every wind, or else it's under a building and has none.
-fn comfort_of(tallies: [Tally], runs: [Measured], samples: SampleCount) -> Comfort? {
-  claim if result is some(year) { year.winds == tallies }
+fn comfort_of(runs: [Measured], stage: Stage, spot: Size, samples: SampleCount) -> Comfort? {
+  claim is_year_of(result, runs, stage, spot, samples)
+
+  var tallies = List<Tally>(), gusty = 0
+  for done, each_run in runs {
+    invariant tallies.size == done
+      and every i in 0..done { runs[i].tally(stage, spot) == tallies[i] }
+    invariant gusty == gusty_total(runs[..done], stage, spot)
+
+    Outcome { existing, proposed } = each_run.outcome
+    tally = try if stage is :existing { existing[spot] } else { proposed[spot] }
+    tallies.push(tally)
+    gusty += each_run.hours * tally.gusty
+  }
 
   peak = try tallies.map(tally => tally.peak).max()
-  var gusty = 0
-  for i, tally in tallies { gusty += runs[i].hours * tally.gusty }
-
   Comfort { gusty_hours: F64(gusty) / F64(samples), peak_speed: F64(peak) / 1000.0, winds: tallies }
 }
 

@@ -1,0 +1,140 @@
+// What a report has to say, given the tallies. None of this is built into the library.
+
+part of rating
+
+pub spec fn Measured.tally(self, stage: Stage, spot: Int) -> Tally? {
+  try match stage {
+    :existing => @outcome.existing.get(spot)
+    :proposed => @outcome.proposed.get(spot)
+  }
+}
+
+spec fn Measured.gusty(self, stage: Stage, spot: Int) -> Int {
+  if @tally(stage, spot) is some(tally) { @hours * tally.gusty } else { 0 }
+}
+
+spec fn Measured.excess(self, stage: Stage, spot: Int) -> Int {
+  if @tally(stage, spot) is some(tally) { @hours * tally.excess } else { 0 }
+}
+
+spec fn Measured.added_gusty(self, spot: Int) -> Int {
+  @gusty(:proposed, spot) - @gusty(:existing, spot)
+}
+
+spec fn Measured.added_excess(self, spot: Int) -> Int {
+  @excess(:proposed, spot) - @excess(:existing, spot)
+}
+
+spec fn gusty_total(runs: [Measured], stage: Stage, spot: Int) -> Int {
+  runs.sum(each_run => each_run.gusty(stage, spot))
+}
+
+spec fn excess_total(runs: [Measured], stage: Stage, spot: Int) -> Int {
+  runs.sum(each_run => each_run.excess(stage, spot))
+}
+
+// A spot is rated if every wind measured it, and each wind then counts for its own hours.
+spec fn is_year_of(
+  rated: Comfort?,
+  runs: [Measured],
+  stage: Stage,
+  spot: Int,
+  samples: SampleCount,
+) -> Bool {
+  if rated is some(year) {
+    year.winds.size == runs.size
+      and (every i, each_run in runs { each_run.tally(stage, spot) == year.winds[i] })
+      and is_ratio(year.gusty_hours, gusty_total(runs, stage, spot), samples)
+      and any highest in year.winds {
+        is_ratio(year.peak_speed, highest.peak, 1000)
+          and every tally in year.winds { tally.peak <= highest.peak }
+      }
+  } else {
+    runs.size == 0 or any each_run in runs { each_run.tally(stage, spot) is none }
+  }
+}
+
+spec fn is_ratio(ratio: F64, count: Int, per: SampleCount) -> Bool {
+  Int.min_value() <= count <= Int.max_value() and identical(ratio, F64(count) / F64(per))
+}
+
+// The change is the proposed layout's year less the existing one's.
+spec fn SpotRating.has_change_of(self, runs: [Measured], spot: Int) -> Bool {
+  if @change is some(change) {
+    @existing is not none
+      and @proposed is not none
+      and change.gusty == gusty_total(runs, :proposed, spot) - gusty_total(runs, :existing, spot)
+      and change.excess == excess_total(runs, :proposed, spot) - excess_total(runs, :existing, spot)
+  } else {
+    @existing is none or @proposed is none
+  }
+}
+
+// No wind adds more gusty hours than the worst one, or more excess if those hours didn't rise.
+spec fn SpotRating.has_worst_wind_of(self, runs: [Measured], spot: Int) -> Bool {
+  if @worst_wind is some(worst) and @change is some(change) {
+    worsens(self) and worst < runs.size and every other in runs {
+      if change.gusty > 0 {
+        other.added_gusty(spot) <= runs[worst].added_gusty(spot)
+      } else {
+        other.added_excess(spot) <= runs[worst].added_excess(spot)
+      }
+    }
+  } else {
+    @worst_wind is none and not worsens(self)
+  }
+}
+
+// Every number in the report comes from these tallies and hours.
+pub spec fn Report.follows_from(self, runs: [Measured]) -> Bool {
+  every spot, rating in @spots {
+    is_year_of(rating.existing, runs, :existing, spot, @samples)
+      and is_year_of(rating.proposed, runs, :proposed, spot, @samples)
+      and rating.has_change_of(runs, spot)
+      and rating.has_worst_wind_of(runs, spot)
+  }
+}
+
+proof fn changes_add_up(changes: [Change], runs: [Measured], spot: Int) {
+  require changes.size == runs.size
+  require every i, each_run in runs {
+    changes[i].gusty == each_run.added_gusty(spot)
+      and changes[i].excess == each_run.added_excess(spot)
+  }
+
+  claim changes.sum(part => part.gusty)
+    == gusty_total(runs, :proposed, spot) - gusty_total(runs, :existing, spot)
+  claim changes.sum(part => part.excess)
+    == excess_total(runs, :proposed, spot) - excess_total(runs, :existing, spot)
+}
+
+// The spot is outdoors in both layouts, and neither of this wind's counts is higher in `lower`.
+spec fn Measured.is_ordered(self, spot: Int, lower: Stage, higher: Stage) -> Bool {
+  @hours >= 0
+    and @tally(lower, spot) is some(low)
+    and @tally(higher, spot) is some(high)
+    and low.gusty <= high.gusty
+    and low.excess <= high.excess
+}
+
+// A planner is never sent to a seat that's no worse in any wind.
+pub proof fn no_false_alarm(report: Report, runs: [Measured], spot: Size) {
+  require report.follows_from(runs), is_ranking(report.ranking, report.spots)
+  require every each_run in runs { each_run.is_ordered(spot, :proposed, :existing) }
+  claim not report.ranking.has(spot)
+
+  prove gusty_total(runs, :proposed, spot) <= gusty_total(runs, :existing, spot)
+  prove excess_total(runs, :proposed, spot) <= excess_total(runs, :existing, spot)
+}
+
+// A seat that's gustier in a wind that does blow, and calmer in none, is never missed.
+pub proof fn no_missed_seat(report: Report, runs: [Measured], spot: Size, wind: Size) {
+  require report.follows_from(runs), is_ranking(report.ranking, report.spots)
+  require spot < report.spots.size, wind < runs.size, runs[wind].hours > 0
+  require every each_run in runs { each_run.is_ordered(spot, :existing, :proposed) }
+  require not runs[wind].is_ordered(spot, :proposed, :existing)
+  claim report.ranking.has(spot)
+
+  prove gusty_total(runs, :proposed, spot) > gusty_total(runs, :existing, spot)
+    or excess_total(runs, :proposed, spot) > excess_total(runs, :existing, spot)
+}
