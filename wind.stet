@@ -54,6 +54,10 @@ pub type Study {
       and each_run.outcome() == @measured[i].outcome
       and identical(each_run.fields(), @flows[i])
   }
+  claim if @setup.changes_nothing() and @state is :running(current) { current.is_mirrored() }
+  claim if @setup.changes_nothing() {
+    every each_run in @measured { each_run.outcome.existing == each_run.outcome.proposed }
+  }
 
 export fn default_settings() -> Settings { Settings {} }
 
@@ -69,6 +73,8 @@ export fn Study.new(site: Site, settings: Settings) -> Study fails Problem {
   claim if succeeds {
     result.setup.is_of(site) and identical(result.setup.settings, settings)
   }
+
+  claim if succeeds and identical(site.existing, site.proposed) { result.setup.changes_nothing() }
 
   // Every one of the caller's buildings is sealed, in the walls that its layout's air is stepped
   // in.
@@ -154,6 +160,8 @@ export fn Study.report(self) -> Report fails NoResult {
     result.spots.size == @setup.spots.size and result.follows_from(@measured)
   }
 
+  claim if succeeds and @setup.changes_nothing() { result.ranking.is_empty() }
+
   // A spot goes without a rating only where a building stands on it.
   claim if succeeds {
     every i, spot in result.spots {
@@ -165,7 +173,11 @@ export fn Study.report(self) -> Report fails NoResult {
   match @state {
     :running(_) => fail :unfinished
     :unstable(instability) => fail :unstable(instability)
-    :finished => Report.new(@measured, @setup.spots.size, @setup.schedule.samples)
+    :finished => {
+      report = Report.new(@measured, @setup.spots.size, @setup.schedule.samples)
+      proof if @setup.changes_nothing() { rating.no_change_no_ranking(report, @measured) }
+      report
+    }
   }
 }
 

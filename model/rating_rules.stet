@@ -138,3 +138,15 @@ pub proof fn no_missed_seat(report: Report, runs: [Measured], spot: Size, wind: 
   prove gusty_total(runs, :proposed, spot) > gusty_total(runs, :existing, spot)
     or excess_total(runs, :proposed, spot) > excess_total(runs, :existing, spot)
 }
+
+// If both layouts measured the same in every wind, no spot is ranked.
+pub proof fn no_change_no_ranking(report: Report, runs: [Measured]) {
+  require report.follows_from(runs), is_ranking(report.ranking, report.spots)
+  require every each_run in runs { each_run.outcome.existing == each_run.outcome.proposed }
+  claim report.ranking.is_empty()
+
+  if report.ranking.first() is some(spot) {
+    prove gusty_total(runs, :proposed, spot) == gusty_total(runs, :existing, spot)
+    prove excess_total(runs, :proposed, spot) == excess_total(runs, :existing, spot)
+  }
+}

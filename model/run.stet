@@ -83,6 +83,8 @@ pub spec fn Setup.is_of(self, site: Site) -> Bool {
     and identical(@proposed, proposed)
 }
 
+pub spec fn Setup.changes_nothing(self) -> Bool { identical(@existing, @proposed) }
+
 pub fn Setup.new(site: Site, settings: Settings) -> Setup fails Problem {
   claim if succeeds { result.schedule.samples == settings.samples }
   claim if succeeds { result.is_of(site) and identical(result.settings, settings) }
@@ -112,7 +114,11 @@ pub spec fn Run.blows(self, wind: Wind, settings: Settings) -> Bool {
     and identical(@scale, wind.speed / settings.lattice_speed)
 }
 
+// The two layouts' air and measurements are the same, to the last bit.
+pub spec fn Run.is_mirrored(self) -> Bool { identical(@existing, @proposed) }
+
 pub fn Run.new(setup: Setup, wind: Wind) -> Run {
+  claim if setup.changes_nothing() { result.is_mirrored() }
   claim result.is_in(setup) and result.blows(wind, setup.settings)
   claim result.schedule == setup.schedule and result.steps == 0 and result.unstable is none
 
@@ -144,6 +150,8 @@ pub fn Run.step(edit self) {
   } else {
     @existing.adds_nothing_to(old @existing) and @proposed.adds_nothing_to(old @proposed)
   }
+
+  claim if (old self).is_mirrored() and @unstable is none { @is_mirrored() }
 
   // Instability is never missed, forgotten or made up.
   claim (@unstable is not none) == (old @unstable is not none or Air.step returned false)
