@@ -49,6 +49,42 @@ pub fn Segment.meets(self, other: Segment) -> Bool {
     and not other.is_to_one_side_of(self)
 }
 
+// A point that's `part / whole` of the way along a segment, multiplied by `whole`.
+spec fn Segment.point_along(self, part: Int, whole: Int) -> (Int, Int) {
+  (@from.x * whole + (@to.x - @from.x) * part, @from.y * whole + (@to.y - @from.y) * part)
+}
+
+// The claims on walls rest on `meets`, so this shows that it never misses a crossing, wherever it
+// is.
+pub proof fn no_crossing_is_missed(
+  wall: Segment,
+  path: Segment,
+  along_wall: Int,
+  along_path: Int,
+  whole: Int,
+) {
+  require whole > 0, 0 <= along_wall <= whole, 0 <= along_path <= whole
+  require wall.point_along(along_wall, whole) == path.point_along(along_path, whole)
+  claim wall.meets(path)
+
+  prove wall.side_of(path.from) * (whole - along_path) + wall.side_of(path.to) * along_path == 0
+  prove path.side_of(wall.from) * (whole - along_wall) + path.side_of(wall.to) * along_wall == 0
+
+  signs_differ(wall.side_of(path.from), wall.side_of(path.to), along_path, whole)
+  signs_differ(path.side_of(wall.from), path.side_of(wall.to), along_wall, whole)
+
+  spec shared = wall.point_along(along_wall, whole)
+  prove min(wall.from.x, wall.to.x) * whole <= shared.0 <= max(wall.from.x, wall.to.x) * whole
+  prove min(path.from.x, path.to.x) * whole <= shared.0 <= max(path.from.x, path.to.x) * whole
+  prove min(wall.from.y, wall.to.y) * whole <= shared.1 <= max(wall.from.y, wall.to.y) * whole
+  prove min(path.from.y, path.to.y) * whole <= shared.1 <= max(path.from.y, path.to.y) * whole
+}
+
+proof fn signs_differ(first: Int, second: Int, part: Int, whole: Int) {
+  require whole > 0, 0 <= part <= whole, first * (whole - part) + second * part == 0
+  claim not (first > 0 and second > 0) and not (first < 0 and second < 0)
+}
+
 pub spec fn touches(outline: [Position], path: Segment) -> Bool {
   any corner in 0..outline.size {
     Segment {
@@ -71,8 +107,46 @@ pub fn blocks(outline: [Position], path: Segment) -> Bool {
 
 // Returns whether a point is inside an outline or on it, by counting the walls to its east.
 pub fn encloses(outline: [Position], point: Position) -> Bool {
+  claim never panics
+
+  // Nothing outside the box around an outline is inside it.
+  claim if result {
+    any corner in outline { corner.x <= point.x }
+  }
+
+  claim if result {
+    any corner in outline { corner.x >= point.x }
+  }
+
+  claim if result {
+    any corner in outline { corner.y <= point.y }
+  }
+
+  claim if result {
+    any corner in outline { corner.y >= point.y }
+  }
+
   var is_inside = false
   for corner in 0..outline.size {
+    // A point that's west of the whole outline counts each wall that crosses its row.
+    invariant if outline.size > 0 and every other in outline { other.x > point.x } {
+      is_inside
+        == ((outline[0].y > point.y)
+          != (outline[if corner == outline.size { 0 } else { corner }].y > point.y))
+    }
+
+    invariant if is_inside {
+      any other in outline { other.x >= point.x }
+    }
+
+    invariant if is_inside {
+      any other in outline { other.y <= point.y }
+    }
+
+    invariant if is_inside {
+      any other in outline { other.y >= point.y }
+    }
+
     wall = edge(outline, corner)
     if wall.meets(Segment { from: point, to: point }) { return true }
 

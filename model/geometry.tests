@@ -48,3 +48,23 @@ test "the wall from the last corner to the first blocks a path too" {
   expect blocks(triangle, line(0, 4, 3, 4))
   expect not blocks(triangle, line(0, 4, 1, 4))
 }
+
+type Small = Int where 0 <= it <= 6
+type Corners = List<(Small, Small)> where it.size <= 8
+
+// The plain version follows a slanting ray, which is too steep to pass through any corner.
+test "any outline is filled by the even-odd rule, even if it crosses itself" (corners: Corners) {
+  outline = corners.map(((x, y)) => at(x, y))
+  walls = List.filled_by(outline.size, i => Segment {
+    from: outline[i],
+    to: outline[(i + 1) % outline.size],
+  })
+
+  for x in 0..8 {
+    for y in 0..8 {
+      is_on_wall = walls.any(wall => wall.meets(line(x, y, x, y)))
+      crossings = walls.count(wall => wall.meets(line(x, y, x + 1, y + 101)))
+      expect encloses(outline, at(x, y)) == (is_on_wall or crossings % 2 == 1)
+    }
+  }
+}

@@ -38,30 +38,44 @@ pub type Walls {
   pub readonly closed: List<u8>,
 } where closed.size == extent.cell_count()
 
-// Each link from the cell that touches the outline has its bit set.
-spec fn keeps_out(closed: u8, outline: [Position], cell: Cell) -> Bool {
-  every direction: Direction {
-    if touches(outline, link(cell, direction)) { (closed & direction.bit()) != 0 }
-  }
+spec fn is_closed(links: u8, direction: Direction) -> Bool { (links & direction.bit()) != 0 }
+
+// A building stands on the cell's center, or its outline touches this link.
+spec fn is_in_the_way(outline: [Position], cell: Cell, direction: Direction) -> Bool {
+  encloses(outline, cell.center()) or touches(outline, link(cell, direction))
 }
 
-spec fn is_sealed(closed: [u8], extent: Extent, outline: [Position]) -> Bool {
+// No link that the building is in the way of is open, in any cell whose air is stepped.
+pub spec fn Walls.seals(self, outline: [Position]) -> Bool {
   every cell: Cell {
-    if extent.surrounds(cell) { keeps_out(closed[extent.index(cell)], outline, cell) }
+    every direction: Direction {
+      if @extent.surrounds(cell) and is_in_the_way(outline, cell, direction) {
+        is_closed(@closed[@extent.index(cell)], direction)
+      }
+    }
   }
 }
 
-// No link that touches the outline is open, in any cell whose air is stepped.
-pub spec fn Walls.seals(self, outline: [Position]) -> Bool { is_sealed(@closed, @extent, outline) }
+// The closed links are exactly those that one of the buildings is in the way of.
+spec fn are_links_of(closed: [u8], extent: Extent, outlines: [Outline]) -> Bool {
+  every cell: Cell {
+    every direction: Direction {
+      if extent.surrounds(cell) {
+        is_closed(closed[extent.index(cell)], direction)
+          == any outline in outlines { is_in_the_way(outline, cell, direction) }
+      }
+    }
+  }
+}
 
 // The outlines have to stay at least two cells from the grid's edge, where nothing is closed.
 pub fn Walls.new(extent: Extent, outlines: [Outline]) -> Walls {
-  claim result.extent == extent
+  claim result.extent == extent and are_links_of(result.closed, extent, outlines)
   claim every outline in outlines { result.seals(outline) }
 
   var closed = List.filled(extent.cell_count(), u8(0))
   for done, outline in outlines {
-    invariant every earlier in outlines[..done] { is_sealed(closed, extent, earlier) }
+    invariant are_links_of(closed, extent, outlines[..done])
 
     seal(edit closed, extent, outline)
   }
@@ -69,24 +83,33 @@ pub fn Walls.new(extent: Extent, outlines: [Outline]) -> Walls {
   Walls { extent, closed }
 }
 
-spec fn has_all_of(closed: [u8], earlier: [u8]) -> Bool {
-  every i in 0..earlier.size {
-    every direction: Direction {
-      if (earlier[i] & direction.bit()) != 0 { (closed[i] & direction.bit()) != 0 }
-    }
+// A cell's links are as they were, except that those that the outline is in the way of are closed.
+spec fn adds_outline(links: u8, earlier: u8, outline: [Position], cell: Cell) -> Bool {
+  every direction: Direction {
+    is_closed(links, direction)
+      == (is_closed(earlier, direction) or is_in_the_way(outline, cell, direction))
   }
 }
 
 fn seal(edit closed: [u8], extent: Extent, outline: [Position]) {
   require closed.size == extent.cell_count()
-  claim is_sealed(closed, extent, outline) and has_all_of(closed, old closed)
+  claim every cell: Cell {
+    if extent.surrounds(cell) {
+      adds_outline(closed[extent.index(cell)], (old closed)[extent.index(cell)], outline, cell)
+    }
+  }
 
   (first, last) = cells_near(outline)
   for y in max(first.y, 1)..min(last.y + 1, extent.height - 1) {
     for x in max(first.x, 1)..min(last.x + 1, extent.width - 1) {
-      invariant every done: Cell {
-        if extent.surrounds(done) and (done.y < y or (done.y == y and done.x < x)) {
-          keeps_out(closed[extent.index(done)], outline, done)
+      invariant every other: Cell {
+        if extent.surrounds(other) {
+          (links, earlier) = (closed[extent.index(other)], (old closed)[extent.index(other)])
+          if other.y < y or (other.y == y and other.x < x) {
+            adds_outline(links, earlier, outline, other)
+          } else {
+            links == earlier
+          }
         }
       }
 
@@ -105,7 +128,7 @@ fn cells_near(outline: [Position]) -> (Cell, Cell) {
     if 0 < cell.x < geometry.max_side - 1
         and 0 < cell.y < geometry.max_side - 1
         and not (result.0.x <= cell.x <= result.1.x and result.0.y <= cell.y <= result.1.y) {
-      keeps_out(0, outline, cell)
+      adds_outline(0, 0, outline, cell)
     }
   }
 
@@ -129,16 +152,14 @@ fn cells_near(outline: [Position]) -> (Cell, Cell) {
 
 fn links_closed_by(outline: [Position], cell: Cell) -> u8 {
   require 0 < cell.x < geometry.max_side - 1, 0 < cell.y < geometry.max_side - 1
-  claim keeps_out(result, outline, cell)
+  claim adds_outline(result, 0, outline, cell)
 
   if encloses(outline, cell.center()) { return all_closed }
 
   var closed: u8 = 0
   for done, direction in Direction.all {
     invariant every earlier: Direction {
-      if Int(earlier) < done and touches(outline, link(cell, earlier)) {
-        (closed & earlier.bit()) != 0
-      }
+      is_closed(closed, earlier) == (Int(earlier) < done and touches(outline, link(cell, earlier)))
     }
 
     if blocks(outline, link(cell, direction)) { closed |= direction.bit() }
