@@ -1,6 +1,6 @@
 // One layout, as the grid sees it.
 
-import ./geometry { Cell, Outline, Position, Segment, blocks, encloses, units_per_cell }
+import ./geometry { Cell, Outline, Position, Segment, blocks, encloses, touches, units_per_cell }
 import ./grid { Grid }
 import ./hedges
 import ./site { Layout, Problem, Spot }
@@ -31,10 +31,34 @@ pub fn Street.new(layout: Layout, spots: [Spot], grid: Grid) -> Street fails Pro
     }
   }
 
+  // No building stands between a spot and the cell where it's measured, or on that cell.
+  claim if succeeds {
+    every i, spot in spots {
+      if result.probes[i] is some(cell) {
+        not result.walls.is_solid(cell) and every building in layout.buildings {
+          not touches(grid.outline(building), Segment {
+            from: grid.position(spot.at),
+            to: cell.center(),
+          })
+        }
+      }
+    }
+  }
+
   outlines = layout.buildings.map(building => grid.outline(building))
   walls = Walls.new(grid.extent, outlines)
+  prove outlines.size == layout.buildings.size
+  prove every i, building in layout.buildings { outlines[i] == grid.outline(building) }
   var probes = List<Cell?>()
   for index, spot in spots {
+    invariant probes.size == index and every i, probe in probes {
+      if probe is some(cell) {
+        not walls.is_solid(cell) and every outline in outlines {
+          not touches(outline, Segment { from: grid.position(spots[i].at), to: cell.center() })
+        }
+      }
+    }
+
     at = grid.position(spot.at)
     if outlines.any(outline => encloses(outline, at)) {
       probes.push(none)
@@ -49,6 +73,10 @@ pub fn Street.new(layout: Layout, spots: [Spot], grid: Grid) -> Street fails Pro
 // The nearest cell may be inside a building or behind a thin one, where a gusty seat would be
 // measured as calm. So this looks for one that's in plain sight.
 fn nearest_open_cell(at: Position, outlines: [Outline], walls: Walls) -> Cell? {
+  claim if result is some(cell) {
+    not walls.is_solid(cell) and is_in_sight(at, cell.center(), outlines)
+  }
+
   (x, y) = (at.x / units_per_cell, at.y / units_per_cell)
   List
     .filled_by(9, i => Cell { x: x - 1 + i % 3, y: y - 1 + i / 3 })
@@ -57,5 +85,7 @@ fn nearest_open_cell(at: Position, outlines: [Outline], walls: Walls) -> Cell? {
 }
 
 fn is_in_sight(from: Position, to: Position, outlines: [Outline]) -> Bool {
+  claim result == every outline in outlines { not touches(outline, Segment { from, to }) }
+
   not outlines.any(outline => blocks(outline, Segment { from, to }))
 }

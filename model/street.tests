@@ -46,3 +46,11 @@ test "a layout is the same whatever order it's listed and drawn in" (sketches: s
   grid = Grid.new(Site { ..kiosk_site(), existing: layout }, Settings { margin: 0.0 })
   expect Street.new(backward, [], grid) == Street.new(layout, [], grid)
 }
+
+test "it's the nearest cell that the seat can see, whichever way that is" {
+  // A post stands on the center of the seat's own cell, at (3, 3).
+  post = rectangle(2.9, 2.9, 3.1, 3.1)
+  (x, y, expected) =
+    each((3.5, 3.2, (5, 3)), (3.2, 3.5, (3, 5)), (2.5, 2.8, (1, 3)), (2.8, 2.5, (3, 1)))
+  expect measured_at(seat(x, y), [post]) == expected
+}
