@@ -40,6 +40,7 @@ pub type Study {
   claim if @state is :running(current) {
     current.schedule == @setup.schedule
       and current.unstable is none
+      and current.steps < current.schedule.total_steps()
       and @measured.size < @winds.size
   }
   claim if @state is :running(current) {
@@ -117,6 +118,11 @@ export fn Study.progress(self) -> F64 {
   (F64(@measured.size) + F64(steps) / F64(@setup.schedule.total_steps())) / F64(@winds.size)
 }
 
+spec fn Study.steps_taken(self) -> Int {
+  in_this_wind = if @state is :running(current) { current.steps } else { 0 }
+  @measured.size * @setup.schedule.total_steps() + in_this_wind
+}
+
 // Takes up to so many steps in both layouts. The results don't depend on how the steps are divided
 // among calls. A study that's finished or unstable stays as it is.
 export fn Study.advance(edit self, steps: Int) -> Status {
@@ -124,8 +130,11 @@ export fn Study.advance(edit self, steps: Int) -> Status {
   claim (result is :unstable(_)) == (old @state is :unstable(_) or Air.step returned false)
   claim if old @state is not :running(_) { identical(self, old self) }
   claim identical(@setup, old @setup) and identical(@winds, old @winds)
+  claim if result is :running { @steps_taken() == (old self).steps_taken() + max(steps, 0) }
 
-  for _ in 0..steps {
+  for done in 0..steps {
+    invariant if @state is :running(_) { @steps_taken() == (old self).steps_taken() + done }
+
     if @state is not :running(_) { break }
     @step()
   }
@@ -134,6 +143,18 @@ export fn Study.advance(edit self, steps: Int) -> Status {
 }
 
 fn Study.step(edit self) {
+  claim if @state is :running(_) { @steps_taken() == (old self).steps_taken() + 1 }
+
+  // An instability names the wind, the layout and the step in which the air left the limits.
+  claim if old @state is :running(before) {
+    if before.unsound_layout() is some(stage) {
+      @state is :unstable(found)
+        and found == Instability { wind: old @measured.size, stage, step: before.steps + 1 }
+    } else {
+      @state is not :unstable(_)
+    }
+  }
+
   :running(current) = edit @state else return
   current.step()
   wind = @measured.size

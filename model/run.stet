@@ -132,6 +132,13 @@ pub fn Run.new(setup: Setup, wind: Wind) -> Run {
   }
 }
 
+// The layout whose air leaves the model's limits in the next step. The existing one goes first.
+pub spec fn Run.unsound_layout(self) -> Stage? {
+  if not @existing.air.stays_sound() { return :existing }
+  if not @proposed.air.stays_sound() { return :proposed }
+  none
+}
+
 // Takes a step in both layouts, unless the run is over.
 pub fn Run.step(edit self) {
   claim @schedule == old @schedule
@@ -155,6 +162,11 @@ pub fn Run.step(edit self) {
 
   // Instability is never missed, forgotten or made up.
   claim (@unstable is not none) == (old @unstable is not none or Air.step returned false)
+  claim if old @unstable is none and old @steps < @schedule.total_steps() {
+    @unstable == (old self).unsound_layout()
+  }
+
+  claim if @unstable is not none { @steps == old @steps }
 
   if @unstable is not none or @steps == @schedule.total_steps() { return }
 
