@@ -71,9 +71,7 @@ export fn Study.new(site: Site, settings: Settings) -> Study fails Problem {
     result.status() is :running and identical(result.winds, site.winds)
   }
 
-  claim if succeeds {
-    result.setup.is_of(site) and identical(result.setup.settings, settings)
-  }
+  claim if succeeds { result.setup.is_of(site, settings) }
 
   claim if succeeds and identical(site.existing, site.proposed) { result.setup.changes_nothing() }
 

@@ -1,5 +1,5 @@
 import ./model/site { Hedge, Layout, Point }
-import ./model/streets { at, kiosk_site, seat, westerly }
+import ./model/streets { at, kiosk_site, rectangle, seat, westerly }
 
 // The smallest study that the settings allow. test/hosts.sh runs realistic ones.
 const quick = Settings {
@@ -104,4 +104,32 @@ test "each wind of a study gives what it would alone, for its own hours" {
   }
 
   expect year.gusty_hours == hours and hours == 5307.0
+}
+
+// Powers of two scale exactly, so not even the last bit may differ.
+test "a site that's scaled with its cells, and moved by whole ones, has the same wind" {
+  var plain = Study.new(hedged_site(1.0, at(0.0, 0.0)), quick)
+  expect plain.advance(Int.max_value()) == :finished
+  expected = plain.fields(0).proposed
+
+  (scale, origin) = (each(0.25, 4.0), at(-4096.0, 1024.0))
+  var moved = Study.new(hedged_site(scale, origin), Settings { ..quick, cell_size: 2.0 * scale })
+  expect moved.advance(Int.max_value()) == :finished
+  expect moved.report() == plain.report()
+  field = moved.fields(0).proposed
+  expect field.cells == expected.cells and field.cell_size == 2.0 * scale
+  expect field.origin
+    == at(origin.x + expected.origin.x * scale, origin.y + expected.origin.y * scale)
+}
+
+fn hedged_site(scale: F64, origin: Point) -> Site {
+  [a, b, c, d] = [(0.0, 0.0), (4.0, 8.0), (-5.0, 3.0), (3.0, 13.0)].map(
+    ((x, y)) => at(origin.x + x * scale, origin.y + y * scale)
+  ) else panic("there are four")
+  hedge = Hedge { path: [c, d], width: 3.0 * scale, porosity: 0.5 }
+  Site {
+    ..kiosk_site(),
+    proposed: Layout { buildings: [rectangle(a.x, a.y, b.x, b.y)], hedges: [hedge] },
+    spots: [seat(c.x, c.y), seat(d.x, d.y)],
+  }
 }

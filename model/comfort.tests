@@ -40,3 +40,7 @@ test "only a speed above the limit is gusty" {
 
   expect tally == Tally { samples: 5, gusty: 2, excess: 501, peak: 4500 }
 }
+
+test "a speed is rounded to the nearest millimeter a second" {
+  expect [4.0004, 4.0006, 1.001].map(speed => to_speed(speed)) == [4000, 4001, 1001]
+}

@@ -1,4 +1,4 @@
-import ./site { Hedge }
+import ./site { Hedge, Layout }
 import ./streets { at, built, kiosk_site, open_ground, rectangle, seat }
 
 test "the grid covers both layouts and the spots, with a margin and a border" {
@@ -15,6 +15,30 @@ test "a hedge's width is inside the grid" {
   var site = Site { ..kiosk_site(), proposed: open_ground, spots: [] }
   site.existing.hedges.push(Hedge { path: [at(0.0, 0.0)], width: 20.0, porosity: 0.5 })
   expect Grid.new(site, Settings { margin: 0.0 }).extent == Extent { width: 50, height: 50 }
+}
+
+// The open wind is fed in at the border, so it would blow inside a building that reached there.
+test "the last of dozens of buildings or hedges is clear of the border, in either layout" {
+  near = List.filled(36, at(1.0, 1.0))
+  far = at(each(-90.0, 90.0), each(-70.0, 70.0))
+  var layout = Layout {
+    buildings: List.filled(36, Building { outline: near }),
+    hedges: List.filled(36, Hedge { path: near, width: 1.0, porosity: 0.5 }),
+  }
+
+  if each(false, true) {
+    layout.buildings[35].outline.push(far)
+  } else {
+    layout.hedges[35].path.push(far)
+  }
+
+  var site = Site { ..kiosk_site(), existing: layout }
+  if each(false, true) { swap(edit site.existing, edit site.proposed) }
+
+  grid = Grid.new(site, Settings { margin: 0.0 })
+  Position { x, y } = grid.position(far)
+  expect 20 * 1024 <= x <= (grid.extent.width - 20) * 1024
+  expect 20 * 1024 <= y <= (grid.extent.height - 20) * 1024
 }
 
 test "a national grid's large coordinates lose nothing" {

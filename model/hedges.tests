@@ -34,6 +34,11 @@ test "two hedges resist twice as much as one" {
   expect loss_across([hedge, hedge]).is_near(4.0, 1e-5)
 }
 
+test "each of dozens of hedges resists" {
+  hedges = List.filled_by(36, i => north_to_south(F64(i) - 18.0, 1.0, 0.5))
+  expect loss_across(hedges).is_near(72.0, 1e-4)
+}
+
 test "extra points along a hedge don't thicken it" {
   plain = north_to_south(0.3, 1.0, 0.5)
   jointed = Hedge { ..plain, path: [at(0.3, -10.0), at(0.3, 1.0), at(0.3, 1.0), at(0.3, 10.0)] }

@@ -74,9 +74,14 @@ pub data Setup {
   schedule: Schedule,
 }
 
-// Each street was made from the whole of its own layout.
-pub spec fn Setup.is_of(self, site: Site) -> Bool {
+// The grid and the schedule are the ones that the caller asked for, and each street was made from
+// the whole of its own layout.
+pub spec fn Setup.is_of(self, site: Site, settings: Settings) -> Bool {
   identical(@spots, site.spots)
+    and identical(@settings, settings)
+    and Grid.new(site, settings) returns shared_grid
+    and identical(@grid, shared_grid)
+    and @schedule == Schedule.new(settings, @grid.extent)
     and Street.new(site.existing, site.spots, @grid) returns existing
     and identical(@existing, existing)
     and Street.new(site.proposed, site.spots, @grid) returns proposed
@@ -87,7 +92,7 @@ pub spec fn Setup.changes_nothing(self) -> Bool { identical(@existing, @proposed
 
 pub fn Setup.new(site: Site, settings: Settings) -> Setup fails Problem {
   claim if succeeds { result.schedule.samples == settings.samples }
-  claim if succeeds { result.is_of(site) and identical(result.settings, settings) }
+  claim if succeeds { result.is_of(site, settings) }
 
   settings.check()
   site.check()

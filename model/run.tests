@@ -42,6 +42,20 @@ test "the wind comes from the direction that it's named for" {
   expect (wind.east * 1000.0).round() == F32(east) and (wind.north * 1000.0).round() == F32(north)
 }
 
+test "the wind swings in as it rises, and is steady from a quarter of the way through the warmup" {
+  var run = short_run(kiosk_site(), 80)
+  run.take_steps(9)
+  Velocity { east, north } = run.open_wind()
+  expect F64(east).hypot(F64(north)).is_near(0.05, 1e-6)
+  expect F64(north).atan2(F64(east)).to_degrees().is_near(-15.0, 1e-3)
+
+  run.take_steps(10)
+  steady = run.open_wind()
+  expect steady.east == 0.1 and steady.north.abs() < 1e-9
+  run.take_steps(70)
+  expect run.open_wind() == steady
+}
+
 test "a run that becomes unstable says which layout did, stops, and has no outcome" {
   stage = each(Stage.all)
   var site = kiosk_site()
