@@ -104,7 +104,6 @@ pub fn Air.step(edit self, open_wind: Velocity) -> Bool {
       }
     }
 
-    invariant is_row_stable.size == height
     invariant every done in 0..height {
       is_row_stable[done]
         == (not 0 < done < min(y, height - 1)
@@ -236,23 +235,7 @@ inline fn store(block: [[F32; lanes]; planes], width: Side, first: Int, edit out
       }
     }
 
-    for k in 0..lanes {
-      invariant every p in 0..planes {
-        every x in 0..width {
-          identical(
-            out[p * width + x],
-            if (p < plane and first <= x < first + lanes)
-                or (p == plane and first <= x < first + k) {
-              block[p][x - first]
-            } else {
-              (old out)[p * width + x]
-            },
-          )
-        }
-      }
-
-      out[plane * width + first + k] = block[plane][k]
-    }
+    for k in 0..lanes { out[plane * width + first + k] = block[plane][k] }
   }
 }
 

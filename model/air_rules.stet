@@ -139,6 +139,4 @@ pub proof fn nothing_gets_in(
       identical(calm.coming_from(cell, side), stormy.coming_from(cell, side))
     }
   }
-
-  prove every cell in yard { identical(calm.arrivals(cell), stormy.arrivals(cell)) }
 }

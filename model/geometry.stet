@@ -67,16 +67,13 @@ pub proof fn no_crossing_is_missed(
   require wall.point_along(along_wall, whole) == path.point_along(along_path, whole)
   claim wall.meets(path)
 
-  prove wall.side_of(path.from) * (whole - along_path) + wall.side_of(path.to) * along_path == 0
-  prove path.side_of(wall.from) * (whole - along_wall) + path.side_of(wall.to) * along_wall == 0
-
+  // The shared point is in line with each segment, so the other's ends aren't both on one side.
   signs_differ(wall.side_of(path.from), wall.side_of(path.to), along_path, whole)
   signs_differ(path.side_of(wall.from), path.side_of(wall.to), along_wall, whole)
 
+  // It's also in the box around each, so those overlap.
   spec shared = wall.point_along(along_wall, whole)
-  prove min(wall.from.x, wall.to.x) * whole <= shared.0 <= max(wall.from.x, wall.to.x) * whole
   prove min(path.from.x, path.to.x) * whole <= shared.0 <= max(path.from.x, path.to.x) * whole
-  prove min(wall.from.y, wall.to.y) * whole <= shared.1 <= max(wall.from.y, wall.to.y) * whole
   prove min(path.from.y, path.to.y) * whole <= shared.1 <= max(path.from.y, path.to.y) * whole
 }
 
@@ -137,14 +134,6 @@ pub fn encloses(outline: [Position], point: Position) -> Bool {
 
     invariant if is_inside {
       any other in outline { other.x >= point.x }
-    }
-
-    invariant if is_inside {
-      any other in outline { other.y <= point.y }
-    }
-
-    invariant if is_inside {
-      any other in outline { other.y >= point.y }
     }
 
     wall = edge(outline, corner)

@@ -116,11 +116,6 @@ fn rate(runs: [Measured], spot: Size, samples: SampleCount) -> SpotRating {
     excess: runs[i].hours * (after[i].excess - before[i].excess),
   })
 
-  prove every i, each_run in runs {
-    changes[i].gusty == each_run.added_gusty(spot)
-      and changes[i].excess == each_run.added_excess(spot)
-  }
-
   proof changes_add_up(changes, runs, spot)
   change = Change {
     gusty: changes.sum(part => part.gusty),

@@ -74,11 +74,7 @@ pub fn Walls.new(extent: Extent, outlines: [Outline]) -> Walls {
   claim every outline in outlines { result.seals(outline) }
 
   var closed = List.filled(extent.cell_count(), u8(0))
-  for done, outline in outlines {
-    invariant are_links_of(closed, extent, outlines[..done])
-
-    seal(edit closed, extent, outline)
-  }
+  for outline in outlines { seal(edit closed, extent, outline) }
 
   Walls { extent, closed }
 }
