@@ -62,24 +62,48 @@ million cells takes about an hour for each, and 600 MB, plus 130 MB for each win
 
 ## What's proved
 
-- Once a building is placed on the grid, every link between neighboring cells that touches its
-  outline is closed, however thin it is. The test for touching, that other links stay open, and that
-  no air crosses a closed link are only tested.
-- No sample is counted during the warmup, and every count in a report, in both layouts, is of
-  exactly the number of samples that was asked for.
-- A study is unstable exactly if one of its steps reported that the air left the model's limits. It
-  then stays so, and gives no report. A study that finishes is never refused its report. That a
-  step notices a bad cell is only tested.
-- The ranking has each spot whose reported change is for the worse exactly once, worst first, and
-  no other. Adding up that change from the counts is only tested.
+These hold for every site and every size of grid, in the calls that return.
+
+- **Buildings.** Each of the caller's buildings closes every link between neighboring cells that
+  touches its outline, however thin it is, and every link of a cell whose center it covers. It
+  closes no others. The test for touching never misses a crossing. Each layout's air is stepped
+  among its own walls, in every wind. Converting meters to the grid, and telling inside from
+  outside, are only tested.
+- **A step.** A cell's next air depends on no air but its own and what arrives by its open links, so
+  nothing that the air does outside a sealed yard reaches the air inside. That a building's air
+  starts still, and that the open wind is fed in only at the border, clear of every building, are
+  only tested.
+- **Instability.** A study becomes unstable in exactly the first step in which the air that arrives
+  at some cell is too fast, too dense, too thin or not a number, and it names that wind, layout and
+  step. It then stays so, and gives no report. A study that finishes is never refused its report.
+  The formulas for a cell's speed and density are only tested.
+- **Samples.** None is taken during the warmup. Every count and every flow field, in both layouts,
+  is of exactly the number that was asked for, and they're taken together, from the same air.
+  Working out the warmup's length, and converting speeds to millimeters a second, are only tested.
+- **Spots.** A spot goes without a rating only where a building stands on it. Otherwise it's
+  measured against its own limit, in an open cell, with no building in between. That this is the
+  nearest such cell is only tested.
+- **Winds.** Each wind's counts and fields come from a whole run that was given its direction and
+  speed, and it counts for its own hours. Turning those into the open wind, as it rises, is only
+  tested.
+- **The report.** A spot's gusty hours, peak speed, change and worst wind all follow from those
+  counts and hours. The ranking has each spot that worsens exactly once, worst first, with ties in
+  the site's order, and no other. So a seat that's no worse in any wind is never ranked, and one
+  that's worse in a wind that blows, and better in none, always is.
+- **No change.** If the two layouts are identical, no spot is ranked. That the order and direction
+  in which buildings and hedges are drawn make no difference is only tested.
+
+The claims on the exports are in [wind.stet](wind.stet). [model/air_rules.stet](model/air_rules.stet)
+and [model/rating_rules.stet](model/rating_rules.stet) say what a step and a report have to be.
 
 ## What's only tested
 
-The airflow itself is compared with a plain textbook version, one step at a time. Whole studies are
-run from C, to check open ground, a funnel, a hedge against Taylor's theory of screens, a sealed
-yard, and that the results don't depend on threads or on how the steps are divided. Checking the
-input, placing it on the grid and the flow fields are tested too. Nothing has been compared with a
-wind tunnel or a real street.
+How a cell mixes its air is compared with a plain textbook version, one step at a time. Whole
+studies are run from C, to check open ground, a funnel, a hedge against Taylor's theory of screens,
+a sealed yard, 48 houses, and that the results don't depend on threads or on how the steps are
+divided. Checking the input, laying out the grid, the hedges' drag and where a field lies on the map
+are tested too. No test fixes the value of the viscosity, and nothing has been compared with a wind
+tunnel or a real street.
 
 Indexes and sums are checked as the library runs. If one fails, or memory runs out, the process
 stops, unless the call is inside `wind_TRY` (see dist/c/wind_rt.h).

@@ -55,6 +55,7 @@ pub type Study {
       and each_run.outcome() == @measured[i].outcome
       and identical(each_run.fields(), @flows[i])
   }
+  // Layouts that are the same stay the same, however chaotic their wakes are.
   claim if @setup.changes_nothing() and @state is :running(current) { current.is_mirrored() }
   claim if @setup.changes_nothing() {
     every each_run in @measured { each_run.outcome.existing == each_run.outcome.proposed }
@@ -72,11 +73,9 @@ export fn Study.new(site: Site, settings: Settings) -> Study fails Problem {
   }
 
   claim if succeeds { result.setup.is_of(site, settings) }
-
   claim if succeeds and identical(site.existing, site.proposed) { result.setup.changes_nothing() }
 
-  // Every one of the caller's buildings is sealed, in the walls that its layout's air is stepped
-  // in.
+  // Every one of the caller's buildings is sealed, in its own layout's walls.
   claim if succeeds {
     every building in site.existing.buildings {
       result.setup.existing.walls.seals(result.setup.grid.outline(building))
