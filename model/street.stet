@@ -4,7 +4,7 @@ import ./geometry { Cell, Outline, Position, Segment, blocks, encloses, touches,
 import ./grid { Grid }
 import ./hedges
 import ./site { Layout, Problem, Spot }
-import ./walls { Walls }
+import ./walls { Direction, Walls, is_closed, is_in_the_way }
 
 pub data Street {
   walls: Walls,
@@ -20,6 +20,18 @@ pub fn Street.new(layout: Layout, spots: [Spot], grid: Grid) -> Street fails Pro
 
   claim if succeeds {
     every building in layout.buildings { result.walls.seals(grid.outline(building)) }
+  }
+
+  // Only the caller's buildings close a link.
+  claim if succeeds {
+    every cell: Cell {
+      every way: Direction {
+        if grid.extent.surrounds(cell)
+            and is_closed(result.walls.closed[grid.extent.index(cell)], way) {
+          any building in layout.buildings { is_in_the_way(grid.outline(building), cell, way) }
+        }
+      }
+    }
   }
 
   claim if succeeds { identical(result.drag, hedges.drag_of(layout.hedges, grid)) }

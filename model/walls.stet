@@ -38,10 +38,10 @@ pub type Walls {
   pub readonly closed: List<u8>,
 } where closed.size == extent.cell_count()
 
-spec fn is_closed(links: u8, direction: Direction) -> Bool { (links & direction.bit()) != 0 }
+pub spec fn is_closed(links: u8, direction: Direction) -> Bool { (links & direction.bit()) != 0 }
 
 // A building stands on the cell's center, or its outline touches this link.
-spec fn is_in_the_way(outline: [Position], cell: Cell, direction: Direction) -> Bool {
+pub spec fn is_in_the_way(outline: [Position], cell: Cell, direction: Direction) -> Bool {
   encloses(outline, cell.center()) or touches(outline, link(cell, direction))
 }
 
