@@ -1,5 +1,5 @@
-import ./model/site { Hedge, Layout, Point }
-import ./model/streets { at, kiosk_site, rectangle, seat, westerly }
+import ./model/site { Hedge, Layout, Point, Spot }
+import ./model/streets { at, kiosk_site, open_ground, rectangle, seat, westerly }
 
 // The smallest study that the settings allow. test/hosts.sh runs realistic ones.
 const quick = Settings {
@@ -60,6 +60,14 @@ test "an unstable study says so, stays so, and gives no rating" {
   expect study.advance(1000) == :unstable(instability) and 0.0 < study.progress() < 0.5
   expect study.report() fails NoResult.unstable(instability)
   expect study.fields(0) fails NoResult.unstable(instability)
+}
+
+test "a steady wind over open ground has no gusts, even at a high lattice speed" {
+  spots = [at(0.0, 0.0), at(40.0, 40.0)].map(place => Spot { at: place, comfort_limit: 5.05 })
+  site = Site { ..kiosk_site(), proposed: open_ground, spots }
+  var study = Study.new(site, Settings { margin: 0.3, lattice_speed: 0.2, sampling_crossings: 1.0 })
+  expect study.advance(Int.max_value()) == :finished
+  expect study.report().spots.map(spot => spot.existing?.gusty_hours) == [0.0, 0.0]
 }
 
 test "a site or a setting that's wrong is refused, and can be described" {

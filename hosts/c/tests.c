@@ -99,6 +99,29 @@ static void a_funnel_is_ranked_and_a_shelter_is_not(void) {
   wind_drop_Report(&report);
 }
 
+// The air speeds up threefold, but nothing upstream sheds a wake, so it has no gusts.
+static void the_wind_down_a_smooth_funnel_is_steady(void) {
+  wind_Point north[] = {{0, 100}, {100, 25}, {300, 25}, {300, 100}};
+  wind_Point south[] = {{0, -100}, {100, -25}, {300, -25}, {300, -100}};
+  wind_Building sides[] = {{LIST(north)}, {LIST(south)}};
+  wind_Settings settings = wind_default_settings();
+  settings.margin = 0;
+  settings.warmup_crossings = 4;
+  settings.sampling_crossings = 1;
+  wind_Study study = begin(&(wind_Site){.proposed.buildings = LIST(sides), .winds = LIST(westerly)}, settings);
+  EXPECT(wind_Study_advance(&study, INT64_MAX).kind == wind_Status_finished);
+
+  wind_Fields fields = fields_of(&study, 0);
+  for (int y = -15; y <= 15; y += 2) {
+    for (int x = 111; x < 280; x += 2) {
+      wind_FlowCell cell = flow_at(&fields.proposed, x, y);
+      EXPECT(cell.east > 12 && cell.peak_speed < 1.01 * hypot(cell.east, cell.north));
+    }
+  }
+  wind_drop_Fields(&fields);
+  wind_drop_Study(&study);
+}
+
 static void a_denser_hedge_gives_more_shelter(void) {
   wind_Point path[] = {{0, -20}, {0, 20}};
   wind_Hedge sparse[] = {{LIST(path), 1, 0.6}}, dense[] = {{LIST(path), 1, 0.3}};
@@ -261,6 +284,7 @@ static void the_largest_grids_run(void) {
 int main(void) {
   open_ground_has_the_open_wind();
   a_funnel_is_ranked_and_a_shelter_is_not();
+  the_wind_down_a_smooth_funnel_is_steady();
   a_denser_hedge_gives_more_shelter();
   no_wind_gets_through_a_wall_one_centimeter_thick();
   no_wind_gets_into_any_of_dozens_of_buildings();
