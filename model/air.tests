@@ -111,6 +111,46 @@ test "over open ground, the air settles to the open wind" {
   expect east.is_near(breeze.east, 0.001) and north.is_near(breeze.north, 0.001)
 }
 
+// In thousandths of a cell a step. A funnel's air can be many times as fast as the open wind.
+type AirSpeed = Int where 0 <= it <= 333
+type Degrees = Int where 0 <= it < 360
+
+// The sum of the squares of how far each cell's velocity is from the wind's.
+fn Air.ripple(self, wind: Velocity) -> F64 {
+  var total = 0.0
+  for y in 1..@walls.extent.height - 1 {
+    for x in 1..@walls.extent.width - 1 {
+      Velocity { east, north } = @velocity(Cell { x, y })
+      total += F64(east - wind.east).powi(2) + F64(north - wind.north).powi(2)
+    }
+  }
+
+  total
+}
+
+// One that grew would be counted as gusts, without ever reaching the limits.
+test "ripples die away in any steady wind" (speed: AirSpeed, toward: Degrees, seed: u32) {
+  angle = F64(toward).to_radians()
+  (u, v) = (F64(speed) / 1000.0 * angle.cos(), F64(speed) / 1000.0 * angle.sin())
+  wind = Velocity { east: F32(u), north: F32(v) }
+
+  // These are the viscosities of the lowest, the default and the highest lattice speed.
+  (extent, viscosity) = (Extent { width: 34, height: 34 }, each(0.0002, 0.0008, 0.006))
+  var air = Air.new(Walls.new(extent, []), List.filled(34 * 34, F32(0)), 3, viscosity)
+  var rng = random.new(seed)
+  for i, edit amount in air.amounts {
+    plane = i / 34 % 9
+    amount = F32(equilibrium(plane, 1.0, u, v) - weight(plane) + 1e-4 * (rng.float() - 0.5))
+  }
+
+  first = air.ripple(wind)
+  for _ in 0..6 {
+    for _ in 0..25 { expect air.step(wind) }
+
+    expect air.ripple(wind) < first
+  }
+}
+
 test "no air ever moves inside a building" (sketches: Sketches) {
   outlines = sketches.map(sketch => outline_of(sketch))
   var air = air_around(outlines)
