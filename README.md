@@ -17,14 +17,15 @@ to choose what to study properly, and don't quote the hours as a forecast.
 The demo puts a block of flats on a car park, draws the gusts before and after, and prints:
 
     Gusty hours a year existing proposed
-    Bus stop                  0     4637
-    Cafe tables            4968      756
-    Garden bench              0        0
+    Bus stop                  0     4700
+    Cafe tables            5077      754
+    Garden bench              0       92
     Shop doors                0        0
-    Car park bench         2972  indoors
+    Car park bench         2943  indoors
 
     Worth a fuller study:
     1. Bus stop, mostly in wind from 270 degrees
+    2. Garden bench, mostly in wind from 225 degrees
 
 ## Call it
 
@@ -98,10 +99,11 @@ and [model/rating_rules.stet](model/rating_rules.stet) say what a step and a rep
 
 ## What's only tested
 
-How a cell mixes its air is compared with a plain textbook version, one step at a time. Whole
-studies are run from C, to check open ground, a funnel, a hedge against Taylor's theory of screens,
-a sealed yard, 48 houses, and that the results don't depend on threads or on how the steps are
-divided. Checking the input, laying out the grid, the hedges' drag and where a field lies on the map
+How a cell mixes its air is compared with a plain textbook version, one step at a time. Ripples die
+away in generated winds of up to a third of a cell a step, so the mixing makes no gusts of its own.
+Whole studies are run from C, to check open ground, funnels, a hedge against Taylor's theory of
+screens, a sealed yard, 48 houses, and that the results don't depend on threads or on how the steps
+are divided. Checking the input, laying out the grid, the hedges' drag and where a field lies on the map
 are tested too. No test fixes the value of the viscosity, and nothing has been compared with a wind
 tunnel or a real street.
 

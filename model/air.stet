@@ -1,8 +1,8 @@
 // Streams and mixes the air of one layout, on the nine-direction lattice (D2Q9).
 //
-// The equilibrium is the incompressible one, collisions are regularized, and eddies that are
-// smaller than a cell are left to a Smagorinsky viscosity. Lengths are in cells and times are in
-// steps.
+// The equilibrium is the incompressible one, collisions are recursively regularized, and eddies
+// that are smaller than a cell are left to a Smagorinsky viscosity. Lengths are in cells and times
+// are in steps.
 
 part air_rules
 
@@ -320,26 +320,32 @@ inline fn Moments.faded(self, fade: F32, open_wind: Velocity) -> Moments {
   }
 }
 
+// The higher moments, `xxy` to `xxyy`, carry the stress along with the wind. Without them, ripples
+// grow by themselves in any air that's faster than about 0.06, and would be counted as gusts.
 inline fn Moments.amounts(self) -> [F32; planes] {
   Velocity { east, north } = @velocity
   xx = east * east + @stretch
   yy = north * north - @stretch
-  xy = (east * north + @shear) * 0.25
+  xy = east * north + @shear
+  xxy = north * xx + 2.0 * east * @shear
+  xyy = east * yy + 2.0 * north * @shear
+  xxyy = north * xxy + east * (2.0 * north * @shear - east * @stretch)
 
-  along_x = (@density + 3.0 * xx - 1.5 * yy) * (1.0 / 9.0)
-  along_y = (@density + 3.0 * yy - 1.5 * xx) * (1.0 / 9.0)
-  diagonal = (@density + 3.0 * (xx + yy)) * (1.0 / 36.0)
-  (to_east, to_north) = (east * (1.0 / 3.0), north * (1.0 / 3.0))
-  (to_north_east, to_north_west) = ((north + east) * (1.0 / 12.0), (north - east) * (1.0 / 12.0))
+  along_x = (@density + 3.0 * xx - 1.5 * yy) * (1.0 / 9.0) - 0.5 * xxyy
+  along_y = (@density + 3.0 * yy - 1.5 * xx) * (1.0 / 9.0) - 0.5 * xxyy
+  diagonal = (@density + 3.0 * (xx + yy)) * (1.0 / 36.0) + 0.25 * xxyy
+  (to_east, to_north) = (east * (1.0 / 3.0) - 0.5 * xyy, north * (1.0 / 3.0) - 0.5 * xxy)
+  to_north_east = (north + east) * (1.0 / 12.0) + 0.25 * (xxy + xyy)
+  to_north_west = (north - east) * (1.0 / 12.0) + 0.25 * (xxy - xyy)
   [
     along_x + to_east,
     along_y + to_north,
-    diagonal + xy + to_north_east,
-    diagonal - xy + to_north_west,
+    diagonal + 0.25 * xy + to_north_east,
+    diagonal - 0.25 * xy + to_north_west,
     along_x - to_east,
     along_y - to_north,
-    diagonal + xy - to_north_east,
-    diagonal - xy - to_north_west,
-    (@density - 1.5 * (xx + yy)) * (4.0 / 9.0),
+    diagonal + 0.25 * xy - to_north_east,
+    diagonal - 0.25 * xy - to_north_west,
+    (@density - 1.5 * (xx + yy)) * (4.0 / 9.0) + xxyy,
   ]
 }

@@ -34,6 +34,14 @@ fn weight(i: Int) -> F64 {
 fn equilibrium(i: Int, density: F64, u: F64, v: F64) -> F64 {
   along = way(i).0 * u + way(i).1 * v
   weight(i) * (density + 3.0 * along + 4.5 * along * along - 1.5 * (u * u + v * v))
+    + higher_terms(i, u * u * v, u * v * v, u * u * v * v)
+}
+
+// The Hermite terms of the third and fourth orders.
+fn higher_terms(i: Int, xxy: F64, xyy: F64, xxyy: F64) -> F64 {
+  (cx, cy) = way(i)
+  (hx, hy) = (cx * cx - 1.0 / 3.0, cy * cy - 1.0 / 3.0)
+  weight(i) * (13.5 * (hx * cy * xxy + cx * hy * xyy) + 20.25 * hx * hy * xxyy)
 }
 
 fn plain_step(air: Air, x: Int, y: Int) -> List<F64> {
@@ -66,15 +74,16 @@ fn plain_step(air: Air, x: Int, y: Int) -> List<F64> {
   time = (0.506 + (0.506 * 0.506 + 18.0 * 0.17 * 0.17 * stress).sqrt()) / 2.0
   slowing = 1.0 + F64(air.drag[y * width + x]) * u.hypot(v)
   fade = [1.0, 1.0, 0.125].get(min(min(x, width - 1 - x), min(y, height - 1 - y))) else 0.0
+  density = (1.0 - fade) * density + fade
+  u = (1.0 - fade) * u / slowing + fade * F64(breeze.east)
+  v = (1.0 - fade) * v / slowing + fade * F64(breeze.north)
+  (xxy, xyy) = (v * xx + 2.0 * u * xy, u * yy + 2.0 * v * xy)
+  xxyy = v * v * xx + u * u * yy + 4.0 * u * v * xy
   List.filled_by(9, i => {
     (cx, cy) = way(i)
     extra = 4.5 * weight(i) * (cx * cx * xx + cy * cy * yy + 2.0 * cx * cy * xy)
-    (1.0 - fade) * (1.0 - 1.0 / time) * extra + equilibrium(
-      i,
-      (1.0 - fade) * density + fade,
-      (1.0 - fade) * u / slowing + fade * F64(breeze.east),
-      (1.0 - fade) * v / slowing + fade * F64(breeze.north),
-    )
+      + higher_terms(i, xxy, xyy, xxyy)
+    (1.0 - fade) * (1.0 - 1.0 / time) * extra + equilibrium(i, density, u, v)
   })
 }
 
