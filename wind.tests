@@ -1,5 +1,5 @@
 import ./model/site { Hedge, Layout, Point, Spot }
-import ./model/streets { at, kiosk_site, open_ground, rectangle, seat, westerly }
+import ./model/streets { at, kiosk_site, open_ground, passage_site, rectangle, seat, westerly }
 
 // The smallest study that the settings allow. test/hosts.sh runs realistic ones.
 const quick = Settings {
@@ -68,6 +68,11 @@ test "a steady wind over open ground has no gusts, even at a high lattice speed"
   var study = Study.new(site, Settings { margin: 0.3, lattice_speed: 0.2, sampling_crossings: 1.0 })
   expect study.advance(Int.max_value()) == :finished
   expect study.report().spots.map(spot => spot.existing?.gusty_hours) == [0.0, 0.0]
+}
+
+test "a seat in a passage that's too narrow to carry the wind is refused, and not called calm" {
+  site = passage_site(each(1.5, 3.0), each(10.0, 30.0), at(0.3, 0.2))
+  expect Study.new(site, default_settings()) fails :spot_in_narrow_gap(1)
 }
 
 test "a site or a setting that's wrong is refused, and can be described" {

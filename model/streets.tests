@@ -12,6 +12,28 @@ pub fn rectangle(west: F64, south: F64, east: F64, north: F64) -> Building {
   Building { outline: [at(west, south), at(east, south), at(east, north), at(west, north)] }
 }
 
+// Turns a point counterclockwise about the origin, and then moves it by `offset`.
+pub fn turned(point: Point, degrees: F64, offset: Point) -> Point {
+  (sin, cos) = (degrees.to_radians().sin(), degrees.to_radians().cos())
+  at(point.x * cos - point.y * sin + offset.x, point.x * sin + point.y * cos + offset.y)
+}
+
+// Two blocks are proposed, and the wind blows straight down the passage between them. Before it's
+// turned, that runs 30 m from west to east. The first seat is beside a block, and the second is in
+// the middle of the passage.
+pub fn passage_site(width: F64, degrees: F64, middle: Point) -> Site {
+  blocks = [rectangle(-15.0, width / 2.0, 15.0, 12.0), rectangle(-15.0, -12.0, 15.0, -width / 2.0)]
+  beside = turned(at(0.0, 13.0), degrees, middle)
+  Site {
+    existing: open_ground,
+    proposed: built(blocks.map(block => Building {
+      outline: block.outline.map(corner => turned(corner, degrees, middle)),
+    })),
+    spots: [seat(beside.x, beside.y), seat(middle.x, middle.y)],
+    winds: [Wind { ..westerly, from_degrees: 270.0 - degrees }],
+  }
+}
+
 pub fn built(buildings: [Building]) -> Layout { Layout { buildings, hedges: [] } }
 
 // A kiosk is proposed on open ground. There's a seat beside it, one behind it and one under it.
