@@ -75,6 +75,30 @@ test "a seat in a passage that's too narrow to carry the wind is refused, and no
   expect Study.new(site, default_settings()) fails :spot_in_narrow_gap(1)
 }
 
+type Decimeters = Int where 1 <= it <= 120
+type Degrees = Int where 0 <= it <= 270
+
+// The walls slow a passage of a few cells to a crawl, where real air would be at its fastest.
+test "a seat in any passage is either refused or feels the wind that blows down it" (
+  width: Decimeters,
+  degrees: Degrees,
+  east: u8,
+  north: u8,
+) {
+  set_time_limit(120s)
+  middle = at(F64(east) / 128.0, F64(north) / 128.0)
+  site = passage_site(F64(width) / 10.0, F64(degrees), middle)
+  var study = Study.new(site, Settings { ..quick, lattice_speed: 0.08 }) catch problem {
+    // The settings promise that five cells are enough.
+    expect problem == :spot_in_narrow_gap(1) and width <= 100
+    return
+  }
+
+  expect study.advance(Int.max_value()) == :finished
+  comfort = study.report().spots[1].proposed else panic("the seat is outdoors")
+  expect comfort.peak_speed > 0.75 * westerly.speed
+}
+
 test "a site or a setting that's wrong is refused, and can be described" {
   expect Study.new(Site { ..kiosk_site(), winds: [] }, default_settings()) fails :no_winds
   expect Study.new(kiosk_site(), Settings { samples: 0 }) fails :bad_setting(:samples)

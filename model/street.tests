@@ -1,6 +1,6 @@
 import ./shapes
 import ./site { Building, Hedge, Settings, Site }
-import ./streets { built, kiosk_site, rectangle, seat }
+import ./streets { built, kiosk_site, rectangle, seat, turned }
 
 // Returns the center of the cell where a seat is measured, in meters. Cells are 2 m across.
 fn measured_at(spot: Spot, buildings: [Building]) -> (Int, Int)? {
@@ -27,6 +27,20 @@ test "a seat against a wall is measured on its own side" {
 test "a seat in a gap that the grid can't see is refused, and not called calm" {
   alley = [rectangle(0.0, 0.0, 3.5, 12.0), rectangle(4.5, 0.0, 8.0, 12.0)]
   expect measured_at(seat(4.0, 6.0), alley) fails :spot_in_narrow_gap(0)
+}
+
+test "a seat against a wall, or in a square corner, is measured however that's turned" (
+  degrees: u8,
+  east: u8,
+  north: u8,
+) {
+  place = streets.at(F64(east) / 128.0, F64(north) / 128.0)
+  walls = [rectangle(-30.0, -9.0, 30.0, -0.1), rectangle(-9.0, -30.0, -0.1, 30.0)]
+  buildings = walls[..each(1, 2)].map(wall => Building {
+    outline: wall.outline.map(corner => turned(corner, F64(degrees) * 1.5, place)),
+  })
+
+  expect measured_at(seat(place.x, place.y), buildings) is not none
 }
 
 test "a layout is the same whatever order it's listed and drawn in" (sketches: shapes.Sketches) {
