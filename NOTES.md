@@ -5,6 +5,9 @@
   its own speed limit, and a sample above that limit counts as gusty.
 - **Does one unstable wind spoil the whole study?** For now it does. A ranking that quietly left a
   wind out could miss the very direction that funnels.
+- **Should a seat in a narrow passage refuse the whole site?** For now it does, because the grid
+  would call it calm. So on 2 m cells, a seat in a 6 m lane or yard needs a smaller `cell_size`. The
+  alternative is to rate the other spots, and mark that one as unrated.
 
 ## Rules that must always hold
 1. No air passes through a solid building, however thin it is.
@@ -23,6 +26,9 @@
   So a seat on newly opened ground is rated, but has nothing to be worse than.
 - A spot is measured at the nearest open cell that it can see, among its own and the eight around
   it. If there's none, the site is refused.
+- So is a site with a spot that can't see a square of four cells by four, within six cells of its
+  own, in either layout. That refuses a spot well inside a passage of three cells, and none in a
+  plain passage of five. A closed yard needs up to six.
 - Speeds are compared in whole millimeters a second, and one that equals the limit isn't gusty.
 - Spots that tie in the ranking stay in the site's order.
 - A spot whose gusts are rarer but add up to more above its limit counts as worse, and ranks last.

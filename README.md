@@ -51,7 +51,9 @@ the rise in gusty hours, and then by the rise in that excess.
 
 ## Choosing settings
 
-- **`cell_size`**: a passage needs about five cells across it. Halving it takes eight times as long.
+- **`cell_size`**: a passage needs about five cells across it. A seat in a narrower one may be
+  refused, but one at its mouth or beyond it isn't, and reads too calm. Halving the cells takes eight
+  times as long.
 - **`margin`**: the grid's edges squeeze the wind a little. At the default of 1, about 9% more wind
   got through a hedge than at 8. A wider margin is truer and slower.
 - **`sampling_crossings`**: wakes are chaotic, so a small change near the foot of the ranking may be
@@ -83,7 +85,7 @@ These hold for every site and every size of grid, in the calls that return.
   Working out the warmup's length, and converting speeds to millimeters a second, are only tested.
 - **Spots.** A spot goes without a rating only where a building stands on it. Otherwise it's
   measured against its own limit, in an open cell, with no building in between. That this is the
-  nearest such cell is only tested.
+  nearest such cell, and that a seat in a narrow passage is refused, are only tested.
 - **Winds.** Each wind's counts and fields come from a whole run that was given its direction and
   speed, and it counts for its own hours. Turning those into the open wind, as it rises, is only
   tested.

@@ -75,11 +75,23 @@ pub fn Street.new(layout: Layout, spots: [Spot], grid: Grid) -> Street fails Pro
     if outlines.any(outline => encloses(outline, at)) {
       probes.push(none)
     } else {
+      if not has_room(at, outlines) { fail :spot_in_narrow_gap(index) }
       probes.push(nearest_open_cell(at, outlines, walls) else fail :spot_in_narrow_gap(index))
     }
   }
 
   Street { walls, drag: hedges.drag_of(layout.hedges, grid), probes }
+}
+
+// The grid all but stops the wind in a gap of three cells or fewer, where a gusty seat would be
+// measured as calm. So a seat has to see a whole square of four cells by four, within six of its
+// own. One fits in any passage of five cells, and in any square corner, however they're turned.
+fn has_room(at: Position, outlines: [Outline]) -> Bool {
+  (x, y) = (at.x / units_per_cell, at.y / units_per_cell)
+  square(x - 6, y - 6, 10).any(corner => {
+    cells = square(corner.x, corner.y, 4)
+    cells.all(cell => is_in_sight(at, cell.center(), outlines))
+  })
 }
 
 // The nearest cell may be inside a building or behind a thin one, where a gusty seat would be
@@ -90,10 +102,13 @@ fn nearest_open_cell(at: Position, outlines: [Outline], walls: Walls) -> Cell? {
   }
 
   (x, y) = (at.x / units_per_cell, at.y / units_per_cell)
-  List
-    .filled_by(9, i => Cell { x: x - 1 + i % 3, y: y - 1 + i / 3 })
+  square(x - 1, y - 1, 3)
     .filter(cell => not walls.is_solid(cell) and is_in_sight(at, cell.center(), outlines))
     .min_by(cell => (cell.center().x - at.x).pow(2) + (cell.center().y - at.y).pow(2))
+}
+
+fn square(west: Int, south: Int, side: Int) -> List<Cell> {
+  List.filled_by(side * side, i => Cell { x: west + i % side, y: south + i / side })
 }
 
 fn is_in_sight(from: Position, to: Position, outlines: [Outline]) -> Bool {
