@@ -47,7 +47,7 @@ pub fn Street.new(layout: Layout, spots: [Spot], grid: Grid) -> Street fails Pro
   claim if succeeds {
     every i, spot in spots {
       if result.probes[i] is some(cell) {
-        not result.walls.is_solid(cell) and every building in layout.buildings {
+        result.walls.is_open(cell) and every building in layout.buildings {
           not touches(grid.outline(building), Segment {
             from: grid.position(spot.at),
             to: cell.center(),
@@ -65,7 +65,7 @@ pub fn Street.new(layout: Layout, spots: [Spot], grid: Grid) -> Street fails Pro
   for index, spot in spots {
     invariant probes.size == index and every i, probe in probes {
       if probe is some(cell) {
-        not walls.is_solid(cell) and every outline in outlines {
+        walls.is_open(cell) and every outline in outlines {
           not touches(outline, Segment { from: grid.position(spots[i].at), to: cell.center() })
         }
       }
@@ -98,7 +98,7 @@ fn has_room(at: Position, outlines: [Outline]) -> Bool {
 // measured as calm. So this looks for one that's in plain sight.
 fn nearest_open_cell(at: Position, outlines: [Outline], walls: Walls) -> Cell? {
   claim if result is some(cell) {
-    not walls.is_solid(cell) and is_in_sight(at, cell.center(), outlines)
+    walls.is_open(cell) and is_in_sight(at, cell.center(), outlines)
   }
 
   (x, y) = (at.x / units_per_cell, at.y / units_per_cell)

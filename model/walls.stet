@@ -115,8 +115,18 @@ fn seal(edit closed: [u8], extent: Extent, outline: [Position]) {
   }
 }
 
+// Air can reach the cell by at least one link.
+pub spec fn Walls.is_open(self, cell: Cell) -> Bool {
+  @closed.get(@extent.index(cell)) is some(links)
+    and any way: Direction { not is_closed(links, way) }
+}
+
 // A solid cell has no open link, so it never holds any wind.
-pub fn Walls.is_solid(self, cell: Cell) -> Bool { @closed[@extent.index(cell)] == all_closed }
+pub fn Walls.is_solid(self, cell: Cell) -> Bool {
+  claim result == not @is_open(cell)
+
+  @closed[@extent.index(cell)] == all_closed
+}
 
 // Returns two corners of a box that holds every cell whose links could reach the outline.
 fn cells_near(outline: [Position]) -> (Cell, Cell) {
