@@ -8,6 +8,11 @@
 - **Should a seat in a narrow passage refuse the whole site?** For now it does, because the grid
   would call it calm. So on 2 m cells, a seat in a 6 m lane or yard needs a smaller `cell_size`. The
   alternative is to rate the other spots, and mark that one as unrated.
+- **How small a rise is worth ranking?** For now any rise is. The foot of the ranking then depends on
+  the model's viscosity, which nothing calibrates: doubling it takes the demo's second spot off, and
+  halving it adds a third. The alternative is a threshold, such as 100 hours a year.
+- **Should a wind that blows for 0 hours be run?** For now it is. It adds no gusty hours, but it can
+  set a spot's peak speed, or make the study unstable.
 
 ## Rules that must always hold
 1. No air passes through a solid building, however thin it is.
@@ -37,4 +42,6 @@
 - The winds' hours may add up to at most 8,784. Any other hours of the year count as calm.
 - A closed courtyard has no wind at all. An outline that crosses itself is filled by the even-odd
   rule.
+- A post or a bush that's smaller than a cell can shelter as much as one that fills the cell. A post
+  that touches no link between the cells' centers has no effect.
 - A hedge's resistance comes from its porosity, whatever its width. Overlapping hedges add up.

@@ -5,8 +5,9 @@ gustier. It blows each wind through the existing and the proposed layout side by
 lattice Boltzmann model. It returns flow fields, and ranks the spots that worsen.
 
 It's a screening aid. The model has no height, so all air goes around buildings and none goes over
-them or down their faces. That overstates funneling and misses a tower's downdraft. Use the ranking
-to choose what to study properly, and don't quote the hours as a forecast.
+them or down their faces. That overstates funneling and misses a tower's downdraft. Flat wakes also
+carry a long way: in the demo, a 2 m kiosk that's 50 m from the cafe moves its gusty hours by half.
+Use the ranking to choose what to study properly, and don't quote the hours as a forecast.
 
 ## Try it
 
@@ -56,22 +57,24 @@ the rise in gusty hours, and then by the rise in that excess.
   times as long.
 - **`margin`**: the grid's edges squeeze the wind a little. At the default of 1, about 9% more wind
   got through a hedge than at 8. A wider margin is truer and slower.
+- **`warmup_crossings`**: below the default of 2, eddies from the start can be counted as gusts.
 - **`sampling_crossings`**: wakes are chaotic, so a small change near the foot of the ranking may be
   chance. Sample for longer to find out.
 - **`lattice_speed`**: if a study is unstable, lower this and run it again.
 
 On four cores, a site 200 m across takes about 10 seconds for each wind. The default limit of four
-million cells takes about an hour for each, and 600 MB, plus 130 MB for each wind's fields.
+million cells takes about an hour for each, and 800 MB, plus 130 MB for each wind's fields.
 
 ## What's proved
 
-These hold for every site and every size of grid, in the calls that return.
+These hold for every site that's accepted and every size of grid, in the calls that return. Which
+sites are accepted is only tested.
 
 - **Buildings.** Each of the caller's buildings closes every link between neighboring cells that
   touches its outline, however thin it is, and every link of a cell whose center it covers. It
   closes no others. The test for touching never misses a crossing. Each layout's air is stepped
-  among its own walls, in every wind. Converting meters to the grid, and telling inside from
-  outside, are only tested.
+  among its own walls, in every wind. That the test finds no false crossings, where each link lies,
+  converting meters to the grid, and telling inside from outside, are only tested.
 - **A step.** A cell's next air depends on no air but its own and what arrives by its open links, so
   nothing that the air does outside a sealed yard reaches the air inside. That a building's air
   starts still, and that the open wind is fed in only at the border, clear of every building, are
@@ -105,9 +108,9 @@ How a cell mixes its air is compared with a plain textbook version, one step at 
 away in generated winds of up to a third of a cell a step, so the mixing makes no gusts of its own.
 Whole studies are run from C, to check open ground, funnels, a hedge against Taylor's theory of
 screens, a sealed yard, 48 houses, and that the results don't depend on threads or on how the steps
-are divided. Checking the input, laying out the grid, the hedges' drag and where a field lies on the map
-are tested too. No test fixes the value of the viscosity, and nothing has been compared with a wind
-tunnel or a real street.
+are divided. Checking the input, laying out the grid, the hedges' drag and where a field lies on the
+map are tested too. No test fixes the value of the viscosity, and nothing has been compared with a
+wind tunnel or a real street.
 
 Indexes and sums are checked as the library runs. If one fails, or memory runs out, the process
 stops, unless the call is inside `wind_TRY` (see dist/c/wind_rt.h).
