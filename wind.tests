@@ -143,6 +143,23 @@ test "each wind of a study gives what it would alone, for its own hours" {
   expect year.gusty_hours == hours and hours == 5307.0
 }
 
+test "a wind that never blows is run, but doesn't set the year's peak" {
+  gale = Wind { ..westerly, speed: 20.0, hours: 0 }
+  (winds, peak): (List<Wind>, F64) = each(([westerly, gale], 5.0), ([gale], 0.0))
+  spots = [at(0.0, 0.0), at(40.0, 40.0)].map(place => Spot { at: place, comfort_limit: 5.5 })
+  site = Site { existing: open_ground, proposed: open_ground, spots, winds }
+  var study = Study.new(site, Settings { ..quick, warmup_crossings: 2.0 })
+  expect study.advance(Int.max_value()) == :finished
+  expect study.fields(winds.size - 1).existing.cells.all(cell => cell.east.is_near(20.0, 0.1))
+  for spot in study.report().spots {
+    for rated in [spot.existing, spot.proposed] {
+      year = rated else panic("the seat is outdoors")
+      expect year.peak_speed.is_near(peak, 0.02)
+      expect (year.winds[winds.size - 1].peak - 20_000).abs() < 100
+    }
+  }
+}
+
 // Powers of two scale exactly, so not even the last bit may differ.
 test "a site that's scaled with its cells, and moved by whole ones, has the same wind" {
   var plain = Study.new(hedged_site(1.0, at(0.0, 0.0)), quick)
