@@ -47,6 +47,37 @@ test "each wind counts for as long as it blows" {
   expect spots.map(spot => spot.worst_wind) == [1, none] and ranking == [0]
 }
 
+type Gusts = Int where 0 <= it <= 10
+data DrawnWind { hours: u8, before: (Gusts, u16), after: (Gusts, u16) }
+
+fn report_on(winds: [DrawnWind]) -> Report {
+  runs = winds.map(wind => {
+    wind_of(wind.hours, [(tally(wind.before.0, wind.before.1), tally(wind.after.0, wind.after.1))])
+  })
+
+  Report.new(runs, 1, 10)
+}
+
+test "a wind of 0 hours changes nothing in a report but its own counts" (
+  first: DrawnWind,
+  rest: List<DrawnWind>,
+  idle: DrawnWind,
+  place: u8,
+) {
+  var winds = [first] + rest
+  expected = report_on(winds)
+  at = Int(place) % (winds.size + 1)
+  winds.insert(at, DrawnWind { ..idle, hours: 0 })
+
+  var report = report_on(winds)
+  edit spot = report.spots[0]
+  if edit spot.existing is some(year) { year.winds.remove(at) }
+  if edit spot.proposed is some(year) { year.winds.remove(at) }
+  expect spot.worst_wind != at
+  if spot.worst_wind is some(worst) and worst > at { spot.worst_wind = worst - 1 }
+  expect report == expected
+}
+
 test "the worst wind is the one that does the harm, when only the gusts' strength grows" {
   runs = [
     wind_of(5, [(tally(10, 50), tally(10, 40))]),

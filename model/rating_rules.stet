@@ -17,6 +17,10 @@ spec fn Measured.excess(self, stage: Stage, spot: Int) -> Int {
   if @tally(stage, spot) is some(tally) { @hours * tally.excess } else { 0 }
 }
 
+spec fn Measured.peak(self, stage: Stage, spot: Int) -> Int {
+  if @tally(stage, spot) is some(tally) { tally.peak } else { 0 }
+}
+
 spec fn Measured.added_gusty(self, spot: Int) -> Int {
   @gusty(:proposed, spot) - @gusty(:existing, spot)
 }
@@ -45,12 +49,22 @@ spec fn is_year_of(
     year.winds.size == runs.size
       and (every i, each_run in runs { each_run.tally(stage, spot) == year.winds[i] })
       and is_ratio(year.gusty_hours, gusty_total(runs, stage, spot), samples)
-      and any highest in year.winds {
-        is_ratio(year.peak_speed, highest.peak, 1000)
-          and every tally in year.winds { tally.peak <= highest.peak }
-      }
+      and is_peak_of(year.peak_speed, runs, stage, spot)
   } else {
     runs.size == 0 or any each_run in runs { each_run.tally(stage, spot) is none }
+  }
+}
+
+// The year's peak is the fastest sample of the winds that blow, or 0 if none does.
+spec fn is_peak_of(peak_speed: F64, runs: [Measured], stage: Stage, spot: Int) -> Bool {
+  if every each_run in runs { each_run.hours <= 0 } { return is_ratio(peak_speed, 0, 1000) }
+
+  any highest in runs {
+    highest.hours > 0
+      and is_ratio(peak_speed, highest.peak(stage, spot), 1000)
+      and every other in runs {
+        if other.hours > 0 { other.peak(stage, spot) <= highest.peak(stage, spot) }
+      }
   }
 }
 
