@@ -11,8 +11,6 @@
 - **How small a rise is worth ranking?** For now any rise is. The foot of the ranking then depends on
   the model's viscosity, which nothing calibrates: doubling it takes the demo's second spot off, and
   halving it adds a third. The alternative is a threshold, such as 100 hours a year.
-- **Should a wind that blows for 0 hours be run?** For now it is. It adds no gusty hours, but it can
-  set a spot's peak speed, or make the study unstable.
 
 ## Rules that must always hold
 1. No air passes through a solid building, however thin it is.
@@ -40,6 +38,8 @@
 - The open wind is steady once it has risen, so gusts come only from the site's own wakes.
 - A wind's speed only scales its results. The pattern of the flow depends on its direction alone.
 - The winds' hours may add up to at most 8,784. Any other hours of the year count as calm.
+- A spot's yearly peak comes only from winds of more than 0 hours, and is 0 if there are none. A wind
+  of 0 hours is run, keeps its own counts and fields, and can make the study unstable.
 - A closed courtyard has no wind at all. An outline that crosses itself is filled by the even-odd
   rule.
 - A post or a bush that's smaller than a cell can shelter as much as one that fills the cell. A post

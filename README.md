@@ -93,9 +93,10 @@ sites are accepted is only tested.
   speed, and it counts for its own hours. Turning those into the open wind, as it rises, is only
   tested.
 - **The report.** A spot's gusty hours, peak speed, change and worst wind all follow from those
-  counts and hours. The ranking has each spot that worsens exactly once, worst first, with ties in
-  the site's order, and no other. So a seat that's no worse in any wind is never ranked, and one
-  that's worse in a wind that blows, and better in none, always is.
+  counts and hours, and a wind of 0 hours never sets the peak. The ranking has each spot that worsens
+  exactly once, worst first, with ties in the site's order, and no other. So a seat that's no worse
+  in any wind is never ranked, and one that's worse in a wind that blows, and better in none, always
+  is.
 - **No change.** If the two layouts are identical, no spot is ranked. That the order and direction
   in which buildings and hedges are drawn make no difference is only tested.
 

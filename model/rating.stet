@@ -10,7 +10,7 @@ import ./site { Stage }
 pub data Comfort {
   // The hours a year for which the air is over the spot's limit.
   gusty_hours: F64,
-  // The fastest sample in any wind, in meters a second.
+  // The fastest sample in any wind of more than 0 hours, in meters a second, or 0 if there's none.
   peak_speed: F64,
   // What was counted in each wind.
   winds: List<Tally>,
@@ -137,19 +137,27 @@ fn rate(runs: [Measured], spot: Size, samples: SampleCount) -> SpotRating {
 fn comfort_of(runs: [Measured], stage: Stage, spot: Size, samples: SampleCount) -> Comfort? {
   claim is_year_of(result, runs, stage, spot, samples)
 
-  var tallies = List<Tally>(), gusty = 0
+  if runs.is_empty() { return none }
+
+  var tallies = List<Tally>(), gusty = 0, peak = 0
   for done, each_run in runs {
     invariant tallies.size == done
       and every i in 0..done { runs[i].tally(stage, spot) == tallies[i] }
     invariant gusty == gusty_total(runs[..done], stage, spot)
+    invariant every other in runs[..done] {
+      if other.hours > 0 { other.peak(stage, spot) <= peak }
+    }
+
+    invariant (peak == 0 and every other in runs[..done] { other.hours <= 0 })
+      or any other in runs[..done] { other.hours > 0 and other.peak(stage, spot) == peak }
 
     Outcome { existing, proposed } = each_run.outcome
     tally = try if stage is :existing { existing[spot] } else { proposed[spot] }
     tallies.push(tally)
     gusty += each_run.hours * tally.gusty
+    if each_run.hours > 0 { peak = max(peak, tally.peak) }
   }
 
-  peak = try tallies.map(tally => tally.peak).max()
   Comfort { gusty_hours: F64(gusty) / F64(samples), peak_speed: F64(peak) / 1000.0, winds: tallies }
 }
 
