@@ -36,6 +36,7 @@
 - Spots that tie in the ranking stay in the site's order.
 - A spot whose gusts are rarer but add up to more above its limit counts as worse, and ranks last.
 - The open wind is steady once it has risen, so gusts come only from the site's own wakes.
+- The air's viscosity is the open wind's speed times a cell's size, divided by 50.
 - A wind's speed only scales its results. The pattern of the flow depends on its direction alone.
 - The winds' hours may add up to at most 8,784. Any other hours of the year count as calm.
 - A spot's yearly peak comes only from winds of more than 0 hours, and is 0 if there are none. A wind

@@ -110,8 +110,8 @@ away in generated winds of up to a third of a cell a step, so the mixing makes n
 Whole studies are run from C, to check open ground, funnels, a hedge against Taylor's theory of
 screens, a sealed yard, 48 houses, and that the results don't depend on threads or on how the steps
 are divided. Checking the input, laying out the grid, the hedges' drag and where a field lies on the
-map are tested too. No test fixes the value of the viscosity, and nothing has been compared with a
-wind tunnel or a real street.
+map are tested too. Tests fix the value of the viscosity and the demo's ranking, but nothing has been
+compared with a wind tunnel or a real street.
 
 Indexes and sums are checked as the library runs. If one fails, or memory runs out, the process
 stops, unless the call is inside `wind_TRY` (see dist/c/wind_rt.h).

@@ -56,6 +56,17 @@ test "the wind swings in as it rises, and is steady from a quarter of the way th
   expect run.open_wind() == steady
 }
 
+// Every result depends on this, so the 50 is written out and isn't taken from the code.
+test "the air's viscosity is the open wind's speed times a cell's size, divided by 50" {
+  lattice_speed = each(0.01, 0.04, 0.3)
+  run = short_run(kiosk_site(), 4, lattice_speed)
+
+  // The air measures lengths in cells, so a cell's size is 1.
+  for made in [run.existing.air, run.proposed.air] {
+    expect made == Air.new(made.walls, made.drag, grid.border, lattice_speed / 50.0)
+  }
+}
+
 test "a run that becomes unstable says which layout did, stops, and has no outcome" {
   stage = each(Stage.all)
   var site = kiosk_site()

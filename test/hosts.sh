@@ -9,7 +9,8 @@ compile() {
 
 compile demo
 dist/demo dist/demo.ppm > dist/demo.txt
-grep -qx '1. Bus stop, mostly in wind from 270 degrees' dist/demo.txt
+test "$(sed '1,/^Worth a fuller study:$/d' dist/demo.txt)" = '1. Bus stop, mostly in wind from 270 degrees
+2. Garden bench, mostly in wind from 225 degrees'
 grep -q '^Car park bench .* indoors$' dist/demo.txt
 test "$(head -n 1 dist/demo.ppm)" = 'P6 270 132 255'
 
