@@ -1,16 +1,9 @@
 # Notes
 
 ## Open questions
-- **How is a spot judged?** SPEC.md names no comfort standard. For now the caller gives each spot
-  its own speed limit, and a sample above that limit counts as gusty.
-- **Does one unstable wind spoil the whole study?** For now it does. A ranking that quietly left a
-  wind out could miss the very direction that funnels.
 - **Should a seat in a narrow passage refuse the whole site?** For now it does, because the grid
   would call it calm. So on 2 m cells, a seat in a 6 m lane or yard needs a smaller `cell_size`. The
   alternative is to rate the other spots, and mark that one as unrated.
-- **How small a rise is worth ranking?** For now any rise is. The foot of the ranking then depends on
-  the model's viscosity, which nothing calibrates: doubling it takes the demo's second spot off, and
-  halving it adds a third. The alternative is a threshold, such as 100 hours a year.
 
 ## Rules that must always hold
 1. No air passes through a solid building, however thin it is.
@@ -24,7 +17,8 @@
 ## Other rules
 - A run is unstable once any cell, in either layout, moves faster than 0.4 cells a step, is more
   than 50% from the density of still air, or isn't a number. That includes the warmup.
-- The winds that finished before an unstable one keep their flow fields. Later winds aren't run.
+- One unstable wind withholds the whole rating. The winds that finished before it keep their flow
+  fields. Later winds aren't run.
 - A spot that's inside a building or on its outline has no rating in that layout, and isn't ranked.
   So a seat on newly opened ground is rated, but has nothing to be worse than.
 - A spot is measured at the nearest open cell that it can see, among its own and the eight around
@@ -32,8 +26,9 @@
 - So is a site with a spot that can't see a square of four cells by four, within six cells of its
   own, in either layout. That refuses a spot well inside a passage of three cells, and none in a
   plain passage of five. A closed yard needs up to six.
+- Each spot has its own limit, which the caller gives. No comfort standard is built in.
 - Speeds are compared in whole millimeters a second, and one that equals the limit isn't gusty.
-- Spots that tie in the ranking stay in the site's order.
+- Any rise is ranked, however small. Spots that tie in the ranking stay in the site's order.
 - A spot whose gusts are rarer but add up to more above its limit counts as worse, and ranks last.
 - The open wind is steady once it has risen, so gusts come only from the site's own wakes.
 - The air's viscosity is the open wind's speed times a cell's size, divided by 50.
