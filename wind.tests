@@ -14,6 +14,12 @@ fn two_winds() -> Site {
   Site { ..kiosk_site(), winds: [westerly, Wind { from_degrees: 0.0, speed: 1.0, hours: 50 }] }
 }
 
+fn quick_report(site: Site) -> Report {
+  var study = Study.new(site, Settings { ..quick, lattice_speed: 0.08 })
+  expect study.advance(Int.max_value()) == :finished
+  study.report()
+}
+
 test "a study runs each wind in turn, and only then gives its report" {
   var site = two_winds()
   site.spots[0].comfort_limit = 5.5
@@ -73,6 +79,11 @@ test "a steady wind over open ground has no gusts, even at a high lattice speed"
 test "a seat in a passage that's too narrow to carry the wind is refused, and not called calm" {
   site = passage_site(each(1.5, 3.0), each(10.0, 30.0), at(0.3, 0.2))
   expect Study.new(site, default_settings()) fails :spot_in_narrow_gap(1)
+}
+
+test "a seat that's too cramped to measure doesn't cost the others their ratings" {
+  (plain, crowded) = (quick_report(streets.lane_site()), quick_report(streets.crowded_lane_site()))
+  expect crowded.spots[..3] == plain.spots and crowded.ranking == plain.ranking
 }
 
 type Decimeters = Int where 1 <= it <= 120

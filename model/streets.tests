@@ -34,6 +34,31 @@ pub fn passage_site(width: F64, degrees: F64, middle: Point) -> Site {
   }
 }
 
+// Two blocks, 20 m long, on either side of a lane that runs east from the origin.
+pub fn lane(width: F64) -> List<Building> {
+  [rectangle(0.0, -10.0, 20.0, 0.0), rectangle(0.0, width, 20.0, width + 10.0)]
+}
+
+// A lane of 3 m is proposed, and there are seats 1, 19 and 21 m beyond its end.
+pub fn lane_site() -> Site {
+  Site {
+    existing: open_ground,
+    proposed: built(lane(3.0)),
+    spots: [21.0, 39.0, 41.0].map(x => Spot { at: at(x, 1.5), comfort_limit: 5.5 }),
+    winds: [westerly],
+  }
+}
+
+// The same, with a fourth seat in the lane and a fifth under a block.
+pub fn crowded_lane_site() -> Site {
+  var site = lane_site()
+  for y in [1.5, -5.0] {
+    site.spots.push(Spot { at: at(10.0, y), comfort_limit: 5.5 })
+  }
+
+  site
+}
+
 pub fn built(buildings: [Building]) -> Layout { Layout { buildings, hedges: [] } }
 
 // A kiosk is proposed on open ground. There's a seat beside it, one behind it and one under it.
