@@ -4,6 +4,7 @@
 
 import ./model/air { Air }
 import ./model/comfort { Schedule }
+import ./model/grid { Grid }
 import ./model/rating { Measured, Report, all_have_samples, is_ranking }
 import ./model/run { Fields, Run, Setup }
 import ./model/site { Problem, Settings, Site, Stage, Wind }
@@ -67,6 +68,10 @@ export fn default_settings() -> Settings { Settings {} }
 export fn describe(problem: Problem) -> Text { "{problem}" }
 
 export fn Study.new(site: Site, settings: Settings) -> Study fails Problem {
+  // Only bad input, or a map that no grid can hold, is refused. A cramped seat never is.
+  claim fails
+    == (settings.check() fails _ or site.check() fails _ or Grid.new(site, settings) fails _)
+
   claim if succeeds { result.setup.schedule.samples == settings.samples }
   claim if succeeds {
     result.status() is :running and identical(result.winds, site.winds)
