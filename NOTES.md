@@ -1,9 +1,7 @@
 # Notes
 
 ## Open questions
-- **Should a seat in a narrow passage refuse the whole site?** For now it does, because the grid
-  would call it calm. So on 2 m cells, a seat in a 6 m lane or yard needs a smaller `cell_size`. The
-  alternative is to rate the other spots, and mark that one as unrated.
+None.
 
 ## Rules that must always hold
 1. No air passes through a solid building, however thin it is.
@@ -13,6 +11,8 @@
 5. Every spot that worsens is in the ranking, worst first, and no other spot is.
 6. A proposal that changes nothing makes no spot worse, even if it lists the buildings and hedges in
    another order, or draws them the other way around.
+7. A spot that the grid has no room to measure is never given a rating, and is never reported as
+   indoors.
 
 ## Other rules
 - A run is unstable once any cell, in either layout, moves faster than 0.4 cells a step, is more
@@ -22,10 +22,11 @@
 - A spot that's inside a building or on its outline has no rating in that layout, and isn't ranked.
   So a seat on newly opened ground is rated, but has nothing to be worse than.
 - A spot is measured at the nearest open cell that it can see, among its own and the eight around
-  it. If there's none, the site is refused.
-- So is a site with a spot that can't see a square of four cells by four, within six cells of its
-  own, in either layout. That refuses a spot well inside a passage of three cells, and none in a
-  plain passage of five. A closed yard needs up to six.
+  it. If there's none, it's in too narrow a place.
+- So is a spot that can't see a square of four cells by four, within six cells of its own. That takes
+  in a spot well inside a passage of three cells, and none in a plain passage of five. A closed yard
+  needs up to six.
+- A site whose spots are all unrated still gives its report and fields.
 - Each spot has its own limit, which the caller gives. No comfort standard is built in.
 - Speeds are compared in whole millimeters a second, and one that equals the limit isn't gusty.
 - Any rise is ranked, however small. Spots that tie in the ranking stay in the site's order.

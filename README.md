@@ -50,10 +50,13 @@ A sample is *gusty* if it's over the spot's own comfort limit. A spot *worsens* 
 the winds, it's gusty more often or its gusts add up to more above the limit. The ranking goes by
 the rise in gusty hours, and then by the rise in that excess.
 
+In each layout, a spot's `wind_Rating` is `rated`, `indoors`, or `too_narrow` if the grid has no room
+to measure it. Unless it's rated in both, it has no change or worst wind, and isn't ranked.
+
 ## Choosing settings
 
-- **`cell_size`**: a passage needs about five cells across it. A seat in a narrower one may be
-  refused, but one at its mouth or beyond it isn't, and reads too calm. Halving the cells takes eight
+- **`cell_size`**: a passage needs about five cells across it. A seat in a narrower one may go
+  unrated, and one at its mouth or beyond it reads too calm. Halving the cells takes eight
   times as long.
 - **`margin`**: the grid's edges squeeze the wind a little. At the default of 1, about 9% more wind
   got through a hedge than at 8. A wider margin is truer and slower.
@@ -67,8 +70,8 @@ million cells takes about an hour for each, and 800 MB, plus 130 MB for each win
 
 ## What's proved
 
-These hold for every site that's accepted and every size of grid, in the calls that return. Which
-sites are accepted is only tested.
+These hold for every site that's accepted and every size of grid, in the calls that return. A site
+is refused only by the checks on the input and on the grid's bounds, whose limits are only tested.
 
 - **Buildings.** Each of the caller's buildings closes every link between neighboring cells that
   touches its outline, however thin it is, and every link of a cell whose center it covers. It
@@ -86,9 +89,10 @@ sites are accepted is only tested.
 - **Samples.** None is taken during the warmup. Every count and every flow field, in both layouts,
   is of exactly the number that was asked for, and they're taken together, from the same air.
   Working out the warmup's length, and converting speeds to millimeters a second, are only tested.
-- **Spots.** A spot goes without a rating only where a building stands on it. Otherwise it's
-  measured against its own limit, in an open cell, with no building in between. That this is the
-  nearest such cell, and that a seat in a narrow passage is refused, are only tested.
+- **Spots.** A spot is reported as indoors exactly where a building stands on it. One that's found to
+  have no room is reported as too narrow, and never rated. Any other is measured against its own
+  limit, in an open cell, with no building in between. That this is the nearest such cell, and which
+  places have room, are only tested.
 - **Winds.** Each wind's counts and fields come from a whole run that was given its direction and
   speed, and it counts for its own hours. Turning those into the open wind, as it rises, is only
   tested.

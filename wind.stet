@@ -35,6 +35,7 @@ pub type Study {
   // The runs that gave those results. Only the claims keep them.
   runs: ProofOnly<List<Run>> = proof_only([]),
 }
+  claim @setup.existing.probes.size == @setup.spots.size
   claim all_have_samples(@measured, @setup.schedule.samples)
   claim @flows.size == @measured.size <= @winds.size and @winds.size > 0
   claim if @state is :finished { @measured.size == @winds.size }
@@ -185,11 +186,11 @@ export fn Study.report(self) -> Report fails NoResult {
 
   claim if succeeds and @setup.changes_nothing() { result.ranking.is_empty() }
 
-  // A spot goes without a rating only where a building stands on it.
+  // A spot is rated wherever it can be measured. Elsewhere the report gives the true reason.
   claim if succeeds {
     every i, spot in result.spots {
-      (spot.existing is none) == (@setup.existing.probes[i] is none)
-        and (spot.proposed is none) == (@setup.proposed.probes[i] is none)
+      spot.existing.agrees_with(@setup.existing.probes[i])
+        and spot.proposed.agrees_with(@setup.proposed.probes[i])
     }
   }
 
@@ -197,7 +198,7 @@ export fn Study.report(self) -> Report fails NoResult {
     :running(_) => fail :unfinished
     :unstable(instability) => fail :unstable(instability)
     :finished => {
-      report = Report.new(@measured, @setup.spots.size, @setup.schedule.samples)
+      report = Report.new(@measured, @setup.existing, @setup.proposed, @setup.schedule.samples)
       proof if @setup.changes_nothing() { rating.no_change_no_ranking(report, @measured) }
       report
     }

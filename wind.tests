@@ -1,5 +1,8 @@
+import ./model/rating { Comfort, Rating }
 import ./model/site { Hedge, Layout, Point, Spot }
-import ./model/streets { at, kiosk_site, open_ground, passage_site, rectangle, seat, westerly }
+import ./model/streets {
+  at, built, kiosk_site, open_ground, passage_site, rectangle, seat, westerly,
+}
 
 // The smallest study that the settings allow. test/hosts.sh runs realistic ones.
 const quick = Settings {
@@ -12,6 +15,11 @@ const quick = Settings {
 
 fn two_winds() -> Site {
   Site { ..kiosk_site(), winds: [westerly, Wind { from_degrees: 0.0, speed: 1.0, hours: 50 }] }
+}
+
+fn Rating.year(self) -> Comfort {
+  :rated(year) = self else panic("the spot has no rating")
+  year
 }
 
 fn quick_report(site: Site) -> Report {
@@ -36,8 +44,9 @@ test "a study runs each wind in turn, and only then gives its report" {
   // The westerly speeds up beside the kiosk, and the northerly is too gentle to matter.
   Report { spots, ranking, samples } = study.report()
   expect samples == 8 and ranking == [0] and spots[0].worst_wind == 0
-  expect spots[0].existing?.gusty_hours == 0.0 and spots[0].proposed?.gusty_hours == 1000.0
-  expect spots[2].proposed is none
+  expect spots[0].existing.year().gusty_hours == 0.0
+    and spots[0].proposed.year().gusty_hours == 1000.0
+  expect spots[2].proposed is :indoors
 }
 
 test "a wind's fields lie on the map, and agree with its comfort counts" {
@@ -55,7 +64,7 @@ test "a wind's fields lie on the map, and agree with its comfort counts" {
   }
 
   // The first seat is at (3, 13).
-  peak = study.report().spots[0].proposed?.peak_speed else panic("the seat is outdoors")
+  peak = study.report().spots[0].proposed.year().peak_speed
   expect F64(proposed.cells[10 * 11 + 5].peak_speed).is_near(peak, 0.001)
 }
 
@@ -73,24 +82,39 @@ test "a steady wind over open ground has no gusts, even at a high lattice speed"
   site = Site { ..kiosk_site(), proposed: open_ground, spots }
   var study = Study.new(site, Settings { margin: 0.3, lattice_speed: 0.2, sampling_crossings: 1.0 })
   expect study.advance(Int.max_value()) == :finished
-  expect study.report().spots.map(spot => spot.existing?.gusty_hours) == [0.0, 0.0]
+  expect study.report().spots.map(spot => spot.existing.year().gusty_hours) == [0.0, 0.0]
 }
 
-test "a seat in a passage that's too narrow to carry the wind is refused, and not called calm" {
+test "a seat in a passage that's too narrow to carry the wind is unrated, and not called calm" {
   site = passage_site(each(1.5, 3.0), each(10.0, 30.0), at(0.3, 0.2))
-  expect Study.new(site, default_settings()) fails :spot_in_narrow_gap(1)
+  expect quick_report(site).spots[1].proposed is :too_narrow
 }
 
 test "a seat that's too cramped to measure doesn't cost the others their ratings" {
   (plain, crowded) = (quick_report(streets.lane_site()), quick_report(streets.crowded_lane_site()))
   expect crowded.spots[..3] == plain.spots and crowded.ranking == plain.ranking
+  expect crowded.spots[3].proposed is :too_narrow and crowded.spots[4].proposed is :indoors
+  for spot in crowded.spots[3..] {
+    expect spot.existing.year().gusty_hours == 0.0
+    expect spot.change is none and spot.worst_wind is none
+  }
+}
+
+test "a site whose spots are all unrated still gives its report and fields" {
+  var site = Site { ..streets.lane_site(), spots: [seat(10.0, 1.5)] }
+  site.existing = built([rectangle(0.0, 0.0, 20.0, 3.0)])
+  var study = Study.new(site, Settings { ..quick, lattice_speed: 0.08 })
+  expect study.advance(Int.max_value()) == :finished
+  Report { spots, ranking, .. } = study.report()
+  expect spots[0].existing is :indoors and spots[0].proposed is :too_narrow and ranking == []
+  expect study.fields(0).proposed.cells.any(cell => cell.peak_speed > 5.0)
 }
 
 type Decimeters = Int where 1 <= it <= 120
 type Degrees = Int where 0 <= it <= 270
 
 // The walls slow a passage of a few cells to a crawl, where real air would be at its fastest.
-test "a seat in any passage is either refused or feels the wind that blows down it" (
+test "a seat in any passage is either unrated or feels the wind that blows down it" (
   width: Decimeters,
   degrees: Degrees,
   east: u8,
@@ -99,15 +123,13 @@ test "a seat in any passage is either refused or feels the wind that blows down 
   set_time_limit(120s)
   middle = at(F64(east) / 128.0, F64(north) / 128.0)
   site = passage_site(F64(width) / 10.0, F64(degrees), middle)
-  var study = Study.new(site, Settings { ..quick, lattice_speed: 0.08 }) catch problem {
+  if Setup.new(site, quick).proposed.probes[1] is :too_narrow {
     // The settings promise that five cells are enough.
-    expect problem == :spot_in_narrow_gap(1) and width <= 100
+    expect width <= 100
     return
   }
 
-  expect study.advance(Int.max_value()) == :finished
-  comfort = study.report().spots[1].proposed else panic("the seat is outdoors")
-  expect comfort.peak_speed > 0.75 * westerly.speed
+  expect quick_report(site).spots[1].proposed.year().peak_speed > 0.75 * westerly.speed
 }
 
 test "a site or a setting that's wrong is refused, and can be described" {
@@ -142,12 +164,12 @@ test "each wind of a study gives what it would alone, for its own hours" {
 
   var together = Study.new(Site { ..kiosk_site(), winds }, quick), hours = 0.0
   expect together.advance(Int.max_value()) == :finished
-  year = together.report().spots[0].proposed else panic("the seat is outdoors")
+  year = together.report().spots[0].proposed.year()
   for i, wind in winds {
     var alone = Study.new(Site { ..kiosk_site(), winds: [wind] }, quick)
     expect alone.advance(Int.max_value()) == :finished
     expect alone.fields(0) == together.fields(i)
-    expect alone.report().spots[0].proposed?.winds == [year.winds[i]]
+    expect alone.report().spots[0].proposed.year().winds == [year.winds[i]]
     hours += F64(wind.hours * year.winds[i].gusty) / 8.0
   }
 
@@ -163,8 +185,8 @@ test "a wind that never blows is run, but doesn't set the year's peak" {
   expect study.advance(Int.max_value()) == :finished
   expect study.fields(winds.size - 1).existing.cells.all(cell => cell.east.is_near(20.0, 0.1))
   for spot in study.report().spots {
-    for rated in [spot.existing, spot.proposed] {
-      year = rated else panic("the seat is outdoors")
+    for layout in [spot.existing, spot.proposed] {
+      year = layout.year()
       expect year.peak_speed.is_near(peak, 0.02)
       expect (year.winds[winds.size - 1].peak - 20_000).abs() < 100
     }

@@ -5,6 +5,7 @@ part rating_rules
 import ./comfort { SampleCount, Tally }
 import ./run { Outcome }
 import ./site { Stage }
+import ./street { Probe, Street }
 
 // One spot in one layout, over a year.
 pub data Comfort {
@@ -19,11 +20,14 @@ pub data Comfort {
 // The proposed layout's tallies less the existing one's, each multiplied by its wind's hours.
 pub data Change { gusty: Int, excess: Int }
 
+// A spot has no rating where a building stands on it, or where it's in too narrow a place for the
+// grid to measure. A smaller `cell_size` cures the second.
+pub type Rating = rated(Comfort) | indoors | too_narrow
+
 pub data SpotRating {
-  // Each of these is none if a building stands on the spot.
-  existing: Comfort?,
-  proposed: Comfort?,
-  // This is none unless the spot is outdoors in both layouts.
+  existing: Rating,
+  proposed: Rating,
+  // This is none unless the spot is rated in both layouts.
   change: Change?,
   // For a spot that worsens, the wind that adds the most to it.
   worst_wind: Size?,
@@ -45,8 +49,8 @@ pub spec fn all_have_samples(runs: [Measured], samples: Int) -> Bool {
   every each_run in runs { each_run.outcome.has_samples(samples) }
 }
 
-spec fn has_samples(rated: Comfort?, samples: Int) -> Bool {
-  if rated is some(year) {
+spec fn has_samples(rating: Rating, samples: Int) -> Bool {
+  if rating is :rated(year) {
     every tally in year.winds { tally.samples == samples }
   } else {
     true
@@ -86,34 +90,51 @@ pub spec fn is_ranking(ranking: [Size], spots: [SpotRating]) -> Bool {
     })
 }
 
-pub fn Report.new(runs: [Measured], spot_count: Size, samples: SampleCount) -> Report {
-  claim result.samples == samples and result.spots.size == spot_count
+pub fn Report.new(
+  runs: [Measured],
+  existing: Street,
+  proposed: Street,
+  samples: SampleCount,
+) -> Report {
+  claim result.samples == samples and result.spots.size == existing.probes.size
+  claim every i, spot in result.spots { spot.is_placed_as(existing, proposed, i) }
   claim if all_have_samples(runs, samples) { result.is_even() }
   claim is_ranking(result.ranking, result.spots)
   claim result.follows_from(runs)
 
-  spots = List.filled_by(spot_count, spot => rate(runs, spot, samples))
+  spots =
+    List.filled_by(existing.probes.size, spot => rate(runs, existing, proposed, spot, samples))
   Report { samples, ranking: rank(spots), spots }
 }
 
-fn rate(runs: [Measured], spot: Size, samples: SampleCount) -> SpotRating {
+fn rate(
+  runs: [Measured],
+  existing: Street,
+  proposed: Street,
+  spot: Size,
+  samples: SampleCount,
+) -> SpotRating {
   claim if all_have_samples(runs, samples) {
     has_samples(result.existing, samples) and has_samples(result.proposed, samples)
   }
 
+  claim result.is_placed_as(existing, proposed, spot)
   claim is_year_of(result.existing, runs, :existing, spot, samples)
   claim is_year_of(result.proposed, runs, :proposed, spot, samples)
   claim result.has_change_of(runs, spot)
   claim result.has_worst_wind_of(runs, spot)
 
-  existing = comfort_of(runs, :existing, spot, samples)
-  proposed = comfort_of(runs, :proposed, spot, samples)
-  (some(before), some(after)) = (existing?.winds, proposed?.winds)
-    else return SpotRating { existing, proposed, change: none, worst_wind: none }
+  rating = SpotRating {
+    existing: rating_of(runs, :existing, spot, existing.probes[spot], samples),
+    proposed: rating_of(runs, :proposed, spot, proposed.probes[spot], samples),
+    change: none,
+    worst_wind: none,
+  }
 
+  (:rated(before), :rated(after)) = (rating.existing, rating.proposed) else return rating
   changes = List.filled_by(runs.size, i => Change {
-    gusty: runs[i].hours * (after[i].gusty - before[i].gusty),
-    excess: runs[i].hours * (after[i].excess - before[i].excess),
+    gusty: runs[i].hours * (after.winds[i].gusty - before.winds[i].gusty),
+    excess: runs[i].hours * (after.winds[i].excess - before.winds[i].excess),
   })
 
   proof changes_add_up(changes, runs, spot)
@@ -130,14 +151,21 @@ fn rate(runs: [Measured], spot: Size, samples: SampleCount) -> SpotRating {
     none
   }
 
-  SpotRating { existing, proposed, change, worst_wind }
+  SpotRating { ..rating, change, worst_wind }
 }
 
-// A spot has a tally for every wind, or else it's under a building and has none.
-fn comfort_of(runs: [Measured], stage: Stage, spot: Size, samples: SampleCount) -> Comfort? {
-  claim is_year_of(result, runs, stage, spot, samples)
+// A spot has a tally for every wind, or else it has none, and its probe says why.
+fn rating_of(
+  runs: [Measured],
+  stage: Stage,
+  spot: Size,
+  probe: Probe,
+  samples: SampleCount,
+) -> Rating {
+  claim is_year_of(result, runs, stage, spot, samples) and result.has_reason_of(probe)
 
-  if runs.is_empty() { return none }
+  unrated: Rating = if probe is :indoors { :indoors } else { :too_narrow }
+  if runs.is_empty() { return unrated }
 
   var tallies = List<Tally>(), gusty = 0, peak = 0
   for done, each_run in runs {
@@ -152,13 +180,17 @@ fn comfort_of(runs: [Measured], stage: Stage, spot: Size, samples: SampleCount) 
       or any other in runs[..done] { other.hours > 0 and other.peak(stage, spot) == peak }
 
     Outcome { existing, proposed } = each_run.outcome
-    tally = try if stage is :existing { existing[spot] } else { proposed[spot] }
+    tally = (if stage is :existing { existing[spot] } else { proposed[spot] }) else return unrated
     tallies.push(tally)
     gusty += each_run.hours * tally.gusty
     if each_run.hours > 0 { peak = max(peak, tally.peak) }
   }
 
-  Comfort { gusty_hours: F64(gusty) / F64(samples), peak_speed: F64(peak) / 1000.0, winds: tallies }
+  :rated(Comfort {
+    gusty_hours: F64(gusty) / F64(samples),
+    peak_speed: F64(peak) / 1000.0,
+    winds: tallies,
+  })
 }
 
 fn rank(spots: [SpotRating]) -> List<Size> {

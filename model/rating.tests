@@ -1,3 +1,12 @@
+import ./geometry { Cell }
+import ./shapes
+import ./walls { Walls }
+
+fn Rating.year(self) -> Comfort {
+  :rated(year) = self else panic("the spot has no rating")
+  year
+}
+
 fn tally(gusty: SampleCount, excess: Size) -> Tally? {
   Tally { samples: 10, gusty, excess, peak: 4000 + excess }
 }
@@ -8,9 +17,19 @@ fn wind_of(hours: Int, spots: [(Tally?, Tally?)]) -> Measured {
   Measured { hours, outcome }
 }
 
-fn ranking_of(spots: [(Tally?, Tally?)]) -> List<Size> {
-  Report.new([wind_of(100, spots)], spots.size, 10).ranking
+// A street in which these were measured. `unmeasured` says why a spot has no tally.
+fn street_of(tallies: [Tally?], unmeasured: Probe) -> Street {
+  probes =
+    tallies.map(entry => if entry is none { unmeasured } else { :in_cell(Cell { x: 1, y: 1 }) })
+  Street { walls: Walls.new(shapes.small, []), drag: [], probes }
 }
+
+fn report_of(runs: [Measured], samples: SampleCount = 10, unmeasured: Probe = :indoors) -> Report {
+  Outcome { existing, proposed } = runs[0].outcome
+  Report.new(runs, street_of(existing, unmeasured), street_of(proposed, unmeasured), samples)
+}
+
+fn ranking_of(spots: [(Tally?, Tally?)]) -> List<Size> { report_of([wind_of(100, spots)]).ranking }
 
 test "spots that worsen are ranked worst first, with ties in the site's order" {
   slightly = (tally(1, 10), tally(2, 20))
@@ -26,12 +45,14 @@ test "a seat whose gusts get stronger is ranked, even if they're no more frequen
   expect ranking_of([(tally(10, 100), tally(9, 5000)), (tally(10, 100), tally(10, 5000))]) == [1, 0]
 }
 
-test "a spot under a building is rated only where it's outdoors, and isn't ranked" {
-  report =
-    Report.new([wind_of(100, [(tally(1, 1), none), (none, tally(9, 9)), (none, none)])], 3, 10)
-  expect report.spots.map(spot => spot.existing?.gusty_hours) == [10.0, none, none]
-  expect report.spots.map(spot => spot.proposed?.gusty_hours) == [none, 90.0, none]
-  expect report.ranking == []
+test "a spot that's indoors or cramped is rated only where it isn't, and isn't ranked" {
+  (unmeasured, unrated): (Probe, Rating) = each((:indoors, :indoors), (:too_narrow, :too_narrow))
+  wind = wind_of(100, [(tally(1, 1), none), (none, tally(9, 9)), (none, none)])
+  Report { spots, ranking, .. } = report_of([wind], 10, unmeasured)
+  expect spots[0].existing.year().gusty_hours == 10.0 and spots[0].proposed == unrated
+  expect spots[1].existing == unrated and spots[1].proposed.year().gusty_hours == 90.0
+  expect spots[2].existing == unrated and spots[2].proposed == unrated
+  expect spots.all(spot => spot.change is none and spot.worst_wind is none) and ranking == []
 }
 
 test "each wind counts for as long as it blows" {
@@ -40,9 +61,10 @@ test "each wind counts for as long as it blows" {
     wind_of(1000, [(tally(2, 20), tally(3, 20)), (tally(2, 20), tally(1, 10))]),
   ]
 
-  Report { spots, ranking, .. } = Report.new(runs, 2, 10)
-  expect spots[0].existing?.gusty_hours == 200.0 and spots[0].proposed?.gusty_hours == 310.0
-  expect spots[0].existing?.peak_speed == 4.02 and spots[0].proposed?.peak_speed == 4.7
+  Report { spots, ranking, .. } = report_of(runs)
+  expect spots[0].existing.year().gusty_hours == 200.0
+    and spots[0].proposed.year().gusty_hours == 310.0
+  expect spots[0].existing.year().peak_speed == 4.02 and spots[0].proposed.year().peak_speed == 4.7
   expect spots[0].change == Change { gusty: 1100, excess: 7000 }
   expect spots.map(spot => spot.worst_wind) == [1, none] and ranking == [0]
 }
@@ -55,7 +77,7 @@ fn report_on(winds: [DrawnWind]) -> Report {
     wind_of(wind.hours, [(tally(wind.before.0, wind.before.1), tally(wind.after.0, wind.after.1))])
   })
 
-  Report.new(runs, 1, 10)
+  report_of(runs)
 }
 
 test "a wind of 0 hours changes nothing in a report but its own counts" (
@@ -71,8 +93,8 @@ test "a wind of 0 hours changes nothing in a report but its own counts" (
 
   var report = report_on(winds)
   edit spot = report.spots[0]
-  if edit spot.existing is some(year) { year.winds.remove(at) }
-  if edit spot.proposed is some(year) { year.winds.remove(at) }
+  if edit spot.existing is :rated(year) { year.winds.remove(at) }
+  if edit spot.proposed is :rated(year) { year.winds.remove(at) }
   expect spot.worst_wind != at
   if spot.worst_wind is some(worst) and worst > at { spot.worst_wind = worst - 1 }
   expect report == expected
@@ -83,7 +105,7 @@ test "the worst wind is the one that does the harm, when only the gusts' strengt
     wind_of(5, [(tally(10, 50), tally(10, 40))]),
     wind_of(5, [(tally(10, 50), tally(9, 900))]),
   ]
-  expect Report.new(runs, 1, 10).spots[0].worst_wind == 1
+  expect report_of(runs).spots[0].worst_wind == 1
 }
 
 test "the largest tallies don't overflow" {
@@ -94,6 +116,6 @@ test "the largest tallies don't overflow" {
     peak: 10_000_000,
   }
 
-  report = Report.new([wind_of(8784, [(Tally { samples: 1_000_000 }, most)])], 1, 1_000_000)
-  expect report.spots[0].proposed?.gusty_hours == 8784.0
+  report = report_of([wind_of(8784, [(Tally { samples: 1_000_000 }, most)])], 1_000_000)
+  expect report.spots[0].proposed.year().gusty_hours == 8784.0
 }

@@ -39,13 +39,13 @@ spec fn excess_total(runs: [Measured], stage: Stage, spot: Int) -> Int {
 
 // A spot is rated if every wind measured it, and each wind then counts for its own hours.
 spec fn is_year_of(
-  rated: Comfort?,
+  rating: Rating,
   runs: [Measured],
   stage: Stage,
   spot: Int,
   samples: SampleCount,
 ) -> Bool {
-  if rated is some(year) {
+  if rating is :rated(year) {
     year.winds.size == runs.size
       and (every i, each_run in runs { each_run.tally(stage, spot) == year.winds[i] })
       and is_ratio(year.gusty_hours, gusty_total(runs, stage, spot), samples)
@@ -75,12 +75,12 @@ spec fn is_ratio(ratio: F64, count: Int, per: SampleCount) -> Bool {
 // The change is the proposed layout's year less the existing one's.
 spec fn SpotRating.has_change_of(self, runs: [Measured], spot: Int) -> Bool {
   if @change is some(change) {
-    @existing is not none
-      and @proposed is not none
+    @existing is :rated(_)
+      and @proposed is :rated(_)
       and change.gusty == gusty_total(runs, :proposed, spot) - gusty_total(runs, :existing, spot)
       and change.excess == excess_total(runs, :proposed, spot) - excess_total(runs, :existing, spot)
   } else {
-    @existing is none or @proposed is none
+    @existing is not :rated(_) or @proposed is not :rated(_)
   }
 }
 
@@ -96,6 +96,27 @@ spec fn SpotRating.has_worst_wind_of(self, runs: [Measured], spot: Int) -> Bool 
     }
   } else {
     @worst_wind is none and not worsens(self)
+  }
+}
+
+// A spot that has no rating is called indoors if a building stands on it, and only then.
+spec fn Rating.has_reason_of(self, probe: Probe) -> Bool {
+  self is :rated(_) or (self is :indoors) == (probe is :indoors)
+}
+
+// What's said of the spot's place in each layout comes from that layout's own street.
+spec fn SpotRating.is_placed_as(self, existing: Street, proposed: Street, spot: Int) -> Bool {
+  existing.probes.get(spot) is some(before)
+    and proposed.probes.get(spot) is some(after)
+    and @existing.has_reason_of(before)
+    and @proposed.has_reason_of(after)
+}
+
+pub spec fn Rating.agrees_with(self, probe: Probe) -> Bool {
+  match probe {
+    :in_cell(_) => self is :rated(_)
+    :indoors => self is :indoors
+    :too_narrow => self is :too_narrow
   }
 }
 

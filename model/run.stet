@@ -22,7 +22,7 @@ const rising_share = 0.25
 
 data Meter { cell: Cell, limit: Speed, tally: Tally = Tally {} }
 
-// One layout's half of a run. A spot that's under a building has no meter.
+// One layout's half of a run. A spot that's indoors or in too narrow a place has no meter.
 type Trial { air: Air, meters: List<Meter?>, flow: Flow }
   // The flow field and each spot's count have the same number of samples.
   claim every entry in @meters {
@@ -49,7 +49,7 @@ pub type Run {
   // Both layouts have just the samples that are due, and none is due during the warmup.
   claim @existing.flow.samples == @proposed.flow.samples == @schedule.samples_by(@steps)
 
-// What a run measured at each spot. A spot that's under a building has no tally.
+// What a run measured at each spot. A spot without a meter has no tally.
 pub data Outcome { existing: List<Tally?>, proposed: List<Tally?> }
 
 pub spec fn Outcome.has_samples(self, samples: Int) -> Bool {
@@ -82,10 +82,8 @@ pub spec fn Setup.is_of(self, site: Site, settings: Settings) -> Bool {
     and Grid.new(site, settings) returns shared_grid
     and identical(@grid, shared_grid)
     and @schedule == Schedule.new(settings, @grid.extent)
-    and Street.new(site.existing, site.spots, @grid) returns existing
-    and identical(@existing, existing)
-    and Street.new(site.proposed, site.spots, @grid) returns proposed
-    and identical(@proposed, proposed)
+    and identical(@existing, Street.new(site.existing, site.spots, @grid))
+    and identical(@proposed, Street.new(site.proposed, site.spots, @grid))
 }
 
 pub spec fn Setup.changes_nothing(self) -> Bool { identical(@existing, @proposed) }
@@ -227,7 +225,7 @@ spec fn Trial.is_in(self, street: Street, setup: Setup) -> Bool {
     and identical(@flow.grid, setup.grid)
     and @meters.size == setup.spots.size <= street.probes.size
     and every i, entry in @meters {
-      entry?.cell == street.probes[i]
+      entry?.cell == street.probes[i].cell()
         and if entry is some(meter) {
           meter.limit == to_speed(setup.spots[i].comfort_limit)
         } else {
@@ -265,7 +263,7 @@ fn Trial.new(street: Street, setup: Setup) -> Trial {
   Trial {
     air: Air.new(street.walls, street.drag, grid.border, viscosity),
     meters: List.filled_by(setup.spots.size, i => {
-      Meter { cell: try street.probes[i], limit: to_speed(setup.spots[i].comfort_limit) }
+      Meter { cell: try street.probes[i].cell(), limit: to_speed(setup.spots[i].comfort_limit) }
     }),
     flow: Flow.new(setup.grid),
   }

@@ -86,7 +86,6 @@ pub type Problem =
   | empty_map
   | grid_too_large
   | too_far_from_origin
-  | spot_in_narrow_gap(Size)
 
 Problem is Shown {
   fn text(self) -> Text {
@@ -101,8 +100,6 @@ Problem is Shown {
       :empty_map => "there are no buildings, hedges or spots"
       :grid_too_large => "the grid would pass max_cells, or 65,536 cells a side: use a larger cell_size or less margin"
       :too_far_from_origin => "the coordinates are too large to place on cells of this size"
-      :spot_in_narrow_gap(index) =>
-        "spot {index} is in a gap that's too narrow for the grid: use a smaller cell_size"
     }
   }
 }

@@ -3,56 +3,52 @@
 import ./geometry { Cell, Outline, Position, Segment, blocks, encloses, touches, units_per_cell }
 import ./grid { Grid }
 import ./hedges
-import ./site { Layout, Problem, Spot }
+import ./site { Layout, Spot }
 import ./walls { Direction, Walls, is_closed, is_in_the_way }
+
+// The cell where a spot's wind is measured, or the reason why it can't be.
+pub type Probe = in_cell(Cell) | indoors | too_narrow
+
+pub fn Probe.cell(self) -> Cell? {
+  if self is :in_cell(cell) { cell } else { none }
+}
 
 pub data Street {
   walls: Walls,
   drag: List<F32>,
-  // For each spot, the cell where its wind is measured, or none if a building stands on it.
-  probes: List<Cell?>,
+  // There's one for each spot.
+  probes: List<Probe>,
 }
 
-pub fn Street.new(layout: Layout, spots: [Spot], grid: Grid) -> Street fails Problem {
-  claim if succeeds {
-    result.probes.size == spots.size and result.walls.extent == grid.extent
-  }
-
-  claim if succeeds {
-    every building in layout.buildings { result.walls.seals(grid.outline(building)) }
-  }
+pub fn Street.new(layout: Layout, spots: [Spot], grid: Grid) -> Street {
+  claim result.probes.size == spots.size and result.walls.extent == grid.extent
+  claim every building in layout.buildings { result.walls.seals(grid.outline(building)) }
 
   // Only the caller's buildings close a link.
-  claim if succeeds {
-    every cell: Cell {
-      every way: Direction {
-        if grid.extent.surrounds(cell)
-            and is_closed(result.walls.closed[grid.extent.index(cell)], way) {
-          any building in layout.buildings { is_in_the_way(grid.outline(building), cell, way) }
-        }
+  claim every cell: Cell {
+    every way: Direction {
+      if grid.extent.surrounds(cell)
+          and is_closed(result.walls.closed[grid.extent.index(cell)], way) {
+        any building in layout.buildings { is_in_the_way(grid.outline(building), cell, way) }
       }
     }
   }
 
-  claim if succeeds { identical(result.drag, hedges.drag_of(layout.hedges, grid)) }
-  claim if succeeds {
-    every i, spot in spots {
-      (result.probes[i] is none) == any building in layout.buildings {
-        encloses(grid.outline(building), grid.position(spot.at))
-      }
+  claim identical(result.drag, hedges.drag_of(layout.hedges, grid))
+  claim every i, spot in spots {
+    (result.probes[i] is :indoors) == any building in layout.buildings {
+      encloses(grid.outline(building), grid.position(spot.at))
     }
   }
 
   // No building stands between a spot and the cell where it's measured, or on that cell.
-  claim if succeeds {
-    every i, spot in spots {
-      if result.probes[i] is some(cell) {
-        result.walls.is_open(cell) and every building in layout.buildings {
-          not touches(grid.outline(building), Segment {
-            from: grid.position(spot.at),
-            to: cell.center(),
-          })
-        }
+  claim every i, spot in spots {
+    if result.probes[i] is :in_cell(cell) {
+      result.walls.is_open(cell) and every building in layout.buildings {
+        not touches(grid.outline(building), Segment {
+          from: grid.position(spot.at),
+          to: cell.center(),
+        })
       }
     }
   }
@@ -61,26 +57,21 @@ pub fn Street.new(layout: Layout, spots: [Spot], grid: Grid) -> Street fails Pro
   walls = Walls.new(grid.extent, outlines)
   prove outlines.size == layout.buildings.size
   prove every i, building in layout.buildings { outlines[i] == grid.outline(building) }
-  var probes = List<Cell?>()
-  for index, spot in spots {
-    invariant probes.size == index and every i, probe in probes {
-      if probe is some(cell) {
-        walls.is_open(cell) and every outline in outlines {
-          not touches(outline, Segment { from: grid.position(spots[i].at), to: cell.center() })
-        }
-      }
-    }
+  probes = spots.map(spot => probe_at(grid.position(spot.at), outlines, walls))
+  Street { walls, drag: hedges.drag_of(layout.hedges, grid), probes }
+}
 
-    at = grid.position(spot.at)
-    if outlines.any(outline => encloses(outline, at)) {
-      probes.push(none)
-    } else {
-      if not has_room(at, outlines) { fail :spot_in_narrow_gap(index) }
-      probes.push(nearest_open_cell(at, outlines, walls) else fail :spot_in_narrow_gap(index))
+fn probe_at(at: Position, outlines: [Outline], walls: Walls) -> Probe {
+  claim (result is :indoors) == any outline in outlines { encloses(outline, at) }
+  claim if result is :in_cell(cell) {
+    has_room(at, outlines) and walls.is_open(cell) and every outline in outlines {
+      not touches(outline, Segment { from: at, to: cell.center() })
     }
   }
 
-  Street { walls, drag: hedges.drag_of(layout.hedges, grid), probes }
+  if outlines.any(outline => encloses(outline, at)) { return :indoors }
+  if not has_room(at, outlines) { return :too_narrow }
+  :in_cell(nearest_open_cell(at, outlines, walls) else return :too_narrow)
 }
 
 // The grid all but stops the wind in a gap of three cells or fewer, where a gusty seat would be

@@ -2,12 +2,17 @@ import ./shapes
 import ./site { Building, Hedge, Settings, Site }
 import ./streets { built, kiosk_site, rectangle, seat, turned }
 
-// Returns the center of the cell where a seat is measured, in meters. Cells are 2 m across.
-fn measured_at(spot: Spot, buildings: [Building]) -> (Int, Int)? {
+fn probe_for(spot: Spot, buildings: [Building]) -> (Probe, Grid) {
   site = Site { ..kiosk_site(), proposed: built(buildings), spots: [spot] }
   grid = Grid.new(site, Settings {})
+  (Street.new(site.proposed, site.spots, grid).probes[0], grid)
+}
+
+// Returns the center of the cell where a seat is measured, in meters. Cells are 2 m across.
+fn measured_at(spot: Spot, buildings: [Building]) -> (Int, Int)? {
+  (probe, grid) = probe_for(spot, buildings)
   origin = grid.position(streets.at(0.0, 0.0))
-  center = (try Street.new(site.proposed, site.spots, grid).probes[0]).center()
+  center = (try probe.cell()).center()
   ((center.x - origin.x) / 512, (center.y - origin.y) / 512)
 }
 
@@ -16,7 +21,8 @@ test "a seat in the open is measured in its own cell" {
 }
 
 test "a seat under a building isn't measured" {
-  expect measured_at(each(seat(1.0, 1.0), seat(4.0, 3.0)), [rectangle(0.0, 0.0, 4.0, 8.0)]) is none
+  spot = each(seat(1.0, 1.0), seat(4.0, 3.0))
+  expect probe_for(spot, [rectangle(0.0, 0.0, 4.0, 8.0)]).0 is :indoors
 }
 
 test "a seat against a wall is measured on its own side" {
@@ -24,9 +30,9 @@ test "a seat against a wall is measured on its own side" {
   expect measured_at(seat(5.3, 3.0), [wall]) == (7, 3)
 }
 
-test "a seat in a gap that the grid can't see is refused, and not called calm" {
+test "a seat in a gap that the grid can't see isn't measured, and isn't indoors" {
   alley = [rectangle(0.0, 0.0, 3.5, 12.0), rectangle(4.5, 0.0, 8.0, 12.0)]
-  expect measured_at(seat(4.0, 6.0), alley) fails :spot_in_narrow_gap(0)
+  expect probe_for(seat(4.0, 6.0), alley).0 is :too_narrow
 }
 
 test "a seat against a wall, or in a square corner, is measured however that's turned" (

@@ -34,9 +34,9 @@ static wind_Wind winds[] = {
   {.from_degrees = 45, .speed = 3.0, .hours = 1200},
 };
 
-static void print_hours(const wind_ComfortOrNone *comfort) {
-  if (comfort->is_some) printf("%9.0f", comfort->value.gusty_hours);
-  else printf("%9s", "indoors");
+static void print_hours(const wind_Rating *rating) {
+  if (rating->kind == wind_Rating_rated) printf("%9.0f", rating->rated.gusty_hours);
+  else printf("%9s", rating->kind == wind_Rating_indoors ? "indoors" : "no room");
 }
 
 static void print_report(const wind_Report *report) {

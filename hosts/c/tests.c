@@ -77,8 +77,8 @@ static void open_ground_has_the_open_wind(void) {
   }
 
   wind_Report report = wind_Study_report(&study).ok;
-  EXPECT(report.spots.data[0].existing.value.gusty_hours == 300);
-  EXPECT(report.spots.data[1].existing.value.gusty_hours == 0);
+  EXPECT(report.spots.data[0].existing.rated.gusty_hours == 300);
+  EXPECT(report.spots.data[1].existing.rated.gusty_hours == 0);
   wind_drop_Report(&report);
   wind_drop_Study(&study);
 }
@@ -93,8 +93,8 @@ static void a_funnel_is_ranked_and_a_shelter_is_not(void) {
   EXPECT(report.ranking.size == 1 && report.ranking.data[0] == 1);
   EXPECT(report.spots.data[0].change.value.gusty < 0);
   for (size_t i = 0; i < COUNT(spots); i++) {
-    EXPECT(report.spots.data[i].existing.value.winds.data[0].samples == 500);
-    EXPECT(report.spots.data[i].proposed.value.winds.data[0].samples == 500);
+    EXPECT(report.spots.data[i].existing.rated.winds.data[0].samples == 500);
+    EXPECT(report.spots.data[i].proposed.rated.winds.data[0].samples == 500);
   }
   wind_drop_Report(&report);
 }
@@ -157,7 +157,8 @@ static void no_wind_gets_through_a_wall_one_centimeter_thick(void) {
   EXPECT(!middle.is_solid && middle.peak_speed == 0);
   wind_Report report = wind_Study_report(&study).ok;
   for (size_t i = 0; i < COUNT(spots); i++) {
-    EXPECT(report.spots.data[i].existing.is_some && report.spots.data[i].existing.value.peak_speed == 0);
+    EXPECT(report.spots.data[i].existing.kind == wind_Rating_rated);
+    EXPECT(report.spots.data[i].existing.rated.peak_speed == 0);
   }
   wind_drop_Report(&report);
   wind_drop_Fields(&fields);
@@ -217,10 +218,10 @@ static void results_depend_only_on_the_site(void) {
 
   // The wake has gusts, although the block is symmetrical, but nothing has got worse.
   wind_Report report = wind_Study_report(&sliced).ok;
-  double hours = report.spots.data[0].existing.value.gusty_hours;
+  double hours = report.spots.data[0].existing.rated.gusty_hours;
   wind_FlowCell wake = flow_at(&first.existing, 45, 11);
   EXPECT(wake.peak_speed > 1.5 * hypot(wake.east, wake.north));
-  EXPECT(hours == report.spots.data[0].proposed.value.gusty_hours && report.ranking.size == 0);
+  EXPECT(hours == report.spots.data[0].proposed.rated.gusty_hours && report.ranking.size == 0);
   wind_drop_Report(&report);
   wind_drop_Fields(&first);
   wind_drop_Fields(&second);
