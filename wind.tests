@@ -110,6 +110,12 @@ test "a site whose spots are all unrated still gives its report and fields" {
   expect study.fields(0).proposed.cells.any(cell => cell.peak_speed > 5.0)
 }
 
+test "a seat just beyond a narrow passage has a warning" {
+  spots = quick_report(streets.lane_site()).spots
+  expect spots.map(spot => spot.proposed_warning?.gap_length) == [3.0, 3.0, none]
+  expect spots.all(spot => spot.existing_warning is none)
+}
+
 type Decimeters = Int where 1 <= it <= 120
 type Degrees = Int where 0 <= it <= 270
 

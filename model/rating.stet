@@ -3,6 +3,7 @@
 part rating_rules
 
 import ./comfort { SampleCount, Tally }
+import ./gaps { Warning }
 import ./run { Outcome }
 import ./site { Stage }
 import ./street { Probe, Street }
@@ -27,6 +28,9 @@ pub type Rating = rated(Comfort) | indoors | too_narrow
 pub data SpotRating {
   existing: Rating,
   proposed: Rating,
+  // An outdoor spot has one of these in each layout where it's near a narrow gap.
+  existing_warning: Warning?,
+  proposed_warning: Warning?,
   // This is none unless the spot is rated in both layouts.
   change: Change?,
   // For a spot that worsens, the wind that adds the most to it.
@@ -127,6 +131,8 @@ fn rate(
   rating = SpotRating {
     existing: rating_of(runs, :existing, spot, existing.probes[spot], samples),
     proposed: rating_of(runs, :proposed, spot, proposed.probes[spot], samples),
+    existing_warning: existing.warnings[spot],
+    proposed_warning: proposed.warnings[spot],
     change: none,
     worst_wind: none,
   }

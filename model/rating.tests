@@ -21,7 +21,7 @@ fn wind_of(hours: Int, spots: [(Tally?, Tally?)]) -> Measured {
 fn street_of(tallies: [Tally?], unmeasured: Probe) -> Street {
   probes =
     tallies.map(entry => if entry is none { unmeasured } else { :in_cell(Cell { x: 1, y: 1 }) })
-  Street { walls: Walls.new(shapes.small, []), drag: [], probes }
+  Street { walls: Walls.new(shapes.small, []), drag: [], probes, warnings: probes.map(_ => none) }
 }
 
 fn report_of(runs: [Measured], samples: SampleCount = 10, unmeasured: Probe = :indoors) -> Report {

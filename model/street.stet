@@ -1,5 +1,6 @@
 // One layout, as the grid sees it.
 
+import ./gaps { Warning }
 import ./geometry { Cell, Outline, Position, Segment, blocks, encloses, touches, units_per_cell }
 import ./grid { Grid }
 import ./hedges
@@ -16,8 +17,9 @@ pub fn Probe.cell(self) -> Cell? {
 pub data Street {
   walls: Walls,
   drag: List<F32>,
-  // There's one for each spot.
+  // Each of these has an item for each spot.
   probes: List<Probe>,
+  warnings: List<Warning?>,
 }
 
 pub fn Street.new(layout: Layout, spots: [Spot], grid: Grid) -> Street {
@@ -58,7 +60,8 @@ pub fn Street.new(layout: Layout, spots: [Spot], grid: Grid) -> Street {
   prove outlines.size == layout.buildings.size
   prove every i, building in layout.buildings { outlines[i] == grid.outline(building) }
   probes = spots.map(spot => probe_at(grid.position(spot.at), outlines, walls))
-  Street { walls, drag: hedges.drag_of(layout.hedges, grid), probes }
+  warnings: List<Warning?> = spots.map(_ => none)
+  Street { walls, drag: hedges.drag_of(layout.hedges, grid), probes, warnings }
 }
 
 fn probe_at(at: Position, outlines: [Outline], walls: Walls) -> Probe {
