@@ -1,0 +1,162 @@
+import random
+import ./grid { Grid }
+import ./site { Building, Point, Settings, Site }
+import ./street { Street }
+import ./streets { at, built, kiosk_site, seat, turned }
+
+fn street_of(buildings: [Building], places: [Point], cell_size: F64) -> Street {
+  spots = places.map(place => seat(place.x, place.y))
+  site = Site { ..kiosk_site(), proposed: built(buildings), spots }
+  Street.new(site.proposed, spots, Grid.new(site, Settings { cell_size, margin: 0.0 }))
+}
+
+// The plain version follows the rule word for word, and never rounds. It measures in half meters.
+data Exact { x: Int, y: Int }
+type Shape = List<Exact>
+
+// A line whose coordinates have been multiplied by `scale`, to make them whole.
+data Reach { from: Exact, to: Exact, scale: Int }
+
+fn Exact.plus(self, other: Exact) -> Exact { Exact { x: @x + other.x, y: @y + other.y } }
+fn Exact.minus(self, other: Exact) -> Exact { @plus(other.times(-1)) }
+fn Exact.times(self, factor: Int) -> Exact { Exact { x: @x * factor, y: @y * factor } }
+fn Exact.dot(self, other: Exact) -> Int { @x * other.x + @y * other.y }
+fn Exact.cross(self, other: Exact) -> Int { @x * other.y - @y * other.x }
+
+fn Reach.squared(self) -> Int { @to.minus(@from).dot(@to.minus(@from)) }
+fn Reach.is_under(self, length: Int) -> Bool { @squared() < (length * @scale).pow(2) }
+fn Reach.meters(self) -> F64 { F64(@squared()).sqrt() / F64(2 * @scale) }
+
+fn sides(shape: [Exact], scale: Int = 1) -> List<(Exact, Exact)> {
+  List.filled_by(shape.size, i => (shape[i].times(scale), shape[(i + 1) % shape.size].times(scale)))
+}
+
+fn to_side(point: Exact, a: Exact, b: Exact) -> Reach {
+  side = b.minus(a)
+  scale = max(side.dot(side), 1)
+  along = point.minus(a).dot(side).clamp(0, scale)
+  Reach { from: point.times(scale), to: a.times(scale).plus(side.times(along)), scale }
+}
+
+// Solves for how far along the line it meets the side from a to b. Its own ends don't count.
+fn meets_between(from: Exact, to: Exact, a: Exact, b: Exact) -> Bool {
+  (line, side, start) = (to.minus(from), b.minus(a), a.minus(from))
+  whole = line.cross(side)
+  if whole != 0 {
+    return 0 < start.cross(side) * whole.sign() < whole.abs()
+      and 0 <= start.cross(line) * whole.sign() <= whole.abs()
+  }
+
+  (first, last) = (start.dot(line), b.minus(from).dot(line))
+  start.cross(line) == 0 and max(first, last) > 0 and min(first, last) < line.dot(line)
+}
+
+// The ray is too steep to pass through any corner.
+fn is_inside(point: Exact, shape: [Exact], scale: Int = 1) -> Bool {
+  far = point.plus(Exact { x: 1, y: 1_000_000_000 })
+  sides(shape, scale).count(((a, b)) => meets_between(point, far, a, b)) % 2 == 1
+}
+
+fn Reach.touches(self, shape: [Exact]) -> Bool {
+  sides(shape, @scale).any(((a, b)) => meets_between(@from, @to, a, b))
+    or is_inside(@from.plus(@to), shape, 2 * @scale)
+}
+
+fn Reach.passes_within(self, length: Int, of: Exact) -> Bool {
+  (line, limit) = (@to.minus(@from), (length * @scale).pow(2))
+  (first, last) = (of.times(@scale).minus(@from), of.times(@scale).minus(@to))
+  aside = i128(first.cross(line))
+  min(first.dot(first), last.dot(last)) <= limit
+    or (0 < first.dot(line) < @squared() and aside * aside <= i128(limit) * @squared())
+}
+
+fn reaches_into(one: [Exact], other: [Exact]) -> Bool {
+  sides(one).any(((corner, next)) => {
+    is_inside(corner, other) or sides(other).any(((a, b)) => {
+      to_side(corner, a, b).is_under(2) or meets_between(corner, next, a, b)
+    })
+  })
+}
+
+fn plain_gaps(shapes: [Shape], five_cells: Int) -> List<Reach> {
+  var found = List<Reach>()
+  for one in shapes {
+    for other in shapes {
+      if reaches_into(one, other) or reaches_into(other, one) { continue }
+      for corner in one {
+        lines = sides(other).map(((a, b)) => to_side(corner, a, b))
+        found.append(lines.filter(line => {
+          lines.all(
+            rival => line.squared() * rival.scale.pow(2) <= rival.squared() * line.scale.pow(2)
+          )
+            and line.is_under(five_cells)
+            and not shapes.any(shape => line.touches(shape))
+        }))
+      }
+    }
+  }
+
+  found
+}
+
+fn any_point(edit rng: random.Rng, side: Int) -> Exact {
+  x = rng.below(side)
+  Exact { x, y: rng.below(side) }
+}
+
+// The shapes keep to a coarse lattice, so that they often touch, line up or tie. Half are boxes,
+// and the rest may be hollow, cross themselves, repeat a corner or have no area.
+fn any_shapes(edit rng: random.Rng) -> List<Shape> {
+  step = rng.between(1, 4)
+  var shapes = List<Shape>()
+  for _ in 0..rng.between(2, 6) {
+    var shape = Shape()
+    if rng.chance(0.5) {
+      Exact { x, y } = any_point(edit rng, 7)
+      shape = [Exact { x: 0, y: 0 }, Exact { x, y: 0 }, Exact { x, y }, Exact { x: 0, y }]
+    } else {
+      for _ in 0..rng.between(3, 6) { shape.push(any_point(edit rng, 6)) }
+    }
+
+    place = any_point(edit rng, 10)
+    shapes.push(shape.map(corner => corner.plus(place).times(step)))
+  }
+
+  shapes
+}
+
+test "just the outdoor spots near a narrow gap have warnings, wherever the site is on the map" (
+  seed: u32,
+) {
+  var rng = random.new(seed), points = List<Exact>()
+  shapes = any_shapes(edit rng)
+  five_cells = [2, 5, 7, 10, 20, 30][rng.below(6)]
+  for _ in 0..20 {
+    margin = Exact { x: five_cells, y: five_cells }.times(2)
+    points.push(any_point(edit rng, 40 + 4 * five_cells).minus(margin))
+  }
+
+  // Turning the site, or giving it a national grid's coordinates, rounds every one of them.
+  expected = plain_gaps(shapes, five_cells)
+  degrees = F64(rng.below(360))
+  for (angle, origin) in [(0.0, at(0.0, 0.0)), (degrees, at(512_345.67, 5_712_345.89))] {
+    street = street_of(
+      shapes.map(shape => Building { outline: on_map(shape, angle, origin) }),
+      on_map(points, angle, origin),
+      F64(five_cells) / 10.0,
+    )
+
+    for i, point in points {
+      near = expected.filter(gap => gap.passes_within(2 * five_cells, point))
+      if near.map(gap => gap.meters()).min() is some(length) and street.probes[i] is not :indoors {
+        expect street.warnings[i] is some(warning) and warning.gap_length.is_near(length, 1e-6)
+      } else {
+        expect street.warnings[i] is none
+      }
+    }
+  }
+}
+
+fn on_map(points: [Exact], degrees: F64, origin: Point) -> List<Point> {
+  points.map(point => turned(at(F64(point.x) / 2.0, F64(point.y) / 2.0), degrees, origin))
+}
