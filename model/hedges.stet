@@ -3,6 +3,7 @@
 import ./geometry
 import ./grid { Grid }
 import ./site { Hedge, Point }
+import ./spans { Span }
 
 // Drag is added up in whole numbers. A sum of floats would depend on the order of the hedges, and
 // wakes are so chaotic that its last bit could rank a spot that the proposal hasn't touched.
@@ -44,28 +45,12 @@ fn line_at(cells: F64) -> geometry.Line {
 }
 
 fn distance_to_path(point: Point, path: [Point]) -> F64 {
-  if path is [bush] { return distance_to_segment(point, bush, bush) }
+  if path is [bush] { return Span { from: bush, to: bush }.distance_to(point) }
 
   var nearest = F64.infinity()
   for i in 1..path.size {
-    nearest = min(nearest, distance_to_segment(point, path[i - 1], path[i]))
+    nearest = min(nearest, Span { from: path[i - 1], to: path[i] }.distance_to(point))
   }
 
   nearest
-}
-
-fn distance_to_segment(point: Point, one_end: Point, other_end: Point) -> F64 {
-  // This rounds the same way whichever end the hedge was drawn from.
-  is_in_order = (one_end.x, one_end.y) <= (other_end.x, other_end.y)
-  (from, to) = if is_in_order { (one_end, other_end) } else { (other_end, one_end) }
-  (dx, dy) = (to.x - from.x, to.y - from.y)
-  (x, y) = (point.x - from.x, point.y - from.y)
-  length_squared = dx * dx + dy * dy
-  along = if length_squared > 0.0 {
-    ((x * dx + y * dy) / length_squared).clamp(0.0, 1.0)
-  } else {
-    0.0
-  }
-
-  (x - along * dx).hypot(y - along * dy)
 }
