@@ -1,7 +1,9 @@
 # Notes
 
 ## Open questions
-None.
+- **Should a recess in a terrace give a warning?** For now it does, by the rule for narrow gaps. If a
+  house under five cells wide is set back at all, the line across its front joins its two neighbors
+  and touches no building, though no air can pass there.
 
 ## Rules that must always hold
 1. No air passes through a solid building, however thin it is.
@@ -13,6 +15,7 @@ None.
    another order, or draws them the other way around.
 7. A spot that the grid has no room to measure is never given a rating, and is never reported as
    indoors.
+8. Every outdoor spot within ten cells of a narrow gap has a warning, and no other spot has.
 
 ## Other rules
 - A run is unstable once any cell, in either layout, moves faster than 0.4 cells a step, is more
@@ -27,6 +30,8 @@ None.
   in a spot well inside a passage of three cells, and none in a plain passage of five. A closed yard
   needs up to six.
 - A site whose spots are all unrated still gives its report and fields.
+- For narrow gaps and their warnings, lengths that differ by less than a micrometer count as equal,
+  and things that come that close touch. A corner with several nearest points has a line to each.
 - Each spot has its own limit, which the caller gives. No comfort standard is built in.
 - Speeds are compared in whole millimeters a second, and one that equals the limit isn't gusty.
 - Any rise is ranked, however small. Spots that tie in the ranking stay in the site's order.

@@ -53,11 +53,33 @@ the rise in gusty hours, and then by the rise in that excess.
 In each layout, a spot's `wind_Rating` is `rated`, `indoors`, or `too_narrow` if the grid has no room
 to measure it. Unless it's rated in both, it has no change or worst wind, and isn't ranked.
 
+## Warnings of narrow gaps
+
+The grid all but stops the wind in a narrow passage, so a seat beyond one can read far too calm. The
+report doesn't guess the wind there. It gives an `existing_warning` or a `proposed_warning`:
+
+- A *narrow gap* is a straight line from a corner of one building to a nearest point of another,
+  that's shorter than five cells, and touches no building between its ends.
+- Two buildings that overlap, touch or anywhere come closer than 1 m count as joined, and have no gap
+  with each other. Hedges play no part.
+- In each layout, an outdoor spot that's at most ten cells from any such line has a warning, whatever
+  stands between. Its `gap_length` is the length of the shortest of those lines, in meters. Run the
+  study again with a `cell_size` of at most a fifth of that.
+- A warning changes no rating, and no place in the ranking.
+
+A seat with no warning can still read too calm. The rule misses:
+
+- a passage within a single outline, such as the way into a courtyard
+- a passage between joined buildings, such as one that's under 1 m wide, or tapers to that
+- a gap in or beside a hedge
+- the middle of a long passage, more than ten cells from its corners
+- a seat more than ten cells down the jet
+
 ## Choosing settings
 
 - **`cell_size`**: a passage needs about five cells across it. A seat in a narrower one may go
-  unrated, and one at its mouth or beyond it reads too calm. Halving the cells takes eight
-  times as long.
+  unrated, and one at its mouth or just beyond it has a warning. Halving the cells takes eight times
+  as long.
 - **`margin`**: the grid's edges squeeze the wind a little. At the default of 1, about 9% more wind
   got through a hedge than at 8. A wider margin is truer and slower.
 - **`warmup_crossings`**: below the default of 2, eddies from the start can be counted as gusts.
@@ -93,6 +115,9 @@ is refused only by the checks on the input and on the grid's bounds, whose limit
   have no room is reported as too narrow, and never rated. Any other is measured against its own
   limit, in an open cell, with no building in between. That this is the nearest such cell, and which
   places have room, are only tested.
+- **Warnings.** In each layout, a spot has a warning exactly if it's outdoors and within ten cells of
+  one of the narrow gaps that were found, and the warning gives the shortest of those. Finding the
+  gaps, and measuring lengths and distances, are only tested.
 - **Winds.** Each wind's counts and fields come from a whole run that was given its direction and
   speed, and it counts for its own hours. Turning those into the open wind, as it rises, is only
   tested.
@@ -116,6 +141,9 @@ screens, a sealed yard, 48 houses, and that the results don't depend on threads 
 are divided. Checking the input, laying out the grid, the hedges' drag and where a field lies on the
 map are tested too. Tests fix the value of the viscosity and the demo's ranking, but nothing has been
 compared with a wind tunnel or a real street.
+
+Warnings are compared with a plain version of their rule in exact arithmetic, on generated layouts
+that are also turned and moved far from the origin.
 
 Indexes and sums are checked as the library runs. If one fails, or memory runs out, the process
 stops, unless the call is inside `wind_TRY` (see dist/c/wind_rt.h).

@@ -194,11 +194,25 @@ export fn Study.report(self) -> Report fails NoResult {
     }
   }
 
+  claim if succeeds {
+    every i, spot in result.spots {
+      identical(spot.existing_warning, @setup.existing.warnings[i])
+        and identical(spot.proposed_warning, @setup.proposed.warnings[i])
+    }
+  }
+
   match @state {
     :running(_) => fail :unfinished
     :unstable(instability) => fail :unstable(instability)
     :finished => {
       report = Report.new(@measured, @setup.existing, @setup.proposed, @setup.schedule.samples)
+      prove every each_run in @measured {
+        every i in 0..@setup.spots.size {
+          (each_run.tally(:existing, i) is none) == (@setup.existing.probes[i].cell() is none)
+            and (each_run.tally(:proposed, i) is none) == (@setup.proposed.probes[i].cell() is none)
+        }
+      }
+
       proof if @setup.changes_nothing() { rating.no_change_no_ranking(report, @measured) }
       report
     }

@@ -1,13 +1,81 @@
 import random
 import ./grid { Grid }
-import ./site { Building, Point, Settings, Site }
+import ./site { Hedge, Layout, Settings, Site }
 import ./street { Street }
-import ./streets { at, built, kiosk_site, seat, turned }
+import ./streets { at, built, kiosk_site, lane, rectangle, seat, turned }
 
 fn street_of(buildings: [Building], places: [Point], cell_size: F64) -> Street {
   spots = places.map(place => seat(place.x, place.y))
   site = Site { ..kiosk_site(), proposed: built(buildings), spots }
   Street.new(site.proposed, spots, Grid.new(site, Settings { cell_size, margin: 0.0 }))
+}
+
+// The length that a seat's warning gives, in centimeters.
+fn warned(buildings: [Building], place: Point, cell_size: F64 = 2.0) -> Int? {
+  warning = try street_of(buildings, [place], cell_size).warnings[0]
+  (warning.gap_length * 100.0).round().to_int()
+}
+
+test "a lane is a narrow gap from 1 m up to five cells" {
+  (width, expected): (F64, Int?) =
+    each((0.5, none), (0.999, none), (1.0, 100), (9.5, 950), (9.999, 1000), (10.0, none))
+  expect warned(lane(width), at(24.0, 0.0)) == expected
+}
+
+test "neither the grid's rounding nor a decimal's moves those limits" {
+  expect warned(lane(1.0), at(24.0, 0.0), each(0.7, 3.0, 900.0)) == 100
+  expect warned([rectangle(0.0, -9.0, 9.0, 0.4), rectangle(0.0, 1.4, 9.0, 9.0)], at(12.0, 0.0))
+    == 100
+  expect warned(lane(5.5), at(24.0, 0.0), 1.1) is none
+}
+
+test "a warning reaches ten cells from the line, whatever stands between" {
+  buildings = lane(3.0) + [rectangle(31.0, -10.0, 35.0, 13.0)]
+  expect warned(buildings, at(40.0, 1.5)) == 300 and warned(buildings, at(40.001, 1.5)) is none
+
+  // The southern block is almost fifteen cells from this seat.
+  expect warned(lane(9.5), at(20.0, 29.5)) == 950
+}
+
+test "a warning gives the shortest gap in reach, and not the nearest" {
+  buildings = lane(6.0) + [rectangle(0.0, 18.0, 20.0, 30.0)]
+  expect warned(buildings, at(21.0, 3.0)) == 200 and warned(buildings, at(21.0, -5.0)) == 600
+}
+
+test "a terrace has no gaps, however it's turned" {
+  (degrees, origin) = (F64(each(0..24)) * 15.0, each(at(0.0, 0.0), at(512_345.67, 5_712_345.89)))
+  terrace = (lane(3.0) + [rectangle(0.0, 0.0, 20.0, 3.0)]).map(house => Building {
+    outline: house.outline.map(corner => turned(corner, degrees, origin)),
+  })
+
+  expect warned(terrace, turned(at(21.0, 1.5), degrees, origin)) is none
+}
+
+test "buildings that overlap or come within 1 m anywhere have no gap elsewhere" {
+  wedge = Building { outline: [at(0.0, 0.9), at(20.0, 4.0), at(20.0, 9.0)] }
+  crossing = rectangle(8.0, -14.0, 12.0, 4.0)
+  inner = rectangle(3.0, -7.0, 17.0, -3.0)
+  block = rectangle(0.0, -10.0, 20.0, 0.0)
+  expect warned([block, each(wedge, crossing, inner, block)], at(22.0, 2.0)) is none
+}
+
+test "a corner with two nearest points has a gap to each" {
+  corners = [(-30.0, -30.0), (0.0, 0.0), (30.0, -30.0), (0.0, 30.0)]
+  chevron = Building { outline: corners.map(((x, y)) => at(x, y)) }
+  spike = Building { outline: [at(0.0, -6.0), at(-1.0, -40.0), at(1.0, -40.0)] }
+  expect warned([chevron, spike], at(each(-22.0, 22.0), -3.0)) == 424
+}
+
+test "a hedge neither makes a gap nor fills one" {
+  hedge = Hedge { path: [at(-1.0, 1.5), at(21.0, 1.5)], width: each(0.5, 3.0), porosity: 0.05 }
+  (count, expected): (Int, F64?) = each((1, none), (2, 3.0))
+  site = Site {
+    ..streets.lane_site(),
+    proposed: Layout { buildings: lane(3.0)[..count], hedges: [hedge] },
+  }
+
+  street = Street.new(site.proposed, site.spots, Grid.new(site, Settings {}))
+  expect street.warnings[1]?.gap_length == expected
 }
 
 // The plain version follows the rule word for word, and never rounds. It measures in half meters.

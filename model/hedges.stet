@@ -45,7 +45,7 @@ fn line_at(cells: F64) -> geometry.Line {
 }
 
 fn distance_to_path(point: Point, path: [Point]) -> F64 {
-  if path is [bush] { return Span { from: bush, to: bush }.distance_to(point) }
+  if path is [bush] { return Span.at(bush).distance_to(point) }
 
   var nearest = F64.infinity()
   for i in 1..path.size {

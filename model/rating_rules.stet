@@ -110,6 +110,8 @@ spec fn SpotRating.is_placed_as(self, existing: Street, proposed: Street, spot: 
     and proposed.probes.get(spot) is some(after)
     and @existing.has_reason_of(before)
     and @proposed.has_reason_of(after)
+    and identical(existing.warnings.get(spot), some(@existing_warning))
+    and identical(proposed.warnings.get(spot), some(@proposed_warning))
 }
 
 pub spec fn Rating.agrees_with(self, probe: Probe) -> Bool {

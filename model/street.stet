@@ -55,12 +55,30 @@ pub fn Street.new(layout: Layout, spots: [Spot], grid: Grid) -> Street {
     }
   }
 
+  // Every outdoor spot near one of the gaps has a warning, even a cramped one, and no other has.
+  claim result.warnings.size == spots.size and every i, spot in spots {
+    if result.probes[i] is :indoors {
+      result.warnings[i] is none
+    } else {
+      found = gaps.near(spots, layout.buildings, grid.cell_size)
+      gaps.is_warning_at(result.warnings[i], spot.at, found, grid.cell_size)
+    }
+  }
+
   outlines = layout.buildings.map(building => grid.outline(building))
   walls = Walls.new(grid.extent, outlines)
   prove outlines.size == layout.buildings.size
   prove every i, building in layout.buildings { outlines[i] == grid.outline(building) }
   probes = spots.map(spot => probe_at(grid.position(spot.at), outlines, walls))
-  warnings: List<Warning?> = spots.map(_ => none)
+  narrow_gaps = gaps.near(spots, layout.buildings, grid.cell_size)
+  warnings = List.filled_by(spots.size, i => {
+    if probes[i] is :indoors {
+      none
+    } else {
+      gaps.warning_at(spots[i].at, narrow_gaps, grid.cell_size)
+    }
+  })
+
   Street { walls, drag: hedges.drag_of(layout.hedges, grid), probes, warnings }
 }
 
