@@ -28,6 +28,9 @@ The demo puts a block of flats on a car park, draws the gusts before and after, 
     1. Bus stop, mostly in wind from 270 degrees
     2. Garden bench, mostly in wind from 225 degrees
 
+After the ranking, it names any spot that has a warning or is in too narrow a place, and advises
+smaller cells. This site has none.
+
 ## Call it
 
 [hosts/c/demo.c](hosts/c/demo.c) is a whole caller, and dist/c/wind.h documents each field.

@@ -14,5 +14,13 @@ test "$(sed '1,/^Worth a fuller study:$/d' dist/demo.txt)" = '1. Bus stop, mostl
 grep -q '^Car park bench .* indoors$' dist/demo.txt
 test "$(head -n 1 dist/demo.ppm)" = 'P6 270 132 255'
 
+compile demo_with_lane
+dist/demo_with_lane > dist/demo_with_lane.txt
+test "$(tail -n 5 dist/demo_with_lane.txt)" = '
+Bus stop (proposed) is in too narrow a place to rate.
+Bus stop (proposed) is near a narrow gap of 3.00 m.
+Cafe tables (proposed) is near a narrow gap of 3.00 m.
+Gusts may be missed there. Run it again with smaller cells, five across each gap.'
+
 compile tests
 dist/tests

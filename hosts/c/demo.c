@@ -56,6 +56,25 @@ static void print_report(const wind_Report *report) {
   }
 }
 
+// Says why the cells are too large for a spot in one layout. Returns false if they aren't.
+static bool print_doubt(const char *spot, const char *layout, const wind_Rating *rating, wind_WarningOrNone warning) {
+  bool is_cramped = rating->kind == wind_Rating_too_narrow;
+  if (is_cramped) printf("\n%s (%s) is in too narrow a place to rate.", spot, layout);
+  if (warning.is_some) printf("\n%s (%s) is near a narrow gap of %.2f m.", spot, layout, warning.value.gap_length);
+  return is_cramped || warning.is_some;
+}
+
+static void print_doubts(const wind_Report *report) {
+  bool has_doubts = false;
+  for (size_t i = 0; i < report->spots.size; i++) {
+    const wind_SpotRating *spot = &report->spots.data[i];
+    has_doubts |= print_doubt(spot_names[i], "existing", &spot->existing, spot->existing_warning);
+    has_doubts |= print_doubt(spot_names[i], "proposed", &spot->proposed, spot->proposed_warning);
+  }
+
+  if (has_doubts) printf("\nGusts may be missed there. Run it again with smaller cells, five across each gap.\n");
+}
+
 static bool has_spot(const wind_Field *field, int64_t column, int64_t row) {
   for (size_t i = 0; i < COUNT(spots); i++) {
     double east = spots[i].at.x - field->origin.x - (column + 0.5) * field->cell_size;
@@ -106,6 +125,7 @@ static int run(wind_Study *study, const char *picture) {
   // A finished study always has a report, and fields for each of its winds.
   wind_Report report = wind_Study_report(study).ok;
   print_report(&report);
+  print_doubts(&report);
   wind_drop_Report(&report);
   if (!picture) return 0;
 
