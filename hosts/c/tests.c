@@ -122,6 +122,67 @@ static void the_wind_down_a_smooth_funnel_is_steady(void) {
   wind_drop_Study(&study);
 }
 
+static wind_Building lane[] = {BOX(0, -10, 20, 0), BOX(0, 3, 20, 13)};
+
+// A, B and C are beyond the lane's end, D is in it, and E is under a block.
+enum { A, B, C, D, E };
+static wind_Spot lane_spots[] = {
+  {{21, 1.5}, 5.5}, {{39, 1.5}, 5.5}, {{41, 1.5}, 5.5}, {{10, 1.5}, 5.5}, {{10, -5}, 5.5}};
+
+static bool warns_of_lane(wind_WarningOrNone warning, size_t spot) {
+  return spot == C || spot == E ? !warning.is_some : warning.is_some && warning.value.gap_length == 3;
+}
+
+static void a_narrow_lane_gives_warnings_that_change_no_rating(void) {
+  for (size_t count = 3; count <= 5; count += 2) {
+    wind_Report report = report_of(&(wind_Site){
+      .proposed.buildings = LIST(lane), .spots = {lane_spots, count, 0}, .winds = LIST(westerly)});
+    EXPECT(report.ranking.size == 2 && report.ranking.data[0] == C && report.ranking.data[1] == B);
+
+    double hours[] = {[A] = 0, [B] = 404, [C] = 508};
+    for (size_t i = 0; i < count; i++) {
+      wind_SpotRating spot = report.spots.data[i];
+      EXPECT(!spot.existing_warning.is_some && warns_of_lane(spot.proposed_warning, i));
+      EXPECT(spot.existing.kind == wind_Rating_rated && spot.existing.rated.gusty_hours == 0);
+      if (i <= C) {
+        EXPECT(spot.proposed.kind == wind_Rating_rated && spot.proposed.rated.gusty_hours == hours[i]);
+      } else {
+        EXPECT(spot.proposed.kind == (i == D ? wind_Rating_too_narrow : wind_Rating_indoors));
+        EXPECT(!spot.change.is_some && !spot.worst_wind.is_some);
+      }
+    }
+    wind_drop_Report(&report);
+  }
+}
+
+static void a_lane_that_is_demolished_is_narrow_only_beforehand(void) {
+  wind_Report report = report_of(&(wind_Site){
+    .existing.buildings = LIST(lane), .spots = LIST(lane_spots), .winds = LIST(westerly)});
+  EXPECT(report.spots.data[D].existing.kind == wind_Rating_too_narrow && report.ranking.size == 0);
+  for (size_t i = 0; i < COUNT(lane_spots); i++) {
+    wind_SpotRating spot = report.spots.data[i];
+    EXPECT(warns_of_lane(spot.existing_warning, i) && !spot.proposed_warning.is_some);
+    EXPECT(spot.proposed.kind == wind_Rating_rated);
+  }
+  wind_drop_Report(&report);
+}
+
+static void smaller_cells_find_the_gusts_beyond_a_lane(void) {
+  wind_Settings settings = wind_default_settings();
+  settings.cell_size = 0.5;
+  wind_Study study = begin(
+    &(wind_Site){.proposed.buildings = LIST(lane), .spots = {lane_spots, 3, 0}, .winds = LIST(westerly)}, settings);
+  EXPECT(wind_Study_advance(&study, INT64_MAX).kind == wind_Status_finished);
+
+  wind_Report report = wind_Study_report(&study).ok;
+  EXPECT(report.ranking.size > 0 && report.ranking.data[0] == A);
+  for (size_t i = A; i <= C; i++) {
+    EXPECT(!report.spots.data[i].existing_warning.is_some && !report.spots.data[i].proposed_warning.is_some);
+  }
+  wind_drop_Report(&report);
+  wind_drop_Study(&study);
+}
+
 static void a_denser_hedge_gives_more_shelter(void) {
   wind_Point path[] = {{0, -20}, {0, 20}};
   wind_Hedge sparse[] = {{LIST(path), 1, 0.6}}, dense[] = {{LIST(path), 1, 0.3}};
@@ -286,6 +347,9 @@ int main(void) {
   open_ground_has_the_open_wind();
   a_funnel_is_ranked_and_a_shelter_is_not();
   the_wind_down_a_smooth_funnel_is_steady();
+  a_narrow_lane_gives_warnings_that_change_no_rating();
+  a_lane_that_is_demolished_is_narrow_only_beforehand();
+  smaller_cells_find_the_gusts_beyond_a_lane();
   a_denser_hedge_gives_more_shelter();
   no_wind_gets_through_a_wall_one_centimeter_thick();
   no_wind_gets_into_any_of_dozens_of_buildings();
