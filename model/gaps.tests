@@ -42,13 +42,19 @@ test "a warning gives the shortest gap in reach, and not the nearest" {
   expect warned(buildings, at(21.0, 3.0)) == 200 and warned(buildings, at(21.0, -5.0)) == 600
 }
 
-test "a terrace has no gaps, however it's turned" {
+// The same, with the site turned through a whole circle, both near the map's origin and far from
+// it.
+fn warned_when_turned(buildings: [Building], place: Point) -> Int? {
   (degrees, origin) = (F64(each(0..24)) * 15.0, each(at(0.0, 0.0), at(512_345.67, 5_712_345.89)))
-  terrace = (lane(3.0) + [rectangle(0.0, 0.0, 20.0, 3.0)]).map(house => Building {
-    outline: house.outline.map(corner => turned(corner, degrees, origin)),
+  moved = buildings.map(building => Building {
+    outline: building.outline.map(corner => turned(corner, degrees, origin)),
   })
 
-  expect warned(terrace, turned(at(21.0, 1.5), degrees, origin)) is none
+  warned(moved, turned(place, degrees, origin))
+}
+
+test "a terrace has no gaps, however it's turned" {
+  expect warned_when_turned(lane(3.0) + [rectangle(0.0, 0.0, 20.0, 3.0)], at(21.0, 1.5)) is none
 }
 
 test "buildings that overlap or come within 1 m anywhere have no gap elsewhere" {
@@ -63,7 +69,7 @@ test "a corner with two nearest points has a gap to each" {
   corners = [(-30.0, -30.0), (0.0, 0.0), (30.0, -30.0), (0.0, 30.0)]
   chevron = Building { outline: corners.map(((x, y)) => at(x, y)) }
   spike = Building { outline: [at(0.0, -6.0), at(-1.0, -40.0), at(1.0, -40.0)] }
-  expect warned([chevron, spike], at(each(-22.0, 22.0), -3.0)) == 424
+  expect warned_when_turned([chevron, spike], at(each(-22.0, 22.0), -3.0)) == 424
 }
 
 test "a hedge neither makes a gap nor fills one" {
