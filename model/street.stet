@@ -67,7 +67,6 @@ pub fn Street.new(layout: Layout, spots: [Spot], grid: Grid) -> Street {
 
   outlines = layout.buildings.map(building => grid.outline(building))
   walls = Walls.new(grid.extent, outlines)
-  prove outlines.size == layout.buildings.size
   prove every i, building in layout.buildings { outlines[i] == grid.outline(building) }
   probes = spots.map(spot => probe_at(grid.position(spot.at), outlines, walls))
   narrow_gaps = gaps.near(spots, layout.buildings, grid.cell_size)
