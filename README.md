@@ -81,8 +81,8 @@ A seat with no warning can still read too calm. The rule misses:
 ## Choosing settings
 
 - **`cell_size`**: a passage needs about five cells across it. A seat in a narrower one may go
-  unrated, and one at its mouth or just beyond it has a warning. Halving the cells takes eight times
-  as long.
+  unrated, and one at its mouth or beyond it reads too calm, which the warnings above are for. Halving
+  the cells takes eight times as long.
 - **`margin`**: the grid's edges squeeze the wind a little. At the default of 1, about 9% more wind
   got through a hedge than at 8. A wider margin is truer and slower.
 - **`warmup_crossings`**: below the default of 2, eddies from the start can be counted as gusts.
