@@ -1,9 +1,7 @@
 # Notes
 
 ## Open questions
-- **Should a recess in a terrace give a warning?** For now it does, by the rule for narrow gaps. If a
-  house under five cells wide is set back at all, the line across its front joins its two neighbors
-  and touches no building, though no air can pass there.
+None.
 
 ## Rules that must always hold
 1. No air passes through a solid building, however thin it is.
@@ -16,12 +14,27 @@
 7. A spot that the grid has no room to measure is never given a rating, and is never reported as
    indoors.
 8. Every outdoor spot within ten cells of a narrow gap has a warning, and no other spot has.
+9. A spot that's called worse is always ranked, and one that's called no worse never is.
+10. Sharing a run changes nothing: each wind has exactly the counts and fields that it would have
+    alone.
+11. A study of one round doesn't turn its winds, whatever the sector. It gives the same counts, fields
+    and ranking as it did before there were rounds, and is no slower.
 
 ## Other rules
 - A run is unstable once any cell, in either layout, moves faster than 0.4 cells a step, is more
   than 50% from the density of still air, or isn't a number. That includes the warmup.
-- One unstable wind withholds the whole rating. The winds that finished before it keep their flow
-  fields. Later winds aren't run.
+- One unstable round withholds the whole rating, and nothing more is run. The instability names the
+  round, the step within it, the layout, and the first wind listed for that direction, even if that
+  wind has 0 hours.
+- A wind has fields exactly when its direction has finished every round, even if the study is
+  unstable later.
+- Directions run in the order first listed, each through all its rounds. Only winds from exactly the
+  same direction share runs, even if a round turns one onto another. A wind from 360 is run as 0.
+- In round k of n, counting from 0, each wind is turned clockwise by sector × (2k + 1 − n) / 2n
+  degrees, so that 0 less 10 is 350. Each round is a whole run from still air, with its own warmup.
+- If rounds times samples passes 1,000,000, it's the rounds that are refused, unless the samples are
+  out of range by themselves. A bad sector is refused even with one round.
+- A verdict is decided in whole numbers, so a rise that equals its uncertainty isn't more than it.
 - A spot that's inside a building or on its outline has no rating in that layout, and isn't ranked.
   So a seat on newly opened ground is rated, but has nothing to be worse than.
 - A spot is measured at the nearest open cell that it can see, among its own and the eight around
