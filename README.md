@@ -69,6 +69,9 @@ report doesn't guess the wind there. It gives an `existing_warning` or a `propos
   stands between. Its `gap_length` is the length of the shortest of those lines, in meters. Run the
   study again with a `cell_size` of at most a fifth of that.
 - A warning changes no rating, and no place in the ranking.
+- A recess in a terrace gives a warning too, although no air can pass there: if a house under five
+  cells wide is set back at all, the line across its front is a gap between its neighbors. A needless
+  warning costs less than a missed passage.
 
 A seat with no warning can still read too calm. The rule misses:
 

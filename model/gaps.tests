@@ -57,6 +57,10 @@ test "a terrace has no gaps, however it's turned" {
   expect warned_when_turned(lane(3.0) + [rectangle(0.0, 0.0, 20.0, 3.0)], at(21.0, 1.5)) is none
 }
 
+test "a recess in a terrace gives a warning" {
+  expect warned(lane(3.0) + [rectangle(0.0, 0.0, 19.99, 3.0)], at(21.0, 1.5)) == 300
+}
+
 test "buildings that overlap or come within 1 m anywhere have no gap elsewhere" {
   wedge = Building { outline: [at(0.0, 0.9), at(20.0, 4.0), at(20.0, 9.0)] }
   crossing = rectangle(8.0, -14.0, 12.0, 4.0)
