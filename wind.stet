@@ -6,12 +6,13 @@ import ./model/air { Air }
 import ./model/comfort { Schedule }
 import ./model/grid { Grid }
 import ./model/rating { Measured, Report, all_have_samples, is_ranking }
-import ./model/run { Fields, Run, Setup }
+import ./model/rose { Rose }
+import ./model/run { Fields, Outcome, Run, Setup }
 import ./model/site { Problem, Settings, Site, Stage, Wind }
 
 // Where the air left the model's limits. A lower `lattice_speed` usually cures it.
 pub data Instability {
-  // The wind's position in the site's list.
+  // The position in the site's list of the first wind from that direction.
   wind: Size,
   stage: Stage,
   // The step of that wind's run, counting from 1.
@@ -25,43 +26,52 @@ pub type NoResult = unfinished | unstable(Instability) | no_such_wind
 
 type State = running(Run) | finished | unstable(Instability)
 
-// Runs each of a site's winds in turn. It keeps its own copy of what it needs from the site.
+// Runs each of a site's directions in turn. It keeps its own copy of what it needs from the site.
 pub type Study {
   setup: Setup,
-  winds: List<Wind>,
+  rose: Rose,
+  // For each wind, in the site's order. It has no tallies until it has been run.
   measured: List<Measured>,
-  flows: List<Fields>,
+  // For each direction that has finished, the fields of its winds.
+  flows: List<List<Fields>>,
   state: State,
   // The runs that gave those results. Only the claims keep them.
   runs: ProofOnly<List<Run>> = proof_only([]),
 }
   claim @setup.existing.probes.size == @setup.spots.size
-  claim all_have_samples(@measured, @setup.schedule.samples)
-  claim @flows.size == @measured.size <= @winds.size and @winds.size > 0
-  claim if @state is :finished { @measured.size == @winds.size }
+  claim @runs.size == @flows.size <= @rose.directions.size and @rose.winds.size > 0
+  claim if @state is :finished { @flows.size == @rose.directions.size }
   claim if @state is :running(current) {
     current.schedule == @setup.schedule
       and current.unstable is none
       and current.steps < current.schedule.total_steps()
-      and @measured.size < @winds.size
+      and @flows.size < @rose.directions.size
   }
-  claim if @state is :running(current) {
-    current.is_in(@setup) and current.blows(@winds[@measured.size], @setup.settings)
-  }
+  claim if @state is :running(current) { is_run_of(current, @flows.size, @rose, @setup) }
   // Each wind counts for its own hours, and its tallies and fields come from a whole run of it.
-  claim every i, each_run in @measured { each_run.hours == @winds[i].hours }
-  claim @runs.size == @measured.size and every i, each_run in @runs {
-    each_run.is_in(@setup)
-      and each_run.blows(@winds[i], @setup.settings)
+  claim @measured.size == @rose.winds.size
+    and every i, each_run in @measured { each_run.hours == @rose.winds[i].hours }
+  claim every direction, each_run in @runs {
+    is_run_of(each_run, direction, @rose, @setup)
       and each_run.schedule == @setup.schedule
-      and each_run.outcome() == @measured[i].outcome
-      and identical(each_run.fields(), @flows[i])
+      and @flows[direction].size == @rose.directions[direction].size
+      and every slot, wind in @rose.directions[direction] {
+        each_run.outcome(slot) == @measured[wind].outcome
+          and identical(each_run.fields(slot), @flows[direction][slot])
+      }
   }
   // Layouts that are the same stay the same, however chaotic their wakes are.
   claim if @setup.changes_nothing() and @state is :running(current) { current.is_mirrored() }
   claim if @setup.changes_nothing() {
     every each_run in @measured { each_run.outcome.existing == each_run.outcome.proposed }
   }
+
+// The run is in the site's own streets, and blows each of one direction's winds in its own slot.
+spec fn is_run_of(run: Run, direction: Int, rose: Rose, setup: Setup) -> Bool {
+  run.is_in(setup)
+    and rose.directions.get(direction) is some(winds)
+    and every slot, wind in winds { run.blows(rose.winds[wind], slot, setup.settings) }
+}
 
 export fn default_settings() -> Settings { Settings {} }
 
@@ -75,7 +85,7 @@ export fn Study.new(site: Site, settings: Settings) -> Study fails Problem {
 
   claim if succeeds { result.setup.schedule.samples == settings.samples }
   claim if succeeds {
-    result.status() is :running and identical(result.winds, site.winds)
+    result.status() is :running and identical(result.rose.winds, site.winds)
   }
 
   claim if succeeds { result.setup.is_of(site, settings) }
@@ -95,11 +105,14 @@ export fn Study.new(site: Site, settings: Settings) -> Study fails Problem {
   }
 
   setup = Setup.new(site, settings)
-  first = Run.new(setup, site.winds[0])
-  Study { setup, winds: site.winds, measured: [], flows: [], state: :running(first) }
+  rose = Rose.new(site.winds)
+  first = Run.new(setup, rose.winds_from(0))
+  nothing = Outcome { existing: [], proposed: [] }
+  measured = site.winds.map(wind => Measured { hours: wind.hours, outcome: nothing })
+  Study { setup, rose, measured, flows: [], state: :running(first) }
 }
 
-// The steps that each wind takes, which are the same for both layouts.
+// The steps that each direction takes, which are the same for both layouts.
 export fn Study.schedule(self) -> Schedule { @setup.schedule }
 
 export fn Study.status(self) -> Status {
@@ -118,12 +131,12 @@ export fn Study.progress(self) -> F64 {
     :unstable(instability) => instability.step
   }
 
-  (F64(@measured.size) + F64(steps) / F64(@setup.schedule.total_steps())) / F64(@winds.size)
+  (F64(@flows.size) + F64(steps) / F64(@setup.schedule.total_steps())) / F64(@rose.directions.size)
 }
 
 spec fn Study.steps_taken(self) -> Int {
-  in_this_wind = if @state is :running(current) { current.steps } else { 0 }
-  @measured.size * @setup.schedule.total_steps() + in_this_wind
+  in_this_run = if @state is :running(current) { current.steps } else { 0 }
+  @flows.size * @setup.schedule.total_steps() + in_this_run
 }
 
 // Takes up to so many steps in both layouts. The results don't depend on how the steps are divided
@@ -132,7 +145,7 @@ export fn Study.advance(edit self, steps: Int) -> Status {
   claim result == @status()
   claim (result is :unstable(_)) == (old @state is :unstable(_) or Air.step returned false)
   claim if old @state is not :running(_) { identical(self, old self) }
-  claim identical(@setup, old @setup) and identical(@winds, old @winds)
+  claim identical(@setup, old @setup) and identical(@rose, old @rose)
   claim if result is :running { @steps_taken() == (old self).steps_taken() + max(steps, 0) }
 
   for done in 0..steps {
@@ -152,7 +165,11 @@ fn Study.step(edit self) {
   claim if old @state is :running(before) {
     if before.unsound_layout() is some(stage) {
       @state is :unstable(found)
-        and found == Instability { wind: old @measured.size, stage, step: before.steps + 1 }
+        and found == Instability {
+          wind: @rose.directions[old @flows.size][0],
+          stage,
+          step: before.steps + 1,
+        }
     } else {
       @state is not :unstable(_)
     }
@@ -160,17 +177,25 @@ fn Study.step(edit self) {
 
   :running(current) = edit @state else return
   current.step()
-  wind = @measured.size
+  winds = @rose.directions[@flows.size]
   if current.unstable is some(stage) {
-    @state = :unstable(Instability { wind, stage, step: current.steps + 1 })
-  } else if current.outcome() is some(outcome) {
-    @measured.push(Measured { hours: @winds[wind].hours, outcome })
-    @flows.push(current.fields())
-    @runs = proof_only(@runs + [current])
+    @state = :unstable(Instability { wind: winds[0], stage, step: current.steps + 1 })
+    return
+  }
 
-    // This frees one run's air before the next one's is made.
-    @state = :finished
-    if @winds.get(wind + 1) is some(next) { @state = :running(Run.new(@setup, next)) }
+  if current.steps < current.schedule.total_steps() { return }
+
+  for slot, wind in winds {
+    @measured[wind].outcome = current.outcome(slot) else panic("the run is over")
+  }
+
+  @flows.push(List.filled_by(winds.size, slot => current.fields(slot)))
+  @runs = proof_only(@runs + [current])
+
+  // This frees one run's air before the next one's is made.
+  @state = :finished
+  if @flows.size < @rose.directions.size {
+    @state = :running(Run.new(@setup, @rose.winds_from(@flows.size)))
   }
 }
 
@@ -219,14 +244,16 @@ export fn Study.report(self) -> Report fails NoResult {
   }
 }
 
-// Returns the flow in both layouts, for a wind whose run has finished. `wind` is a position in the
-// site's list. The winds before an unstable one keep their fields.
+// Returns the flow in both layouts, for a wind whose direction has finished. `wind` is a position
+// in the site's list. The directions before an unstable one keep their fields.
 export fn Study.fields(self, wind: Int) -> Fields fails NoResult {
-  claim succeeds == (0 <= wind < @measured.size)
-  claim if succeeds { identical(result, @flows[wind]) }
+  claim succeeds == (0 <= wind < @rose.winds.size and @rose.places[wind].direction < @flows.size)
+  claim if succeeds {
+    identical(result, @flows[@rose.places[wind].direction][@rose.places[wind].slot])
+  }
 
-  if not 0 <= wind < @winds.size { fail :no_such_wind }
-  if @flows.get(wind) is some(fields) { return fields }
+  place = @rose.places.get(wind) else fail :no_such_wind
+  if @flows.get(place.direction) is some(fields) { return fields[place.slot] }
   if @state is :unstable(instability) { fail :unstable(instability) }
   fail :unfinished
 }

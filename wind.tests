@@ -182,6 +182,58 @@ test "each wind of a study gives what it would alone, for its own hours" {
   expect year.gusty_hours == hours and hours == 5307.0
 }
 
+// Two directions, with their speeds out of order.
+fn rose_site() -> Site {
+  winds = [
+    (270.0, 3.0, 2000),
+    (0.0, 4.0, 500),
+    (270.0, 5.0, 1000),
+    (360.0, 8.0, 100),
+    (270.0, 20.0, 0),
+  ].map(((from_degrees, speed, hours)) => Wind { from_degrees, speed, hours })
+  Site { ..kiosk_site(), winds }
+}
+
+fn finished(site: Site, settings: Settings) -> Study {
+  var study = Study.new(site, settings)
+  expect study.advance(Int.max_value()) == :finished
+  study
+}
+
+fn Study.has_fields(self, wind: Int) -> Bool {
+  _ = @fields(wind) catch _ { return false }
+  true
+}
+
+fn Study.winds_with_fields(self) -> List<Int> {
+  List.filled_by(@rose.winds.size, wind => wind).filter(wind => @has_fields(wind))
+}
+
+test "winds from one direction share their steps, and get their fields together" {
+  var study = Study.new(rose_site(), quick)
+  steps = study.schedule().total_steps()
+  expect study.advance(steps - 1) == :running and study.winds_with_fields() == []
+  expect study.advance(1) == :running and study.winds_with_fields() == [0, 2, 4]
+  expect study.progress() == 0.5
+  expect study.advance(steps - 1) == :running and study.winds_with_fields() == [0, 2, 4]
+  expect study.fields(1) fails :unfinished
+  expect study.advance(1) == :finished and study.winds_with_fields() == [0, 1, 2, 3, 4]
+}
+
+test "sharing a run changes no wind's counts or fields" {
+  site = rose_site()
+  together = finished(site, quick)
+  for i, wind in site.winds {
+    alone = finished(Site { ..site, winds: [wind] }, quick)
+    expect alone.fields(0) == together.fields(i)
+    for spot in 0..2 {
+      (own, shared) = (alone.report().spots[spot], together.report().spots[spot])
+      expect own.existing.year().winds == [shared.existing.year().winds[i]]
+      expect own.proposed.year().winds == [shared.proposed.year().winds[i]]
+    }
+  }
+}
+
 test "a wind that never blows is run, but doesn't set the year's peak" {
   gale = Wind { ..westerly, speed: 20.0, hours: 0 }
   (winds, peak): (List<Wind>, F64) = each(([westerly, gale], 5.0), ([gale], 0.0))

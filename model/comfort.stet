@@ -7,7 +7,7 @@ import ./walls { Extent }
 pub type Steps = Int where 0 <= it <= 1 << 40
 pub type SampleCount = Int where 0 <= it <= max_samples
 
-// The steps that each wind takes. A sample is taken at the end of each interval after the warmup.
+// The steps of one run. A sample is taken at the end of each interval after the warmup.
 pub data Schedule { warmup_steps: Steps, interval: Steps, samples: SampleCount }
   where interval >= 1 and samples >= 1
 

@@ -1,4 +1,4 @@
-// Blows one wind through the existing and the proposed streets, side by side.
+// Blows the winds from one direction through the existing and the proposed streets, side by side.
 
 import math { pi }
 import ./air { Air, Velocity }
@@ -6,8 +6,9 @@ import ./comfort { Schedule, Speed, Tally, to_speed }
 import ./flow { Field, Flow }
 import ./geometry { Cell }
 import ./grid { Grid }
+import ./rose { bearing }
 import ./site { Problem, Settings, Site, Spot, Stage, Wind }
-import ./street { Street }
+import ./street { Probe, Street }
 
 // The air's viscosity is the open wind's speed times a cell's size, divided by this. Real air is
 // far thinner, but a grid can't hold the eddies that would follow.
@@ -22,22 +23,28 @@ const rising_share = 0.25
 
 data Meter { cell: Cell, limit: Speed, tally: Tally = Tally {} }
 
-// One layout's half of a run. A spot that's indoors or in too narrow a place has no meter.
-type Trial { air: Air, meters: List<Meter?>, flow: Flow }
+// One layout's half of a run. Each wind has its own list of meters, with an item for each spot. A
+// spot that's indoors or in too narrow a place has no meter.
+type Trial { air: Air, meters: List<List<Meter?>>, flow: Flow }
   // The flow field and each spot's count have the same number of samples.
-  claim every entry in @meters {
-    if entry is some(meter) { meter.tally.samples == @flow.samples }
+  claim every meters in @meters {
+    every entry in meters {
+      if entry is some(meter) { meter.tally.samples == @flow.samples }
+    }
   }
-  claim every entry in @meters {
-    if entry is some(meter) and @flow.samples == 0 { meter.tally == Tally {} }
+  claim every meters in @meters {
+    every entry in meters {
+      if entry is some(meter) and @flow.samples == 0 { meter.tally == Tally {} }
+    }
   }
 
 pub type Run {
   pub readonly schedule: Schedule,
   from_degrees: F64,
   lattice_speed: F64,
-  // Converts cells a step to meters a second.
-  scale: F64,
+  // For each wind that shares the run, what converts cells a step to meters a second. A wind's
+  // position here is its slot.
+  pub readonly scales: List<F64>,
   existing: Trial,
   proposed: Trial,
   // The steps that both layouts have taken and stayed stable.
@@ -46,10 +53,11 @@ pub type Run {
   pub readonly unstable: Stage? = none,
 }
   claim @steps <= @schedule.total_steps()
+  claim @existing.meters.size == @proposed.meters.size == @scales.size
   // Both layouts have just the samples that are due, and none is due during the warmup.
   claim @existing.flow.samples == @proposed.flow.samples == @schedule.samples_by(@steps)
 
-// What a run measured at each spot. A spot without a meter has no tally.
+// What a run measured at each spot, in one wind. A spot without a meter has no tally.
 pub data Outcome { existing: List<Tally?>, proposed: List<Tally?> }
 
 pub spec fn Outcome.has_samples(self, samples: Int) -> Bool {
@@ -110,28 +118,34 @@ pub spec fn Run.is_in(self, setup: Setup) -> Bool {
   @existing.is_in(setup.existing, setup) and @proposed.is_in(setup.proposed, setup)
 }
 
-// The run has this wind's direction and speed.
-pub spec fn Run.blows(self, wind: Wind, settings: Settings) -> Bool {
-  identical(@from_degrees, wind.from_degrees)
+// The run has this wind's direction, and has its speed in this slot.
+pub spec fn Run.blows(self, wind: Wind, slot: Size, settings: Settings) -> Bool {
+  identical(@from_degrees, bearing(wind))
     and identical(@lattice_speed, settings.lattice_speed)
-    and identical(@scale, wind.speed / settings.lattice_speed)
+    and slot < @scales.size
+    and identical(@scales[slot], wind.speed / settings.lattice_speed)
 }
 
 // The two layouts' air and measurements are the same, to the last bit.
 pub spec fn Run.is_mirrored(self) -> Bool { identical(@existing, @proposed) }
 
-pub fn Run.new(setup: Setup, wind: Wind) -> Run {
+// The winds have to be from one direction.
+pub fn Run.new(setup: Setup, winds: [Wind]) -> Run {
   claim if setup.changes_nothing() { result.is_mirrored() }
-  claim result.is_in(setup) and result.blows(wind, setup.settings)
+  claim result.is_in(setup) and result.scales.size == winds.size
+  claim every slot, wind in winds {
+    if identical(bearing(wind), bearing(winds[0])) { result.blows(wind, slot, setup.settings) }
+  }
+
   claim result.schedule == setup.schedule and result.steps == 0 and result.unstable is none
 
   Run {
     schedule: setup.schedule,
-    from_degrees: wind.from_degrees,
+    from_degrees: bearing(winds[0]),
     lattice_speed: setup.settings.lattice_speed,
-    scale: wind.speed / setup.settings.lattice_speed,
-    existing: Trial.new(setup.existing, setup),
-    proposed: Trial.new(setup.proposed, setup),
+    scales: winds.map(wind => wind.speed / setup.settings.lattice_speed),
+    existing: Trial.new(setup.existing, setup, winds.size),
+    proposed: Trial.new(setup.proposed, setup, winds.size),
   }
 }
 
@@ -155,8 +169,8 @@ pub fn Run.step(edit self) {
 
   // The counts and the fields are sampled together, and otherwise left alone.
   claim if @schedule.samples_by(@steps) > @schedule.samples_by(old @steps) {
-    @existing.adds_sample_to(old @existing, @scale)
-      and @proposed.adds_sample_to(old @proposed, @scale)
+    @existing.adds_sample_to(old @existing, @scales)
+      and @proposed.adds_sample_to(old @proposed, @scales)
   } else {
     @existing.adds_nothing_to(old @existing) and @proposed.adds_nothing_to(old @proposed)
   }
@@ -181,33 +195,34 @@ pub fn Run.step(edit self) {
   } else {
     @steps += 1
     if @schedule.is_sampled(@steps) {
-      @existing.sample(@scale)
-      @proposed.sample(@scale)
+      @existing.sample(@scales)
+      @proposed.sample(@scales)
     }
   }
 }
 
-// Returns the tallies, once the run has taken all of its steps.
-pub fn Run.outcome(self) -> Outcome? {
+// Returns one wind's tallies, once the run has taken all of its steps.
+pub fn Run.outcome(self, slot: Size) -> Outcome? {
   claim (result is not none) == (@unstable is none and @steps == @schedule.total_steps())
   claim if result is some(outcome) { outcome.has_samples(@schedule.samples) }
   claim if result is some(outcome) {
-    @existing.has_tallies(outcome.existing) and @proposed.has_tallies(outcome.proposed)
+    has_tallies(@existing.meters[slot], outcome.existing)
+      and has_tallies(@proposed.meters[slot], outcome.proposed)
   }
 
   if @unstable is not none or @steps < @schedule.total_steps() { return none }
-  Outcome { existing: @existing.tallies(), proposed: @proposed.tallies() }
+  Outcome { existing: @existing.tallies(slot), proposed: @proposed.tallies(slot) }
 }
 
 // Only a run that has an outcome has fields.
-pub fn Run.fields(self) -> Fields {
+pub fn Run.fields(self, slot: Size) -> Fields {
   require @unstable is none, @steps == @schedule.total_steps()
-  claim identical(result.existing, @existing.flow.field(@existing.air, @scale))
-  claim identical(result.proposed, @proposed.flow.field(@proposed.air, @scale))
+  claim identical(result.existing, @existing.flow.field(@existing.air, @scales[slot]))
+  claim identical(result.proposed, @proposed.flow.field(@proposed.air, @scales[slot]))
 
   Fields {
-    existing: @existing.flow.field(@existing.air, @scale),
-    proposed: @proposed.flow.field(@proposed.air, @scale),
+    existing: @existing.flow.field(@existing.air, @scales[slot]),
+    proposed: @proposed.flow.field(@proposed.air, @scales[slot]),
   }
 }
 
@@ -223,62 +238,79 @@ spec fn Trial.is_in(self, street: Street, setup: Setup) -> Bool {
   @air.walls == street.walls
     and identical(@air.drag, street.drag)
     and identical(@flow.grid, setup.grid)
-    and @meters.size == setup.spots.size <= street.probes.size
-    and every i, entry in @meters {
-      entry?.cell == street.probes[i].cell()
-        and if entry is some(meter) {
-          meter.limit == to_speed(setup.spots[i].comfort_limit)
-        } else {
-          true
-        }
-    }
+    and every meters in @meters { stand_at(meters, street.probes, setup.spots) }
+}
+
+// Each meter is in its own spot's cell, and has its limit.
+spec fn stand_at(meters: [Meter?], probes: [Probe], spots: [Spot]) -> Bool {
+  meters.size == spots.size <= probes.size and every i, entry in meters {
+    entry?.cell == probes[i].cell()
+      and if entry is some(meter) { meter.limit == to_speed(spots[i].comfort_limit) } else { true }
+  }
 }
 
 // The flow and every meter have one more sample than `before`, of the air as it is now.
-spec fn Trial.adds_sample_to(self, before: Trial, scale: F64) -> Bool {
+spec fn Trial.adds_sample_to(self, before: Trial, scales: [F64]) -> Bool {
   @flow.adds(before.flow, @air)
-    and @meters.size == before.meters.size
-    and every i, entry in before.meters {
-      if entry is some(meter) {
-        speed = to_speed(F64(@air.velocity(meter.cell).speed()) * scale)
-        @meters[i] == Meter { ..meter, tally: meter.tally.plus(speed, meter.limit) }
-      } else {
-        @meters[i] is none
-      }
+    and @meters.size == before.meters.size == scales.size
+    and every slot, scale in scales {
+      add_sample_to(@meters[slot], before.meters[slot], @air, scale)
     }
+}
+
+// One wind's sample depends on the air and on its own speed, and on no other wind.
+spec fn add_sample_to(meters: [Meter?], before: [Meter?], air: Air, scale: F64) -> Bool {
+  meters.size == before.size and every i, entry in before {
+    if entry is some(meter) {
+      speed = to_speed(F64(air.velocity(meter.cell).speed()) * scale)
+      meters[i] == Meter { ..meter, tally: meter.tally.plus(speed, meter.limit) }
+    } else {
+      meters[i] is none
+    }
+  }
 }
 
 spec fn Trial.adds_nothing_to(self, before: Trial) -> Bool {
   identical(@flow, before.flow) and @meters == before.meters
 }
 
-spec fn Trial.has_tallies(self, tallies: [Tally?]) -> Bool {
-  tallies.size == @meters.size and every i, meter in @meters { tallies[i] == meter?.tally }
+spec fn has_tallies(meters: [Meter?], tallies: [Tally?]) -> Bool {
+  tallies.size == meters.size and every i, meter in meters { tallies[i] == meter?.tally }
 }
 
-fn Trial.new(street: Street, setup: Setup) -> Trial {
+fn Trial.new(street: Street, setup: Setup, wind_count: Size) -> Trial {
   claim result.flow.samples == 0 and result.is_in(street, setup)
+  claim result.meters.size == wind_count
 
   viscosity = setup.settings.lattice_speed / cell_reynolds_number
+  meters: List<Meter?> = List.filled_by(setup.spots.size, i => {
+    Meter { cell: try street.probes[i].cell(), limit: to_speed(setup.spots[i].comfort_limit) }
+  })
+
   Trial {
     air: Air.new(street.walls, street.drag, grid.border, viscosity),
-    meters: List.filled_by(setup.spots.size, i => {
-      Meter { cell: try street.probes[i].cell(), limit: to_speed(setup.spots[i].comfort_limit) }
-    }),
+    meters: List.filled(wind_count, meters),
     flow: Flow.new(setup.grid),
   }
 }
 
-fn Trial.sample(edit self, scale: F64) {
-  claim @adds_sample_to(old self, scale) and identical(@air, old @air)
+fn Trial.sample(edit self, scales: [F64]) {
+  require scales.size == @meters.size
+  claim @adds_sample_to(old self, scales) and identical(@air, old @air)
 
   @flow.sample(@air)
-  for edit entry in @meters {
+  for slot, edit meters in @meters { sample_spots(edit meters, @air, scales[slot]) }
+}
+
+fn sample_spots(edit meters: [Meter?], air: Air, scale: F64) {
+  claim add_sample_to(meters, old meters, air, scale)
+
+  for edit entry in meters {
     if edit entry is some(meter) {
-      speed = to_speed(F64(@air.velocity(meter.cell).speed()) * scale)
+      speed = to_speed(F64(air.velocity(meter.cell).speed()) * scale)
       meter.tally = meter.tally.plus(speed, meter.limit)
     }
   }
 }
 
-fn Trial.tallies(self) -> List<Tally?> { @meters.map(meter => meter?.tally) }
+fn Trial.tallies(self, slot: Size) -> List<Tally?> { @meters[slot].map(meter => meter?.tally) }

@@ -3,7 +3,9 @@ import ./streets { built, kiosk_site, rectangle, westerly }
 // The schedule is cut short, so that these tests stay quick. test/hosts.sh runs whole ones.
 fn short_run(site: Site, warmup_steps: comfort.Steps, lattice_speed: F64 = 0.1) -> Run {
   setup = Setup.new(site, Settings { margin: 0.0, lattice_speed })
-  Run.new(Setup { ..setup, schedule: Schedule { warmup_steps, interval: 3, samples: 4 } }, westerly)
+  Run.new(Setup { ..setup, schedule: Schedule { warmup_steps, interval: 3, samples: 4 } }, [
+    westerly,
+  ])
 }
 
 fn Run.take_steps(edit self, count: Int) {
@@ -15,14 +17,14 @@ test "nothing is counted during the warmup, however gusty it is" {
   site.spots[0].comfort_limit = 0.0
   var run = short_run(site, 60)
   run.take_steps(62)
-  expect run.existing.tallies()[0] == Tally {} and run.proposed.tallies()[0] == Tally {}
+  expect run.existing.tallies(0)[0] == Tally {} and run.proposed.tallies(0)[0] == Tally {}
 
   run.take_steps(9)
-  expect run.outcome() is none
+  expect run.outcome(0) is none
 
   // The last of these steps is one too many, and does nothing.
   run.take_steps(2)
-  outcome = run.outcome() else panic("the run is over")
+  outcome = run.outcome(0) else panic("the run is over")
   expect outcome.existing[0]?.gusty == 4 and outcome.proposed[0]?.gusty == 4
   expect outcome.existing.map(tally => tally?.samples) == [4, 4, 4]
   expect outcome.proposed.map(tally => tally?.samples) == [4, 4, none]
@@ -31,7 +33,7 @@ test "nothing is counted during the warmup, however gusty it is" {
 test "a proposal that changes nothing measures exactly the same" {
   var run = short_run(Site { ..kiosk_site(), existing: kiosk_site().proposed }, 60)
   run.take_steps(72)
-  outcome = run.outcome() else panic("the run is over")
+  outcome = run.outcome(0) else panic("the run is over")
   expect outcome.existing == outcome.proposed and outcome.existing[0]?.peak != 0
 }
 
@@ -74,7 +76,7 @@ test "a run that becomes unstable says which layout did, stops, and has no outco
 
   var run = short_run(site, 200, lattice_speed: 0.3)
   run.take_steps(212)
-  expect run.unstable == stage and run.steps < 200 and run.outcome() is none
+  expect run.unstable == stage and run.steps < 200 and run.outcome(0) is none
 }
 
 // The wind is still rising or settling here, so a sample from any other step would show.
@@ -90,9 +92,9 @@ test "the fields and the counts are of the air at the sampled steps, and at no o
     }
   }
 
-  outcome = run.outcome() else panic("the run is over")
-  check_field(run.fields().existing, before)
-  check_field(run.fields().proposed, after)
+  outcome = run.outcome(0) else panic("the run is over")
+  check_field(run.fields(0).existing, before)
+  check_field(run.fields(0).proposed, after)
 
   // The map's origin is 20 cells from the grid's corner.
   for (tallies, airs) in [(outcome.existing, before), (outcome.proposed, after)] {
