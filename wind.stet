@@ -15,8 +15,10 @@ pub data Instability {
   // The position in the site's list of the first wind from that direction.
   wind: Size,
   stage: Stage,
-  // The step of that wind's run, counting from 1.
+  // The step of that round, counting from 1.
   step: Size,
+  // This counts from 0.
+  round: Size,
 }
 
 pub type Status = running | finished | unstable(Instability)
@@ -26,7 +28,8 @@ pub type NoResult = unfinished | unstable(Instability) | no_such_wind
 
 type State = running(Run) | finished | unstable(Instability)
 
-// Runs each of a site's directions in turn. It keeps its own copy of what it needs from the site.
+// Runs each of a site's directions in turn, through all of its rounds. It keeps its own copy of
+// what it needs from the site.
 pub type Study {
   setup: Setup,
   rose: Rose,
@@ -54,6 +57,7 @@ pub type Study {
   claim every direction, each_run in @runs {
     is_run_of(each_run, direction, @rose, @setup)
       and each_run.schedule == @setup.schedule
+      and each_run.round + 1 == @setup.settings.rounds
       and @flows[direction].size == @rose.directions[direction].size
       and every slot, wind in @rose.directions[direction] {
         each_run.outcome(slot) == @measured[wind].outcome
@@ -112,7 +116,7 @@ export fn Study.new(site: Site, settings: Settings) -> Study fails Problem {
   Study { setup, rose, measured, flows: [], state: :running(first) }
 }
 
-// The steps that each direction takes, which are the same for both layouts.
+// The steps that each direction takes in one round, which are the same for both layouts.
 export fn Study.schedule(self) -> Schedule { @setup.schedule }
 
 export fn Study.status(self) -> Status {
@@ -125,18 +129,26 @@ export fn Study.status(self) -> Status {
 
 // The share of the study's steps that have been taken, from 0 to 1.
 export fn Study.progress(self) -> F64 {
-  steps = match @state {
-    :running(current) => current.steps
-    :finished => 0
-    :unstable(instability) => instability.step
+  (round, steps) = match @state {
+    :running(current) => (current.round, current.steps)
+    :finished => (0, 0)
+    :unstable(instability) => (instability.round, instability.step)
   }
 
-  (F64(@flows.size) + F64(steps) / F64(@setup.schedule.total_steps())) / F64(@rose.directions.size)
+  rounds = @setup.settings.rounds
+  done = F64(@flows.size * rounds + round) + F64(steps) / F64(@setup.schedule.total_steps())
+  done / F64(@rose.directions.size * rounds)
 }
 
 spec fn Study.steps_taken(self) -> Int {
-  in_this_run = if @state is :running(current) { current.steps } else { 0 }
-  @flows.size * @setup.schedule.total_steps() + in_this_run
+  per_round = @setup.schedule.total_steps()
+  in_this_run = if @state is :running(current) {
+    current.round * per_round + current.steps
+  } else {
+    0
+  }
+
+  @flows.size * @setup.settings.rounds * per_round + in_this_run
 }
 
 // Takes up to so many steps in both layouts. The results don't depend on how the steps are divided
@@ -161,7 +173,7 @@ export fn Study.advance(edit self, steps: Int) -> Status {
 fn Study.step(edit self) {
   claim if @state is :running(_) { @steps_taken() == (old self).steps_taken() + 1 }
 
-  // An instability names the wind, the layout and the step in which the air left the limits.
+  // An instability names the wind, round, layout and step in which the air left the limits.
   claim if old @state is :running(before) {
     if before.unsound_layout() is some(stage) {
       @state is :unstable(found)
@@ -169,6 +181,7 @@ fn Study.step(edit self) {
           wind: @rose.directions[old @flows.size][0],
           stage,
           step: before.steps + 1,
+          round: before.round,
         }
     } else {
       @state is not :unstable(_)
@@ -179,14 +192,25 @@ fn Study.step(edit self) {
   current.step()
   winds = @rose.directions[@flows.size]
   if current.unstable is some(stage) {
-    @state = :unstable(Instability { wind: winds[0], stage, step: current.steps + 1 })
+    @state = :unstable(Instability {
+      wind: winds[0],
+      stage,
+      step: current.steps + 1,
+      round: current.round,
+    })
+
     return
   }
 
   if current.steps < current.schedule.total_steps() { return }
 
   for slot, wind in winds {
-    @measured[wind].outcome = current.outcome(slot) else panic("the run is over")
+    @measured[wind].outcome = current.outcome(slot) else panic("the round is over")
+  }
+
+  if current.round + 1 < current.rounds {
+    current.start_next_round()
+    return
   }
 
   @flows.push(List.filled_by(winds.size, slot => current.fields(slot)))
@@ -199,11 +223,14 @@ fn Study.step(edit self) {
   }
 }
 
-// Rates and ranks the spots. There's no rating of any kind unless every wind finished stably.
+// Rates and ranks the spots. There's no rating of any kind unless every round finished stably.
 export fn Study.report(self) -> Report fails NoResult {
   claim succeeds == (@status() is :finished)
   claim if @status() is :unstable(instability) { fails NoResult.unstable(instability) }
-  claim if succeeds { result.samples == @schedule().samples and result.is_even() }
+  claim if succeeds {
+    result.samples == @setup.settings.rounds * @schedule().samples and result.is_even()
+  }
+
   claim if succeeds { is_ranking(result.ranking, result.spots) }
   claim if succeeds {
     result.spots.size == @setup.spots.size and result.follows_from(@measured)
@@ -230,7 +257,8 @@ export fn Study.report(self) -> Report fails NoResult {
     :running(_) => fail :unfinished
     :unstable(instability) => fail :unstable(instability)
     :finished => {
-      report = Report.new(@measured, @setup.existing, @setup.proposed, @setup.schedule.samples)
+      samples = @setup.settings.rounds * @setup.schedule.samples
+      report = Report.new(@measured, @setup.existing, @setup.proposed, samples)
       prove every each_run in @measured {
         every i in 0..@setup.spots.size {
           (each_run.tally(:existing, i) is none) == (@setup.existing.probes[i].cell() is none)
@@ -244,8 +272,8 @@ export fn Study.report(self) -> Report fails NoResult {
   }
 }
 
-// Returns the flow in both layouts, for a wind whose direction has finished. `wind` is a position
-// in the site's list. The directions before an unstable one keep their fields.
+// Returns the flow in both layouts, for a wind whose direction has finished every round. `wind` is
+// a position in the site's list. The directions before an unstable one keep their fields.
 export fn Study.fields(self, wind: Int) -> Fields fails NoResult {
   claim succeeds == (0 <= wind < @rose.winds.size and @rose.places[wind].direction < @flows.size)
   claim if succeeds {

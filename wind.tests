@@ -1,3 +1,5 @@
+import ./model/comfort { Tally }
+import ./model/flow
 import ./model/rating { Comfort, Rating }
 import ./model/site { Hedge, Layout, Point, Spot }
 import ./model/streets {
@@ -209,22 +211,26 @@ fn Study.winds_with_fields(self) -> List<Int> {
   List.filled_by(@rose.winds.size, wind => wind).filter(wind => @has_fields(wind))
 }
 
-test "winds from one direction share their steps, and get their fields together" {
-  var study = Study.new(rose_site(), quick)
-  steps = study.schedule().total_steps()
+test "winds from one direction share their steps, and get their fields after its last round" {
+  rounds = each(1, 3)
+  var study = Study.new(rose_site(), Settings { ..quick, rounds })
+  expect study.schedule() == Study.new(rose_site(), quick).schedule()
+  steps = rounds * study.schedule().total_steps()
   expect study.advance(steps - 1) == :running and study.winds_with_fields() == []
+  expect study.progress().is_near(F64(steps - 1) / F64(2 * steps), 1e-12)
   expect study.advance(1) == :running and study.winds_with_fields() == [0, 2, 4]
   expect study.progress() == 0.5
   expect study.advance(steps - 1) == :running and study.winds_with_fields() == [0, 2, 4]
-  expect study.fields(1) fails :unfinished
+  expect study.fields(1) fails :unfinished and study.report() fails :unfinished
   expect study.advance(1) == :finished and study.winds_with_fields() == [0, 1, 2, 3, 4]
+  expect study.progress() == 1.0 and study.report().samples == rounds * 8
 }
 
 test "sharing a run changes no wind's counts or fields" {
-  site = rose_site()
-  together = finished(site, quick)
+  (site, settings) = (rose_site(), Settings { ..quick, rounds: each(1, 2) })
+  together = finished(site, settings)
   for i, wind in site.winds {
-    alone = finished(Site { ..site, winds: [wind] }, quick)
+    alone = finished(Site { ..site, winds: [wind] }, settings)
     expect alone.fields(0) == together.fields(i)
     for spot in 0..2 {
       (own, shared) = (alone.report().spots[spot], together.report().spots[spot])
@@ -232,6 +238,58 @@ test "sharing a run changes no wind's counts or fields" {
       expect own.proposed.year().winds == [shared.proposed.year().winds[i]]
     }
   }
+}
+
+fn total_of(tallies: [Tally]) -> Tally {
+  Tally {
+    samples: tallies.sum(tally => tally.samples),
+    gusty: tallies.sum(tally => tally.gusty),
+    excess: tallies.sum(tally => tally.excess),
+    peak: tallies.map(tally => tally.peak).max() else panic("there's a round"),
+  }
+}
+
+// What each of three rounds over a sector of 30 degrees should be, as a study of its own.
+fn rounds_alone(site: Site) -> List<Study> {
+  [350.0, 0.0, 10.0].map(turn => {
+    winds = site.winds.map(wind => Wind {
+      ..wind,
+      from_degrees: (wind.from_degrees + turn).floor_mod(360.0),
+    })
+
+    finished(Site { ..site, winds }, quick)
+  })
+}
+
+test "each wind's counts and fields are those of its rounds, run alone and put together" {
+  site = Site { ..rose_site(), existing: built([rectangle(6.0, 2.0, 8.0, 4.0)]) }
+  (study, rounds) =
+    (finished(site, Settings { ..quick, rounds: 3, sector: 30.0 }), rounds_alone(site))
+  for wind in 0..site.winds.size {
+    for stage in Stage.all {
+      for spot in 0..2 {
+        expect study.tally(stage, spot, wind)
+          == total_of(rounds.map(round => round.tally(stage, spot, wind)))
+      }
+
+      fields = rounds.map(round => round.field(stage, wind))
+      for i, cell in study.field(stage, wind).cells {
+        cells = fields.map(field => field.cells[i])
+        expect cell.east.is_near(cells.sum(part => part.east) / 3.0, 1e-5)
+        expect cell.north.is_near(cells.sum(part => part.north) / 3.0, 1e-5)
+        expect cell.peak_speed == cells.map(part => part.peak_speed).max()
+      }
+    }
+  }
+}
+
+fn Study.tally(self, stage: Stage, spot: Size, wind: Size) -> Tally {
+  rating = @report().spots[spot]
+  (if stage is :existing { rating.existing } else { rating.proposed }).year().winds[wind]
+}
+
+fn Study.field(self, stage: Stage, wind: Size) -> flow.Field {
+  if stage is :existing { @fields(wind).existing } else { @fields(wind).proposed }
 }
 
 test "a wind that never blows is run, but doesn't set the year's peak" {

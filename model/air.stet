@@ -49,6 +49,7 @@ pub type Air {
 // which also soaks up wakes and sound waves that would otherwise echo.
 pub fn Air.new(take walls: Walls, take drag: List<F32>, border: Size, viscosity: F64) -> Air {
   require drag.size == walls.extent.cell_count(), border > 1
+  claim result.is_still()
 
   extent = walls.extent
   Air {
@@ -60,6 +61,14 @@ pub fn Air.new(take walls: Walls, take drag: List<F32>, border: Size, viscosity:
     amounts: List.filled(planes * extent.cell_count(), F32(0)),
     scratch: List.filled(planes * extent.cell_count(), F32(0)),
   }
+}
+
+// Makes the air still again, as it was when it was new.
+pub fn Air.calm(edit self) {
+  claim @is_still() and @is_in_same_place_as(old self)
+
+  @amounts.fill(0.0)
+  @scratch.fill(0.0)
 }
 
 // The outermost cells are never stepped, so the ones next to them are wholly replaced.

@@ -82,8 +82,14 @@ spec fn Air.next_in(self, cell: Cell, open_wind: Velocity) -> [F32; planes] {
   )
 }
 
+// Nothing is left of any earlier step.
+pub spec fn Air.is_still(self) -> Bool {
+  (every amount in @amounts { identical(amount, 0.0) })
+    and every amount in @scratch { identical(amount, 0.0) }
+}
+
 // The two have the same walls, hedges, border and viscosity.
-spec fn Air.is_in_same_place_as(self, other: Air) -> Bool {
+pub spec fn Air.is_in_same_place_as(self, other: Air) -> Bool {
   @walls == other.walls
     and identical(
       (@drag, @column_fade, @row_fade, @relaxation_time),

@@ -7,7 +7,7 @@ import ./walls { Extent }
 pub type Steps = Int where 0 <= it <= 1 << 40
 pub type SampleCount = Int where 0 <= it <= max_samples
 
-// The steps of one run. A sample is taken at the end of each interval after the warmup.
+// The steps of one round. A sample is taken at the end of each interval after the warmup.
 pub data Schedule { warmup_steps: Steps, interval: Steps, samples: SampleCount }
   where interval >= 1 and samples >= 1
 
@@ -50,7 +50,8 @@ pub fn to_speed(meters_per_second: F64) -> Speed {
     else panic("a stable run's air is at most 40 times as fast as its wind")
 }
 
-// What was measured at one spot, in one layout and one wind. Speeds are in millimeters a second.
+// What was measured at one spot, in one layout and one wind, over all of its rounds. Speeds are in
+// millimeters a second.
 pub data Tally {
   samples: SampleCount = 0,
   // The samples that were over the spot's comfort limit.

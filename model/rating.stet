@@ -38,7 +38,7 @@ pub data SpotRating {
 }
 
 pub data Report {
-  // The number of samples behind every tally, in both layouts.
+  // The number of samples behind every tally, in both layouts. It's the total of all the rounds.
   samples: SampleCount,
   // These are in the site's order.
   spots: List<SpotRating>,

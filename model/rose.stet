@@ -1,9 +1,9 @@
-// Groups a site's winds by direction. A wind's speed only scales its results, so the winds from one
-// direction can share their runs.
+// Groups a site's winds by direction, and turns them from round to round. A wind's speed only
+// scales its results, so the winds from one direction can share their runs.
 
 import ./site { Wind }
 
-// A wind's direction, by the order in which they run, and its turn in that direction's list.
+// A wind's direction, by the order in which they run, and its position in that direction's list.
 pub data Place { direction: Size, slot: Size }
 
 pub type Rose {
@@ -71,4 +71,10 @@ pub fn Rose.winds_from(self, direction: Size) -> List<Wind> {
 // Where a wind blows from. North is 0, whether it was given as 0, -0 or 360.
 pub fn bearing(wind: Wind) -> F64 {
   if wind.from_degrees == 0.0 or wind.from_degrees == 360.0 { 0.0 } else { wind.from_degrees }
+}
+
+// Where a wind blows from in one round. The sector is cut into a slice for each round, and the wind
+// comes down the middle of that.
+pub fn turned(from_degrees: F64, sector: F64, round: Size, rounds: Int) -> F64 {
+  (from_degrees + sector * F64(2 * round + 1 - rounds) / F64(2 * rounds)).floor_mod(360.0)
 }

@@ -1,4 +1,5 @@
 // Blows the winds from one direction through the existing and the proposed streets, side by side.
+// Each round starts from still air, and adds its samples to those of the rounds before it.
 
 import math { pi }
 import ./air { Air, Velocity }
@@ -6,7 +7,7 @@ import ./comfort { Schedule, Speed, Tally, to_speed }
 import ./flow { Field, Flow }
 import ./geometry { Cell }
 import ./grid { Grid }
-import ./rose { bearing }
+import ./rose { bearing, turned }
 import ./site { Problem, Settings, Site, Spot, Stage, Wind }
 import ./street { Probe, Street }
 
@@ -40,22 +41,29 @@ type Trial { air: Air, meters: List<List<Meter?>>, flow: Flow }
 
 pub type Run {
   pub readonly schedule: Schedule,
+  pub readonly rounds: Int,
+  // The direction before any round turns it.
   from_degrees: F64,
+  sector: F64,
   lattice_speed: F64,
   // For each wind that shares the run, what converts cells a step to meters a second. A wind's
   // position here is its slot.
   pub readonly scales: List<F64>,
   existing: Trial,
   proposed: Trial,
-  // The steps that both layouts have taken and stayed stable.
+  // This counts from 0.
+  pub readonly round: Size = 0,
+  // The steps of this round that both layouts have taken and stayed stable.
   pub readonly steps: Size = 0,
   // The layout whose air left the model's limits, after which the run takes no more steps.
   pub readonly unstable: Stage? = none,
 }
-  claim @steps <= @schedule.total_steps()
+  claim @steps <= @schedule.total_steps() and @round < @rounds
   claim @existing.meters.size == @proposed.meters.size == @scales.size
-  // Both layouts have just the samples that are due, and none is due during the warmup.
-  claim @existing.flow.samples == @proposed.flow.samples == @schedule.samples_by(@steps)
+  // Both layouts have just the samples that are due, and none is due during a warmup.
+  claim @existing.flow.samples
+    == @proposed.flow.samples
+    == @round * @schedule.samples + @schedule.samples_by(@steps)
 
 // What a run measured at each spot, in one wind. A spot without a meter has no tally.
 pub data Outcome { existing: List<Tally?>, proposed: List<Tally?> }
@@ -121,6 +129,8 @@ pub spec fn Run.is_in(self, setup: Setup) -> Bool {
 // The run has this wind's direction, and has its speed in this slot.
 pub spec fn Run.blows(self, wind: Wind, slot: Size, settings: Settings) -> Bool {
   identical(@from_degrees, bearing(wind))
+    and @rounds == settings.rounds
+    and identical(@sector, settings.sector)
     and identical(@lattice_speed, settings.lattice_speed)
     and slot < @scales.size
     and identical(@scales[slot], wind.speed / settings.lattice_speed)
@@ -129,19 +139,28 @@ pub spec fn Run.blows(self, wind: Wind, slot: Size, settings: Settings) -> Bool 
 // The two layouts' air and measurements are the same, to the last bit.
 pub spec fn Run.is_mirrored(self) -> Bool { identical(@existing, @proposed) }
 
+// The round hasn't begun, and the air in both layouts is still.
+spec fn Run.is_at_rest(self) -> Bool {
+  @steps == 0 and @existing.air.is_still() and @proposed.air.is_still()
+}
+
 // The winds have to be from one direction.
 pub fn Run.new(setup: Setup, winds: [Wind]) -> Run {
+  require setup.settings.rounds >= 1
   claim if setup.changes_nothing() { result.is_mirrored() }
   claim result.is_in(setup) and result.scales.size == winds.size
   claim every slot, wind in winds {
     if identical(bearing(wind), bearing(winds[0])) { result.blows(wind, slot, setup.settings) }
   }
 
-  claim result.schedule == setup.schedule and result.steps == 0 and result.unstable is none
+  claim result.schedule == setup.schedule and result.unstable is none
+  claim result.round == 0 and result.is_at_rest()
 
   Run {
     schedule: setup.schedule,
+    rounds: setup.settings.rounds,
     from_degrees: bearing(winds[0]),
+    sector: setup.settings.sector,
     lattice_speed: setup.settings.lattice_speed,
     scales: winds.map(wind => wind.speed / setup.settings.lattice_speed),
     existing: Trial.new(setup.existing, setup, winds.size),
@@ -156,9 +175,9 @@ pub spec fn Run.unsound_layout(self) -> Stage? {
   none
 }
 
-// Takes a step in both layouts, unless the run is over.
+// Takes a step in both layouts, unless the round is over.
 pub fn Run.step(edit self) {
-  claim @schedule == old @schedule
+  claim @schedule == old @schedule and @round == old @round
   claim if @unstable is none { @steps == min(old @steps + 1, @schedule.total_steps()) }
 
   // Both layouts take one step in the same wind, and nothing else moves their air.
@@ -201,10 +220,23 @@ pub fn Run.step(edit self) {
   }
 }
 
-// Returns one wind's tallies, once the run has taken all of its steps.
+// Begins the next round from still air, and keeps what has been measured.
+pub fn Run.start_next_round(edit self) {
+  require @unstable is none, @steps == @schedule.total_steps(), @round + 1 < @rounds
+  claim @round == old @round + 1 and @is_at_rest()
+  claim @existing.adds_nothing_to(old @existing) and @proposed.adds_nothing_to(old @proposed)
+  claim if (old self).is_mirrored() { @is_mirrored() }
+
+  @existing.air.calm()
+  @proposed.air.calm()
+  @round += 1
+  @steps = 0
+}
+
+// Returns one wind's tallies over all the rounds so far, once this one has taken all of its steps.
 pub fn Run.outcome(self, slot: Size) -> Outcome? {
   claim (result is not none) == (@unstable is none and @steps == @schedule.total_steps())
-  claim if result is some(outcome) { outcome.has_samples(@schedule.samples) }
+  claim if result is some(outcome) { outcome.has_samples((@round + 1) * @schedule.samples) }
   claim if result is some(outcome) {
     has_tallies(@existing.meters[slot], outcome.existing)
       and has_tallies(@proposed.meters[slot], outcome.proposed)
@@ -214,9 +246,9 @@ pub fn Run.outcome(self, slot: Size) -> Outcome? {
   Outcome { existing: @existing.tallies(slot), proposed: @proposed.tallies(slot) }
 }
 
-// Only a run that has an outcome has fields.
+// Only a run that has finished its last round has fields.
 pub fn Run.fields(self, slot: Size) -> Fields {
-  require @unstable is none, @steps == @schedule.total_steps()
+  require @unstable is none, @steps == @schedule.total_steps(), @round + 1 == @rounds
   claim identical(result.existing, @existing.flow.field(@existing.air, @scales[slot]))
   claim identical(result.proposed, @proposed.flow.field(@proposed.air, @scales[slot]))
 
@@ -229,7 +261,9 @@ pub fn Run.fields(self, slot: Size) -> Fields {
 fn Run.open_wind(self) -> Velocity {
   progress = min(F64(@steps + 1) / (rising_share * F64(@schedule.warmup_steps)), 1.0)
   strength = (1.0 - (pi * progress).cos()) / 2.0
-  from = (@from_degrees + (1.0 - strength) * starting_veer).to_radians()
+  from = (
+    turned(@from_degrees, @sector, @round, @rounds) + (1.0 - strength) * starting_veer
+  ).to_radians()
   speed = strength * @lattice_speed
   Velocity { east: F32(-speed * from.sin()), north: F32(-speed * from.cos()) }
 }

@@ -54,10 +54,15 @@ pub data Settings {
   warmup_crossings: F64 = 2.0,
   // How long to sample for, in crossings, from 0 to 1,000. It's at least a step for each sample.
   sampling_crossings: F64 = 4.0,
-  // How many samples to take of each wind, from 1 to 1,000,000.
+  // How many samples to take of each wind in a round, from 1 to 1,000,000.
   samples: Int = 500,
   // A site that needs more cells than this is refused.
   max_cells: Int = 4_000_000,
+  // How many times to run each direction, turned differently each time, from 1 to 100. Rounds times
+  // samples is at most 1,000,000.
+  rounds: Int = 1,
+  // The degrees that each direction stands for, from 1 to 90. Its rounds are spread over them.
+  sector: F64 = 10.0,
 }
 
 pub type Stage = existing | proposed
@@ -73,6 +78,8 @@ pub type Setting =
   | sampling_crossings
   | samples
   | max_cells
+  | rounds
+  | sector
 
 // Why a site can't be studied. Positions in lists count from 0.
 pub type Problem =
@@ -106,6 +113,7 @@ Problem is Shown {
 
 pub const hours_in_leap_year = 8784
 pub const max_samples = 1_000_000
+pub const max_rounds = 100
 
 // No street has such a wind, and the model leaves out the compression that would come with it.
 const max_wind_speed = 100.0
@@ -118,6 +126,11 @@ pub fn Settings.check(self) fails Problem {
   if not 0.0 <= @sampling_crossings <= 1000.0 { fail :bad_setting(:sampling_crossings) }
   if not 1 <= @samples <= max_samples { fail :bad_setting(:samples) }
   if @max_cells < 1 { fail :bad_setting(:max_cells) }
+  if not 1 <= @rounds <= max_rounds or @rounds * @samples > max_samples {
+    fail :bad_setting(:rounds)
+  }
+
+  if not 1.0 <= @sector <= 90.0 { fail :bad_setting(:sector) }
 }
 
 pub fn Site.check(self) fails Problem {

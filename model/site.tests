@@ -19,6 +19,26 @@ test "a setting that's out of range is named" {
   expect Settings { max_cells: 0 }.check() fails :bad_setting(:max_cells)
 }
 
+test "the rounds are from 1 to 100, with at most a million samples in all" {
+  for rounds in [Int.min_value(), 0, 101, Int.max_value()] {
+    expect Settings { rounds }.check() fails :bad_setting(:rounds)
+  }
+
+  expect Settings { rounds: 3, samples: 400_000 }.check() fails :bad_setting(:rounds)
+  expect Settings { rounds: 100, samples: 10_001 }.check() fails :bad_setting(:rounds)
+  expect Settings { rounds: 100, samples: 10_000 }.check() succeeds
+  expect Settings { samples: 1_000_000 }.check() succeeds
+}
+
+test "the sector is from 1 to 90 degrees, even with one round" {
+  rounds = each(1, 5)
+  for sector in [0.9, 90.1, F64.nan(), F64.infinity()] {
+    expect Settings { rounds, sector }.check() fails :bad_setting(:sector)
+  }
+
+  for sector in [1.0, 90.0] { expect Settings { rounds, sector }.check() succeeds }
+}
+
 test "a bad building is named, with its layout" {
   var site = kiosk_site(), outline: List<Point> = [at(0.0, 0.0), at(1.0, 1.0)]
   if each(false, true) { outline.push(at(0.0, each(not_finite))) }
