@@ -5,9 +5,10 @@
 import ./model/air { Air }
 import ./model/comfort { Schedule }
 import ./model/grid { Grid }
-import ./model/rating { Measured, Report, all_have_samples, is_ranking }
+import ./model/ledger { Ledger }
+import ./model/rating { Report, all_have_samples, is_ranking }
 import ./model/rose { Rose }
-import ./model/run { Fields, Outcome, Run, Setup }
+import ./model/run { Fields, Run, Setup }
 import ./model/site { Problem, Settings, Site, Stage, Wind }
 
 // Where the air left the model's limits. A lower `lattice_speed` usually cures it.
@@ -33,8 +34,7 @@ type State = running(Run) | finished | unstable(Instability)
 pub type Study {
   setup: Setup,
   rose: Rose,
-  // For each wind, in the site's order. It has no tallies until it has been run.
-  measured: List<Measured>,
+  ledger: Ledger,
   // For each direction that has finished, the fields of its winds.
   flows: List<List<Fields>>,
   state: State,
@@ -52,22 +52,21 @@ pub type Study {
   }
   claim if @state is :running(current) { is_run_of(current, @flows.size, @rose, @setup) }
   // Each wind counts for its own hours, and its tallies and fields come from a whole run of it.
-  claim @measured.size == @rose.winds.size
-    and every i, each_run in @measured { each_run.hours == @rose.winds[i].hours }
+  claim @ledger.has_shape_of(@rose.winds, @setup.spots.size, @setup.settings.rounds)
   claim every direction, each_run in @runs {
     is_run_of(each_run, direction, @rose, @setup)
       and each_run.schedule == @setup.schedule
       and each_run.round + 1 == @setup.settings.rounds
       and @flows[direction].size == @rose.directions[direction].size
       and every slot, wind in @rose.directions[direction] {
-        each_run.outcome(slot) == @measured[wind].outcome
+        each_run.outcome(slot) == @ledger.winds[wind].outcome
           and identical(each_run.fields(slot), @flows[direction][slot])
       }
   }
   // Layouts that are the same stay the same, however chaotic their wakes are.
   claim if @setup.changes_nothing() and @state is :running(current) { current.is_mirrored() }
   claim if @setup.changes_nothing() {
-    every each_run in @measured { each_run.outcome.existing == each_run.outcome.proposed }
+    every each_run in @ledger.winds { each_run.outcome.existing == each_run.outcome.proposed }
   }
 
 // The run is in the site's own streets, and blows each of one direction's winds in its own slot.
@@ -111,9 +110,8 @@ export fn Study.new(site: Site, settings: Settings) -> Study fails Problem {
   setup = Setup.new(site, settings)
   rose = Rose.new(site.winds)
   first = Run.new(setup, rose.winds_from(0))
-  nothing = Outcome { existing: [], proposed: [] }
-  measured = site.winds.map(wind => Measured { hours: wind.hours, outcome: nothing })
-  Study { setup, rose, measured, flows: [], state: :running(first) }
+  ledger = Ledger.new(site.winds, site.spots.size, settings.rounds)
+  Study { setup, rose, ledger, flows: [], state: :running(first) }
 }
 
 // The steps that each direction takes in one round, which are the same for both layouts.
@@ -205,7 +203,8 @@ fn Study.step(edit self) {
   if current.steps < current.schedule.total_steps() { return }
 
   for slot, wind in winds {
-    @measured[wind].outcome = current.outcome(slot) else panic("the round is over")
+    total = current.outcome(slot) else panic("the round is over")
+    @ledger.record(wind, current.round, total)
   }
 
   if current.round + 1 < current.rounds {
@@ -233,7 +232,20 @@ export fn Study.report(self) -> Report fails NoResult {
 
   claim if succeeds { is_ranking(result.ranking, result.spots) }
   claim if succeeds {
-    result.spots.size == @setup.spots.size and result.follows_from(@measured)
+    result.spots.size == @setup.spots.size and result.follows_from(@ledger.winds)
+  }
+
+  // A spot that has a change has one for each round, and they add up to it.
+  claim if succeeds {
+    every spot in result.spots {
+      if spot.change is some(change) {
+        spot.round_changes.size == @setup.settings.rounds
+          and spot.round_changes.sum(part => part.gusty) == change.gusty
+          and spot.round_changes.sum(part => part.excess) == change.excess
+      } else {
+        spot.round_changes.is_empty()
+      }
+    }
   }
 
   claim if succeeds and @setup.changes_nothing() { result.ranking.is_empty() }
@@ -258,15 +270,16 @@ export fn Study.report(self) -> Report fails NoResult {
     :unstable(instability) => fail :unstable(instability)
     :finished => {
       samples = @setup.settings.rounds * @setup.schedule.samples
-      report = Report.new(@measured, @setup.existing, @setup.proposed, samples)
-      prove every each_run in @measured {
+      report =
+        Report.new(@ledger.winds, @ledger.round_changes, @setup.existing, @setup.proposed, samples)
+      prove every each_run in @ledger.winds {
         every i in 0..@setup.spots.size {
           (each_run.tally(:existing, i) is none) == (@setup.existing.probes[i].cell() is none)
             and (each_run.tally(:proposed, i) is none) == (@setup.proposed.probes[i].cell() is none)
         }
       }
 
-      proof if @setup.changes_nothing() { rating.no_change_no_ranking(report, @measured) }
+      proof if @setup.changes_nothing() { rating.no_change_no_ranking(report, @ledger.winds) }
       report
     }
   }

@@ -283,6 +283,21 @@ test "each wind's counts and fields are those of its rounds, run alone and put t
   }
 }
 
+test "each round's change is the year's change in that round alone" {
+  var site = rose_site()
+  site.spots[1].comfort_limit = 0.5
+  report = finished(site, Settings { ..quick, rounds: 3, sector: 30.0 }).report()
+  rounds = rounds_alone(site).map(round => round.report())
+  for spot in 0..2 {
+    changes = report.spots[spot].round_changes
+    expect changes == rounds.filter_map(round => round.spots[spot].change)
+    expect changes[0] != changes[1] and changes[1] != changes[2] and changes[0] != changes[2]
+  }
+
+  // This seat is under the kiosk.
+  expect report.spots[2].round_changes == []
+}
+
 fn Study.tally(self, stage: Stage, spot: Size, wind: Size) -> Tally {
   rating = @report().spots[spot]
   (if stage is :existing { rating.existing } else { rating.proposed }).year().winds[wind]

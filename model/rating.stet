@@ -19,6 +19,7 @@ pub data Comfort {
 }
 
 // The proposed layout's tallies less the existing one's, each multiplied by its wind's hours.
+// Divide `gusty` by the number of samples behind it to get hours a year.
 pub data Change { gusty: Int, excess: Int }
 
 // A spot has no rating where a building stands on it, or where it's in too narrow a place for the
@@ -35,6 +36,9 @@ pub data SpotRating {
   change: Change?,
   // For a spot that worsens, the wind that adds the most to it.
   worst_wind: Size?,
+  // For each round, the year's change had only that round been run. So each is of the schedule's
+  // samples, and they add up to `change`. This is empty unless the spot is rated in both layouts.
+  round_changes: List<Change>,
 }
 
 pub data Report {
@@ -96,6 +100,7 @@ pub spec fn is_ranking(ranking: [Size], spots: [SpotRating]) -> Bool {
 
 pub fn Report.new(
   runs: [Measured],
+  round_changes: [List<Change>],
   existing: Street,
   proposed: Street,
   samples: SampleCount,
@@ -105,14 +110,18 @@ pub fn Report.new(
   claim if all_have_samples(runs, samples) { result.is_even() }
   claim is_ranking(result.ranking, result.spots)
   claim result.follows_from(runs)
+  claim every i, spot in result.spots { spot.has_rounds(round_changes[i]) }
 
-  spots =
-    List.filled_by(existing.probes.size, spot => rate(runs, existing, proposed, spot, samples))
+  spots = List.filled_by(
+    existing.probes.size,
+    spot => rate(runs, round_changes[spot], existing, proposed, spot, samples),
+  )
   Report { samples, ranking: rank(spots), spots }
 }
 
 fn rate(
   runs: [Measured],
+  round_changes: [Change],
   existing: Street,
   proposed: Street,
   spot: Size,
@@ -127,6 +136,7 @@ fn rate(
   claim is_year_of(result.proposed, runs, :proposed, spot, samples)
   claim result.has_change_of(runs, spot)
   claim result.has_worst_wind_of(runs, spot)
+  claim result.has_rounds(round_changes)
 
   rating = SpotRating {
     existing: rating_of(runs, :existing, spot, existing.probes[spot], samples),
@@ -135,6 +145,7 @@ fn rate(
     proposed_warning: proposed.warnings[spot],
     change: none,
     worst_wind: none,
+    round_changes: [],
   }
 
   (:rated(before), :rated(after)) = (rating.existing, rating.proposed) else return rating
@@ -157,7 +168,7 @@ fn rate(
     none
   }
 
-  SpotRating { ..rating, change, worst_wind }
+  SpotRating { ..rating, change, worst_wind, round_changes }
 }
 
 // A spot has a tally for every wind, or else it has none, and its probe says why.

@@ -1,5 +1,8 @@
 import ./geometry { Cell }
+import ./ledger { Ledger }
 import ./shapes
+import ./site { Wind }
+import ./streets { westerly }
 import ./walls { Walls }
 
 fn Rating.year(self) -> Comfort {
@@ -26,7 +29,17 @@ fn street_of(tallies: [Tally?], unmeasured: Probe) -> Street {
 
 fn report_of(runs: [Measured], samples: SampleCount = 10, unmeasured: Probe = :indoors) -> Report {
   Outcome { existing, proposed } = runs[0].outcome
-  Report.new(runs, street_of(existing, unmeasured), street_of(proposed, unmeasured), samples)
+  var ledger =
+    Ledger.new(runs.map(each_run => Wind { ..westerly, hours: each_run.hours }), existing.size, 1)
+  for wind, each_run in runs { ledger.record(wind, 0, each_run.outcome) }
+
+  Report.new(
+    runs,
+    ledger.round_changes,
+    street_of(existing, unmeasured),
+    street_of(proposed, unmeasured),
+    samples,
+  )
 }
 
 fn ranking_of(spots: [(Tally?, Tally?)]) -> List<Size> { report_of([wind_of(100, spots)]).ranking }
@@ -53,6 +66,7 @@ test "a spot that's indoors or cramped is rated only where it isn't, and isn't r
   expect spots[1].existing == unrated and spots[1].proposed.year().gusty_hours == 90.0
   expect spots[2].existing == unrated and spots[2].proposed == unrated
   expect spots.all(spot => spot.change is none and spot.worst_wind is none) and ranking == []
+  expect spots.all(spot => spot.round_changes == [])
 }
 
 test "each wind counts for as long as it blows" {
@@ -66,6 +80,7 @@ test "each wind counts for as long as it blows" {
     and spots[0].proposed.year().gusty_hours == 310.0
   expect spots[0].existing.year().peak_speed == 4.02 and spots[0].proposed.year().peak_speed == 4.7
   expect spots[0].change == Change { gusty: 1100, excess: 7000 }
+  expect spots[0].round_changes == [Change { gusty: 1100, excess: 7000 }]
   expect spots.map(spot => spot.worst_wind) == [1, none] and ranking == [0]
 }
 

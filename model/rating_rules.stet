@@ -21,11 +21,11 @@ spec fn Measured.peak(self, stage: Stage, spot: Int) -> Int {
   if @tally(stage, spot) is some(tally) { tally.peak } else { 0 }
 }
 
-spec fn Measured.added_gusty(self, spot: Int) -> Int {
+pub spec fn Measured.added_gusty(self, spot: Int) -> Int {
   @gusty(:proposed, spot) - @gusty(:existing, spot)
 }
 
-spec fn Measured.added_excess(self, spot: Int) -> Int {
+pub spec fn Measured.added_excess(self, spot: Int) -> Int {
   @excess(:proposed, spot) - @excess(:existing, spot)
 }
 
@@ -84,6 +84,19 @@ spec fn SpotRating.has_change_of(self, runs: [Measured], spot: Int) -> Bool {
   }
 }
 
+// These parts make up the whole of a spot's change over the year.
+pub spec fn add_up(parts: [Change], runs: [Measured], spot: Int) -> Bool {
+  parts.sum(part => part.gusty)
+      == gusty_total(runs, :proposed, spot) - gusty_total(runs, :existing, spot)
+    and parts.sum(part => part.excess)
+      == excess_total(runs, :proposed, spot) - excess_total(runs, :existing, spot)
+}
+
+// Just the spots that have a change have one for each round.
+pub spec fn SpotRating.has_rounds(self, round_changes: [Change]) -> Bool {
+  if @change is none { @round_changes.is_empty() } else { @round_changes == round_changes }
+}
+
 // No wind adds more gusty hours than the worst one, or more excess if those hours didn't rise.
 spec fn SpotRating.has_worst_wind_of(self, runs: [Measured], spot: Int) -> Bool {
   if @worst_wind is some(worst) and @change is some(change) {
@@ -139,10 +152,7 @@ proof fn changes_add_up(changes: [Change], runs: [Measured], spot: Int) {
       and changes[i].excess == each_run.added_excess(spot)
   }
 
-  claim changes.sum(part => part.gusty)
-    == gusty_total(runs, :proposed, spot) - gusty_total(runs, :existing, spot)
-  claim changes.sum(part => part.excess)
-    == excess_total(runs, :proposed, spot) - excess_total(runs, :existing, spot)
+  claim add_up(changes, runs, spot)
 }
 
 // The spot is outdoors in both layouts, and neither of this wind's counts is higher in `lower`.

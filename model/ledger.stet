@@ -1,0 +1,75 @@
+// Keeps what the finished rounds have measured.
+
+import ./comfort { Tally }
+import ./rating { Change, Measured, add_up }
+import ./run { Outcome }
+import ./site { Wind }
+
+// A round's own tallies aren't kept, since there would be winds times rounds times spots of them.
+pub type Ledger {
+  // For each wind, the total of its rounds so far. It has no tallies before the first.
+  pub readonly winds: List<Measured>,
+  // For each spot, each round's change, over the winds that have run that round.
+  pub readonly round_changes: List<List<Change>>,
+}
+  claim every spot, rounds in @round_changes { add_up(rounds, @winds, spot) }
+
+pub fn Ledger.new(winds: [Wind], spots: Size, rounds: Size) -> Ledger {
+  claim result.has_shape_of(winds, spots, rounds)
+  claim every each_run in result.winds {
+    each_run.outcome.existing.is_empty() and each_run.outcome.proposed.is_empty()
+  }
+
+  nothing = Outcome { existing: [], proposed: [] }
+  Ledger {
+    winds: winds.map(wind => Measured { hours: wind.hours, outcome: nothing }),
+    round_changes: List.filled(spots, List.filled(rounds, Change { gusty: 0, excess: 0 })),
+  }
+}
+
+// Each wind counts for its own hours, and each spot has a change for each round.
+pub spec fn Ledger.has_shape_of(self, winds: [Wind], spots: Int, rounds: Int) -> Bool {
+  @winds.size == winds.size
+    and (every i, each_run in @winds { each_run.hours == winds[i].hours })
+    and @round_changes.size == spots
+    and every changes in @round_changes { changes.size == rounds }
+}
+
+// `total` is a wind's tallies up to the end of this round. Whatever they've gained since the wind
+// was last recorded belongs to this round.
+pub fn Ledger.record(edit self, wind: Size, round: Size, take total: Outcome) {
+  claim @winds
+    == (old @winds).with_item_at(wind, Measured { hours: old @winds[wind].hours, outcome: total })
+
+  // The changes still add up, and no other round's has moved, so this one's is right.
+  claim @round_changes.size == old @round_changes.size and every spot, changes in @round_changes {
+    changes.size == (old @round_changes)[spot].size and every other, change in changes {
+      other == round or change == (old @round_changes)[spot][other]
+    }
+  }
+
+  next = Measured { hours: @winds[wind].hours, outcome: total }
+  for spot, edit changes in @round_changes {
+    (before, after) = (change_in(@winds[wind], spot), change_in(next, spot))
+    changes[round].gusty += after.gusty - before.gusty
+    changes[round].excess += after.excess - before.excess
+  }
+
+  @winds[wind] = next
+}
+
+// What one wind adds to a spot's year. Where there's no tally, nothing has been counted.
+fn change_in(measured: Measured, spot: Size) -> Change {
+  claim result.gusty == measured.added_gusty(spot) and result.excess == measured.added_excess(spot)
+
+  before = counted(measured.outcome.existing, spot)
+  after = counted(measured.outcome.proposed, spot)
+  Change {
+    gusty: measured.hours * (after.gusty - before.gusty),
+    excess: measured.hours * (after.excess - before.excess),
+  }
+}
+
+fn counted(tallies: [Tally?], spot: Size) -> Tally {
+  if tallies.get(spot) is some(some(tally)) { tally } else { Tally {} }
+}
