@@ -9,7 +9,8 @@ import ./model/ledger { Ledger }
 import ./model/rating { Report, all_have_samples, is_ranking }
 import ./model/rose { Rose }
 import ./model/run { Fields, Run, Setup }
-import ./model/site { Problem, Settings, Site, Stage, Wind }
+import ./model/site { Problem, Settings, Site, Stage }
+import ./model/verdict { is_verdict_on }
 
 // Where the air left the model's limits. A lower `lattice_speed` usually cures it.
 pub data Instability {
@@ -244,6 +245,19 @@ export fn Study.report(self) -> Report fails NoResult {
           and spot.round_changes.sum(part => part.excess) == change.excess
       } else {
         spot.round_changes.is_empty()
+      }
+    }
+  }
+
+  claim if succeeds {
+    every spot in result.spots { is_verdict_on(spot.verdict, spot.round_changes) }
+  }
+
+  // A spot that's called worse is always ranked, and one that's called no worse never is.
+  claim if succeeds {
+    every i, spot in result.spots {
+      if spot.verdict is some(found) and found.finding is not :unsure {
+        result.ranking.has(i) == (found.finding is :worse)
       }
     }
   }

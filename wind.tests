@@ -1,7 +1,7 @@
 import ./model/comfort { Tally }
 import ./model/flow
 import ./model/rating { Comfort, Rating }
-import ./model/site { Hedge, Layout, Point, Spot }
+import ./model/site { Hedge, Layout, Point, Spot, Wind }
 import ./model/streets {
   at, built, kiosk_site, open_ground, passage_site, rectangle, seat, westerly,
 }
@@ -296,6 +296,28 @@ test "each round's change is the year's change in that round alone" {
 
   // This seat is under the kiosk.
   expect report.spots[2].round_changes == []
+}
+
+test "from five rounds on, a spot that's rated in both layouts has a verdict" {
+  rounds = each(4, 5)
+  var site = kiosk_site()
+  site.spots[0].comfort_limit = 5.5
+  Report { spots, ranking, .. } = finished(site, Settings { ..quick, rounds }).report()
+  expect ranking == [0]
+  expect spots.map(spot => spot.verdict?.finding)
+    == if rounds == 5 { [:worse, :no_worse, none] } else { [none, none, none] }
+  if rounds == 5 {
+    expect spots.map(spot => spot.verdict?.rise) == [1000.0, -1000.0, none]
+  }
+}
+
+test "a warning changes no verdict" {
+  report =
+    finished(streets.lane_site(), Settings { ..quick, lattice_speed: 0.08, rounds: 5 }).report()
+  expect report.spots[0].proposed_warning is not none
+  for spot in report.spots {
+    expect spot.verdict is not none and spot.verdict == verdict.verdict_on(spot.round_changes, 40)
+  }
 }
 
 fn Study.tally(self, stage: Stage, spot: Size, wind: Size) -> Tally {

@@ -7,6 +7,7 @@ import ./gaps { Warning }
 import ./run { Outcome }
 import ./site { Stage }
 import ./street { Probe, Street }
+import ./verdict { Verdict, is_verdict_on, verdict_on }
 
 // One spot in one layout, over a year.
 pub data Comfort {
@@ -39,6 +40,8 @@ pub data SpotRating {
   // For each round, the year's change had only that round been run. So each is of the schedule's
   // samples, and they add up to `change`. This is empty unless the spot is rated in both layouts.
   round_changes: List<Change>,
+  // How sure the change is. This is none unless there are five or more of those rounds.
+  verdict: Verdict?,
 }
 
 pub data Report {
@@ -146,6 +149,7 @@ fn rate(
     change: none,
     worst_wind: none,
     round_changes: [],
+    verdict: none,
   }
 
   (:rated(before), :rated(after)) = (rating.existing, rating.proposed) else return rating
@@ -168,7 +172,13 @@ fn rate(
     none
   }
 
-  SpotRating { ..rating, change, worst_wind, round_changes }
+  SpotRating {
+    ..rating,
+    change,
+    worst_wind,
+    round_changes,
+    verdict: verdict_on(round_changes, samples),
+  }
 }
 
 // A spot has a tally for every wind, or else it has none, and its probe says why.

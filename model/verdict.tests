@@ -1,0 +1,79 @@
+// Each round has 500 samples, and these changes are in hours.
+fn verdict_for(hours: [Int], excess: [Int] = [0, 0, 0, 0, 0]) -> Verdict {
+  rounds = List.filled_by(hours.size, i => Change { gusty: hours[i] * 500, excess: excess[i] })
+  verdict_on(rounds, hours.size * 500) else panic("there are enough rounds")
+}
+
+test "a rise is worse only if it's more than three standard errors" {
+  Verdict { finding, rise, uncertainty } = verdict_for([10, 20, 30, 40, 50])
+  expect finding == :worse and rise == 30.0 and uncertainty.is_near(21.2, 0.05)
+  expect verdict_for([0, 20, 30, 40, 60])
+    == Verdict { finding: :unsure, rise: 30.0, uncertainty: 30.0 }
+}
+
+test "a fall is no worse only if it's at least three standard errors" {
+  expect verdict_for([0, -20, -30, -40, -60])
+    == Verdict { finding: :no_worse, rise: -30.0, uncertainty: 30.0 }
+  expect verdict_for([0, 0, 0, 0, -100])
+    == Verdict { finding: :unsure, rise: -20.0, uncertainty: 60.0 }
+  expect verdict_for([0, 0, 0, 0, 0]) == Verdict { finding: :no_worse, rise: 0.0, uncertainty: 0.0 }
+}
+
+test "either measure can make a spot worse, and it takes both to make it no worse" {
+  (up, down, mixed) = ([9, 10, 11, 10, 10], [-9, -10, -11, -10, -10], [-9, 10, -11, 10, 0])
+  for other in [up, down, mixed] {
+    expect verdict_for(up, other).finding == :worse and verdict_for(other, up).finding == :worse
+  }
+
+  expect verdict_for(down, mixed).finding == :unsure and verdict_for(mixed, down).finding == :unsure
+  expect verdict_for(down, down).finding == :no_worse
+}
+
+test "there's no verdict with fewer than five rounds" {
+  expect verdict_on(List.filled(each(0..5), Change { gusty: 7, excess: 7 }), 500) is none
+}
+
+test "a tie is decided exactly, even where a float couldn't tell" {
+  unit = 1_000_000_000_000_001
+  still = [0, 0, 0, 0, 0]
+  for (first, finding) in [(0, Finding.unsure), (1, Finding.worse)] {
+    expect verdict_for(still, [first, 2 * unit, 3 * unit, 4 * unit, 6 * unit]).finding == finding
+  }
+
+  for (first, finding) in [(0, Finding.no_worse), (1, Finding.unsure)] {
+    expect verdict_for(still, [first, -2 * unit, -3 * unit, -4 * unit, -6 * unit]).finding
+      == finding
+  }
+}
+
+test "the largest changes don't overflow" {
+  (count, is_steady) = (each(5, 100), each(true, false))
+  gusty = 8784 * (1_000_000 / count)
+  rounds = List.filled_by(count, i => {
+    sign = if is_steady or i % 2 == 0 { 1 } else { -1 }
+    Change { gusty: sign * gusty, excess: sign * gusty * 10_000_000 }
+  })
+
+  verdict = verdict_on(rounds, 1_000_000) else panic("there are enough rounds")
+  expect verdict.finding == if is_steady { :worse } else { :unsure }
+  expect not is_steady or (verdict.rise == 8784.0 and verdict.uncertainty == 0.0)
+}
+
+test "the rise and its uncertainty follow the plain formulas" (
+  first: [i8; 5],
+  rest: List<i8>,
+  shift: i8,
+) {
+  hours = (first.map(x => x) + rest).map(x => Int(x) + shift)
+  n = F64(hours.size)
+  mean = F64(hours.sum()) / n
+  uncertainty = 3.0 * (hours.sum(x => (F64(x) - mean).powi(2)) / (n * (n - 1.0))).sqrt()
+
+  verdict = verdict_for(hours, hours.map(_ => 0))
+  expect verdict.rise.is_near(mean, 1e-9) and verdict.uncertainty.is_near(uncertainty, 1e-9)
+
+  // The tests above cover ties.
+  if mean.abs().is_near(uncertainty, 1e-9) { return }
+  expect (verdict.finding == :worse) == (mean > uncertainty)
+  expect (verdict.finding == :no_worse) == (mean + uncertainty <= 0.0)
+}
