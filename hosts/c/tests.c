@@ -1,31 +1,7 @@
 // Runs whole studies through the C interface, and checks that the air behaves like wind.
-#include <math.h>
-#include <stdio.h>
-#include <stdlib.h>
-#include <string.h>
-
-#include "wind.h"
-
-#define COUNT(items) (sizeof(items) / sizeof *(items))
-#define LIST(items) {items, COUNT(items), 0}
-#define BOX(west, south, east, north) \
-  {{(wind_Point[]){{west, south}, {east, south}, {east, north}, {west, north}}, 4, 0}}
-
-#define EXPECT(condition) \
-  do { \
-    if (!(condition)) { \
-      fprintf(stderr, "%s, line %d: expected %s\n", __func__, __LINE__, #condition); \
-      exit(1); \
-    } \
-  } while (0)
+#include "testing.h"
 
 static wind_Wind westerly[] = {{.from_degrees = 270, .speed = 5, .hours = 1000}};
-
-static wind_Study begin(const wind_Site *site, wind_Settings settings) {
-  wind_StudyOrProblem study = wind_Study_new(site, &settings);
-  EXPECT(study.kind == wind_StudyOrProblem_ok);
-  return study.ok;
-}
 
 static wind_Study finish(const wind_Site *site) {
   wind_Study study = begin(site, wind_default_settings());
@@ -41,25 +17,10 @@ static wind_Report report_of(const wind_Site *site) {
   return report.ok;
 }
 
-static wind_Fields fields_of(const wind_Study *study, int64_t wind) {
-  wind_FieldsOrNoResult fields = wind_Study_fields(study, wind);
-  EXPECT(fields.kind == wind_FieldsOrNoResult_ok);
-  return fields.ok;
-}
-
 static wind_FlowCell flow_at(const wind_Field *field, double x, double y) {
   int64_t column = (int64_t)((x - field->origin.x) / field->cell_size);
   int64_t row = (int64_t)((y - field->origin.y) / field->cell_size);
   return field->cells.data[row * field->columns + column];
-}
-
-static bool is_same_flow(const wind_Field *first, const wind_Field *second) {
-  if (first->cells.size != second->cells.size) return false;
-  for (size_t i = 0; i < first->cells.size; i++) {
-    wind_FlowCell a = first->cells.data[i], b = second->cells.data[i];
-    if (a.east != b.east || a.north != b.north || a.peak_speed != b.peak_speed) return false;
-  }
-  return true;
 }
 
 static void open_ground_has_the_open_wind(void) {

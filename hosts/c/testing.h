@@ -1,0 +1,48 @@
+// What the C tests share.
+#include <math.h>
+#include <stdio.h>
+#include <stdlib.h>
+#include <string.h>
+
+#include "wind.h"
+
+#define COUNT(items) (sizeof(items) / sizeof *(items))
+#define LIST(items) {items, COUNT(items), 0}
+#define BOX(west, south, east, north) \
+  {{(wind_Point[]){{west, south}, {east, south}, {east, north}, {west, north}}, 4, 0}}
+
+#define EXPECT(condition) \
+  do { \
+    if (!(condition)) { \
+      fprintf(stderr, "%s, line %d: expected %s\n", __func__, __LINE__, #condition); \
+      exit(1); \
+    } \
+  } while (0)
+
+static inline wind_Study begin(const wind_Site *site, wind_Settings settings) {
+  wind_StudyOrProblem study = wind_Study_new(site, &settings);
+  EXPECT(study.kind == wind_StudyOrProblem_ok);
+  return study.ok;
+}
+
+static inline wind_Fields fields_of(const wind_Study *study, int64_t wind) {
+  wind_FieldsOrNoResult fields = wind_Study_fields(study, wind);
+  EXPECT(fields.kind == wind_FieldsOrNoResult_ok);
+  return fields.ok;
+}
+
+static inline bool is_same_flow(const wind_Field *first, const wind_Field *second) {
+  if (first->cells.size != second->cells.size) return false;
+  for (size_t i = 0; i < first->cells.size; i++) {
+    wind_FlowCell a = first->cells.data[i], b = second->cells.data[i];
+    if (a.east != b.east || a.north != b.north || a.peak_speed != b.peak_speed) return false;
+  }
+  return true;
+}
+
+// Hours are compared to the nearest tenth.
+static inline bool is_about(double hours, double expected) { return fabs(hours - expected) <= 0.05; }
+
+static inline bool has_finding(const wind_SpotRating *spot, wind_Finding finding) {
+  return spot->verdict.is_some && spot->verdict.value.finding == finding;
+}
