@@ -14,6 +14,14 @@ test "$(sed '1,/^Worth a fuller study:$/d' dist/demo.txt)" = '1. Bus stop, mostl
 grep -q '^Car park bench .* indoors$' dist/demo.txt
 test "$(head -n 1 dist/demo.ppm)" = 'P6 270 132 255'
 
+refusal() { dist/demo "$@" 2>&1 || echo "exit $?"; }
+test "$(refusal --rounds 101)" = "Can't study this site: the setting rounds is out of range.
+exit 1"
+for arguments in '--rounds' '--rounds 5x' 'dist/demo.ppm 5'; do
+  test "$(refusal $arguments)" = 'Usage: demo [--rounds N] [PICTURE.ppm]
+exit 2'
+done
+
 compile demo_with_lane
 dist/demo_with_lane > dist/demo_with_lane.txt
 test "$(tail -n 5 dist/demo_with_lane.txt)" = '

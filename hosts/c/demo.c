@@ -1,8 +1,11 @@
 // A small map tool. It asks what a block of flats on a car park would do to the seats around it.
 //
-// Usage: demo [PICTURE.ppm]
+// Usage: demo [--rounds N] [PICTURE.ppm]
+// With five rounds or more, it also says how sure each change is.
 // The picture shows the gusts of the first wind, with the existing streets on the left.
 #include <stdio.h>
+#include <stdlib.h>
+#include <string.h>
 
 #include "wind.h"
 
@@ -53,6 +56,21 @@ static void print_report(const wind_Report *report) {
     int64_t spot = report->ranking.data[place];
     double from = winds[report->spots.data[spot].worst_wind.value].from_degrees;
     printf("%zu. %s, mostly in wind from %.0f degrees\n", place + 1, spot_names[spot], from);
+  }
+}
+
+static void print_verdicts(const wind_Report *report) {
+  static const char *findings[] = {
+    [wind_Finding_worse] = "worse", [wind_Finding_no_worse] = "no worse", [wind_Finding_unsure] = "unsure"};
+
+  bool has_heading = false;
+  for (size_t i = 0; i < report->spots.size; i++) {
+    if (!report->spots.data[i].verdict.is_some) continue;
+    if (!has_heading) printf("\n%-18s%9s%13s  %s\n", "Gusty hours a year", "rise", "uncertainty", "verdict");
+    has_heading = true;
+
+    wind_Verdict verdict = report->spots.data[i].verdict.value;
+    printf("%-18s%9.1f%13.1f  %s\n", spot_names[i], verdict.rise, verdict.uncertainty, findings[verdict.finding]);
   }
 }
 
@@ -125,6 +143,7 @@ static int run(wind_Study *study, const char *picture) {
   // A finished study always has a report, and fields for each of its winds.
   wind_Report report = wind_Study_report(study).ok;
   print_report(&report);
+  print_verdicts(&report);
   print_doubts(&report);
   wind_drop_Report(&report);
   if (!picture) return 0;
@@ -136,6 +155,22 @@ static int run(wind_Study *study, const char *picture) {
   return is_saved ? 0 : 1;
 }
 
+// Returns false if the arguments aren't as the usage says. The library checks the number's range.
+static bool read_arguments(int argc, char **argv, int64_t *rounds, const char **picture) {
+  for (int i = 1; i < argc; i++) {
+    if (strcmp(argv[i], "--rounds") == 0) {
+      if (++i == argc) return false;
+      char *end;
+      *rounds = strtoll(argv[i], &end, 10);
+      if (end == argv[i] || *end) return false;
+    } else {
+      if (*picture) return false;
+      *picture = argv[i];
+    }
+  }
+  return true;
+}
+
 int main(int argc, char **argv) {
   wind_Site site = {
     .existing = {.buildings = LIST(buildings_now), .hedges = LIST(hedges)},
@@ -144,6 +179,11 @@ int main(int argc, char **argv) {
     .winds = LIST(winds),
   };
   wind_Settings settings = wind_default_settings();
+  const char *picture = NULL;
+  if (!read_arguments(argc, argv, &settings.rounds, &picture)) {
+    fprintf(stderr, "Usage: demo [--rounds N] [PICTURE.ppm]\n");
+    return 2;
+  }
 
   wind_StudyOrProblem study = wind_Study_new(&site, &settings);
   if (study.kind == wind_StudyOrProblem_failed) {
@@ -153,7 +193,7 @@ int main(int argc, char **argv) {
     return 1;
   }
 
-  int code = run(&study.ok, argc > 1 ? argv[1] : NULL);
+  int code = run(&study.ok, picture);
   wind_drop_Study(&study.ok);
   return code;
 }
