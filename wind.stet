@@ -170,6 +170,8 @@ export fn Study.advance(edit self, steps: Int) -> Status {
 }
 
 fn Study.step(edit self) {
+  claim (@state is :unstable(_)) == (old @state is :unstable(_) or Air.step returned false)
+  claim identical(@setup, old @setup) and identical(@rose, old @rose)
   claim if @state is :running(_) { @steps_taken() == (old self).steps_taken() + 1 }
 
   // An instability names the wind, round, layout and step in which the air left the limits.
@@ -204,6 +206,16 @@ fn Study.step(edit self) {
   if current.steps < current.schedule.total_steps() { return }
 
   for slot, wind in winds {
+    // This direction's winds are recorded one by one, and no other's are touched.
+    invariant @ledger.has_shape_of(@rose.winds, @setup.spots.size, @setup.settings.rounds)
+    invariant every i, place in @rose.places {
+      if place.direction == @flows.size and place.slot < slot {
+        current.outcome(place.slot) == @ledger.winds[i].outcome
+      } else {
+        @ledger.winds[i] == (old self).ledger.winds[i]
+      }
+    }
+
     total = current.outcome(slot) else panic("the round is over")
     @ledger.record(wind, current.round, total)
   }

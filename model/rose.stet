@@ -54,6 +54,14 @@ pub fn Rose.new(winds: [Wind]) -> Rose {
 
   var directions = List<List<Size>>(), places = List<Place>(), known = Map<u64, Size>()
   for position, wind in winds {
+    invariant places.size == position
+      and every i, place in places { known.get(bearing(winds[i]).bits()) == place.direction }
+
+    invariant every _, direction in known { direction < directions.size }
+    invariant every key, direction in known {
+      every other_key, other in known { (direction == other) == (key == other_key) }
+    }
+
     direction: Size = known.get_or_insert(bearing(wind).bits(), directions.size)
     if direction == directions.size { directions.push([]) }
     places.push(Place { direction, slot: directions[direction].size })

@@ -1,6 +1,8 @@
 // Blows the winds from one direction through the existing and the proposed streets, side by side.
 // Each round starts from still air, and adds its samples to those of the rounds before it.
 
+part run_rules
+
 import math { pi }
 import ./air { Air, Velocity }
 import ./comfort { Schedule, Speed, Tally, to_speed }

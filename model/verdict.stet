@@ -26,6 +26,7 @@ spec fn scatter_of(changes: [Int]) -> Int {
 
 // The rise squared, less its uncertainty squared, all multiplied by n³(n - 1).
 spec fn lead_of(changes: [Int]) -> Int {
+  opaque
   changes.sum() * changes.sum() * changes.size * (changes.size - 1) - 9 * scatter_of(changes)
 }
 
@@ -53,9 +54,9 @@ pub fn verdict_on(rounds: [Change], samples: SampleCount) -> Verdict? {
 
   if rounds.size < min_rounds { return none }
 
-  gusty = Measure.new(rounds.map(round => round.gusty))
-  excess = Measure.new(rounds.map(round => round.excess))
-  finding: Finding = match (gusty.finding(), excess.finding()) {
+  gusty = rounds.map(round => round.gusty)
+  excess = rounds.map(round => round.excess)
+  finding: Finding = match (finding_in(gusty), finding_in(excess)) {
     (:worse, _) | (_, :worse) => :worse
     (:no_worse, :no_worse) => :no_worse
     else => :unsure
@@ -63,28 +64,37 @@ pub fn verdict_on(rounds: [Change], samples: SampleCount) -> Verdict? {
 
   Verdict {
     finding,
-    rise: F64(gusty.total) / F64(samples),
-    uncertainty: (F64(9 * gusty.spread) / F64(rounds.size - 1)).sqrt() / F64(samples),
+    rise: F64(gusty.sum()) / F64(samples),
+    uncertainty: (F64(9 * spread_of(gusty)) / F64(rounds.size - 1)).sqrt() / F64(samples),
   }
 }
 
-// One measure's changes, in whole numbers so that rounding can't decide a tie. The rise is
-// total / n, and its uncertainty is sqrt(9 × spread / (n - 1)) / n. A total is under 2^57.
-data Measure { rounds: Size, total: i128, spread: i128 }
+// The rise is total / n, and its uncertainty is sqrt(9 × spread / (n - 1)) / n. Their squares are
+// compared in whole numbers, so that rounding can't decide a tie. A total is under 2^57.
+fn finding_in(changes: [Int]) -> Finding {
+  require changes.size > 0
+  claim (result is :worse) == surely_rises(changes)
+  claim (result is :no_worse) == surely_does_not_rise(changes)
 
-fn Measure.new(changes: [Int]) -> Measure {
   total = i128(changes.sum())
-  squares = changes.sum(x => i128(x) * x)
-  Measure { rounds: changes.size, total, spread: changes.size * squares - total * total }
+  lead = total * total * (changes.size - 1) - 9 * spread_of(changes)
+  prove lead_of(changes) == changes.size * lead
+  if total > 0 and lead > 0 { return :worse }
+  if total <= 0 and lead >= 0 { :no_worse } else { :unsure }
 }
 
-fn Measure.finding(self) -> Finding {
-  lead = @total * @total * (@rounds - 1) - 9 * @spread
-  if @total > 0 and lead > 0 {
-    :worse
-  } else if @total <= 0 and lead >= 0 {
-    :no_worse
-  } else {
-    :unsure
-  }
+// n times the sum of the squared differences from the mean.
+fn spread_of(changes: [Int]) -> i128 {
+  claim changes.size * result == scatter_of(changes)
+
+  total = i128(changes.sum())
+  proof squares_expand(changes, changes.size, changes.sum())
+  changes.size * changes.sum(x => i128(x) * x) - total * total
+}
+
+proof fn squares_expand(changes: [Int], n: Int, total: Int) {
+  claim changes.sum(x => (n * x - total) * (n * x - total))
+    == n * n * changes.sum(x => x * x)
+      - 2 * n * total * changes.sum()
+      + changes.size * total * total
 }
