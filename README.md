@@ -31,6 +31,14 @@ The demo puts a block of flats on a car park, draws the gusts before and after, 
 After the ranking, it names any spot that has a warning or is in too narrow a place, and advises
 smaller cells. This site has none.
 
+`dist/demo --rounds 5` takes five times as long, and adds a verdict for each spot that has one:
+
+    Gusty hours a year     rise  uncertainty  verdict
+    Bus stop             4688.2         35.3  worse
+    Cafe tables         -4078.1       1004.2  no worse
+    Garden bench           45.4         65.7  unsure
+    Shop doors             12.5         30.2  unsure
+
 ## Call it
 
 [hosts/c/demo.c](hosts/c/demo.c) is a whole caller, and dist/c/wind.h documents each field.
@@ -38,12 +46,12 @@ Positions are in meters east and north, and speeds in meters a second.
 
 | Call | What it does |
 |-|-|
-| `wind_default_settings` | Gives 2 m cells, 500 samples and the rest, for you to adjust |
+| `wind_default_settings` | Gives 2 m cells, one round of 500 samples and the rest, for you to adjust |
 | `wind_Study_new` | Checks and copies a site: two layouts of buildings and hedges, the spots, and the winds |
 | `wind_describe` | Says in English why a site was refused |
 | `wind_Study_advance` | Takes some steps, and says whether the study is running, finished or unstable |
-| `wind_Study_status`, `_progress`, `_schedule` | Say how far it has got, and how many steps each wind takes |
-| `wind_Study_report` | Rates each spot in both layouts, and ranks those that worsen |
+| `wind_Study_status`, `_progress`, `_schedule` | Say how far it has got, and how many steps one round takes |
+| `wind_Study_report` | Rates each spot in both layouts, ranks those that worsen, and gives any verdicts |
 | `wind_Study_fields` | Gives one wind's mean velocity and peak speed in every cell, for both layouts |
 
 Free a study, a report, fields or a text with its `wind_drop_` function. While a study advances, no
@@ -54,7 +62,45 @@ the winds, it's gusty more often or its gusts add up to more above the limit. Th
 the rise in gusty hours, and then by the rise in that excess.
 
 In each layout, a spot's `wind_Rating` is `rated`, `indoors`, or `too_narrow` if the grid has no room
-to measure it. Unless it's rated in both, it has no change or worst wind, and isn't ranked.
+to measure it. Unless it's rated in both, it has no change, worst wind or verdict, and isn't ranked.
+
+## A wind rose, in rounds
+
+Enter a rose as one wind for each direction and speed, with its hours a year, in any order. Winds
+from exactly the same direction share their runs, so give each of a direction's speeds the very same
+`from_degrees` (0 and 360 are the same). Each wind keeps its own position, counts and fields.
+
+Set `sector` to the degrees that each direction stands for, such as 30 for a rose of twelve, and
+`rounds` to how many times to run it. Each round is a whole run from still air, turned to the middle
+of its own slice of the sector: five rounds over the default of 10 degrees are turned by -4, -2, 0, 2
+and 4. The counts and fields cover all the rounds equally, and the report's `samples` is their total.
+
+**Cost.** The time goes by directions times rounds, so twelve directions in five rounds take 60 times
+as long as one wind in one round. More speeds add no steps, but each wind's fields take memory. More
+rounds take almost none. There can be up to 100, so long as rounds times samples is at most 1,000,000.
+
+## Verdicts
+
+A spot that's rated in both layouts has `round_changes`: the year's change, had only that round of
+every wind been run. For hours a year, divide a round's `gusty` by the *schedule's* `samples`, and the
+whole `change`'s by the report's.
+
+With five rounds or more, it has a `verdict` too. Gusty hours and excess each have a *rise*, which is
+the mean of the rounds' changes, and an *uncertainty*, which is three standard errors of that mean.
+
+| `finding` | When | Ranked |
+|-|-|-|
+| `worse` | Either rise is more than its uncertainty | Always |
+| `no_worse` | For both, the rise plus its uncertainty is at most 0 | Never |
+| `unsure` | Anything else | If either rise is above 0 |
+
+The verdict's `rise` and `uncertainty` are those of the gusty hours, in hours a year. So a spot that's
+worse by its excess alone may show no rise. A verdict changes no place in the ranking.
+
+- Chance can still give "worse", most often with few rounds.
+- A wide sector widens the uncertainty, since real differences between its directions count as chance.
+- Verdicts leave out the model's own errors. A flat model, or cells that are too large, can be wrong
+  in the same way in every round. A warning of a narrow gap changes no verdict, so read both.
 
 ## Warnings of narrow gaps
 
@@ -68,7 +114,7 @@ report doesn't guess the wind there. It gives an `existing_warning` or a `propos
 - In each layout, an outdoor spot that's at most ten cells from any such line has a warning, whatever
   stands between. Its `gap_length` is the length of the shortest of those lines, in meters. Run the
   study again with a `cell_size` of at most a fifth of that.
-- A warning changes no rating, and no place in the ranking.
+- A warning changes no rating or verdict, and no place in the ranking.
 - A recess in a terrace gives a warning too, although no air can pass there: if a house under five
   cells wide is set back at all, the line across its front is a gap between its neighbors. A needless
   warning costs less than a missed passage.
@@ -90,11 +136,12 @@ A seat with no warning can still read too calm. The rule misses:
   got through a hedge than at 8. A wider margin is truer and slower.
 - **`warmup_crossings`**: below the default of 2, eddies from the start can be counted as gusts.
 - **`sampling_crossings`**: wakes are chaotic, so a small change near the foot of the ranking may be
-  chance. Sample for longer to find out.
+  chance. Sampling for longer helps, and five or more `rounds` say how sure it is.
 - **`lattice_speed`**: if a study is unstable, lower this and run it again.
 
-On four cores, a site 200 m across takes about 10 seconds for each wind. The default limit of four
-million cells takes about an hour for each, and 800 MB, plus 130 MB for each wind's fields.
+On four cores, a site 200 m across takes about 10 seconds for each round of each direction. The
+default limit of four million cells takes about an hour for each, and 800 MB, plus 130 MB for each
+wind's fields.
 
 ## What's proved
 
@@ -111,12 +158,13 @@ is refused only by the checks on the input and on the grid's bounds, whose limit
   starts still, and that the open wind is fed in only at the border, clear of every building, are
   only tested.
 - **Instability.** A study becomes unstable in exactly the first step in which the air that arrives
-  at some cell is too fast, too dense, too thin or not a number, and it names that wind, layout and
-  step. It then stays so, and gives no report. A study that finishes is never refused its report.
-  The formulas for a cell's speed and density are only tested.
-- **Samples.** None is taken during the warmup. Every count and every flow field, in both layouts,
-  is of exactly the number that was asked for, and they're taken together, from the same air.
-  Working out the warmup's length, and converting speeds to millimeters a second, are only tested.
+  at some cell is too fast, too dense, too thin or not a number, and it names that round, layout
+  and step, and the direction's first wind. It then stays so, and gives no report. A study that
+  finishes is never refused its report. The formulas for a cell's speed and density are only tested.
+- **Samples.** None is taken during any round's warmup. Every count and every flow field, in both
+  layouts, has exactly the number that was asked for from each round, and they're taken together,
+  from the same air. Working out the warmup's length, and converting speeds to millimeters a second,
+  are only tested.
 - **Spots.** A spot is reported as indoors exactly where a building stands on it. One that's found to
   have no room is reported as too narrow, and never rated. Any other is measured against its own
   limit, in an open cell, with no building in between. That this is the nearest such cell, and which
@@ -124,19 +172,30 @@ is refused only by the checks on the input and on the grid's bounds, whose limit
 - **Warnings.** In each layout, a spot has a warning exactly if it's outdoors and within ten cells of
   one of the narrow gaps that were found, and the warning gives the shortest of those. Finding the
   gaps, and measuring lengths and distances, are only tested.
-- **Winds.** Each wind's counts and fields come from a whole run that was given its direction and
-  speed, and it counts for its own hours. Turning those into the open wind, as it rises, is only
-  tested.
+- **Winds.** Each wind's counts and fields come from whole runs of every round, each from still air,
+  that were given its direction and speed, and it counts for its own hours. It has fields exactly
+  when its direction has finished. Turning the direction for each round, and making the open wind
+  from it as it rises, are only tested.
+- **Shared runs.** Winds share their runs exactly if they're from the same direction, and directions
+  run in the order first listed. A shared run begins as a wind's own would, stays so at every step and
+  round, and gives it the same counts and fields. Reading a direction, so that 360 is 0, is only
+  tested, and so is that the winds have no effect on the grid.
 - **The report.** A spot's gusty hours, peak speed, change and worst wind all follow from those
   counts and hours, and a wind of 0 hours never sets the peak. The ranking has each spot that worsens
   exactly once, worst first, with ties in the site's order, and no other. So a seat that's no worse
   in any wind is never ranked, and one that's worse in a wind that blows, and better in none, always
   is.
+- **Verdicts.** A spot that's rated in both layouts has a change for each round, and they add up to
+  its year's change. It has a verdict exactly if there are five or more, and its finding follows from
+  them by the table above, with no rounding. One that's called worse is always ranked, and one that's
+  called no worse never is. That each change belongs to its own round, and the figures for the rise
+  and its uncertainty, are only tested.
 - **No change.** If the two layouts are identical, no spot is ranked. That the order and direction
   in which buildings and hedges are drawn make no difference is only tested.
 
 The claims on the exports are in [wind.stet](wind.stet). [model/air_rules.stet](model/air_rules.stet)
-and [model/rating_rules.stet](model/rating_rules.stet) say what a step and a report have to be.
+and [model/rating_rules.stet](model/rating_rules.stet) say what a step and a report have to be, and
+[model/run_rules.stet](model/run_rules.stet) compares a shared run with a wind's own.
 
 ## What's only tested
 
@@ -147,6 +206,8 @@ screens, a sealed yard, 48 houses, and that the results don't depend on threads 
 are divided. Checking the input, laying out the grid, the hedges' drag and where a field lies on the
 map are tested too. Tests fix the value of the viscosity and the demo's ranking, but nothing has been
 compared with a wind tunnel or a real street.
+
+Studies of several rounds are compared with a separate study of each round, and of each wind.
 
 Warnings are compared with a plain version of their rule in exact arithmetic, on generated layouts
 that are also turned and moved far from the origin.
