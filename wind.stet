@@ -6,7 +6,7 @@ import ./model/air { Air }
 import ./model/comfort { Schedule }
 import ./model/grid { Grid }
 import ./model/ledger { Ledger }
-import ./model/rating { Report, all_have_samples, is_ranking }
+import ./model/rating { Report, is_ranking }
 import ./model/rose { Rose }
 import ./model/run { Fields, Run, Setup }
 import ./model/site { Problem, Settings, Site, Stage }
@@ -63,6 +63,12 @@ pub type Study {
         each_run.outcome(slot) == @ledger.winds[wind].outcome
           and identical(each_run.fields(slot), @flows[direction][slot])
       }
+  }
+  // A wind whose direction has finished has all the samples of all its rounds, in both layouts.
+  claim every i, place in @rose.places {
+    if place.direction < @flows.size {
+      @ledger.winds[i].outcome.has_samples(@setup.settings.rounds * @setup.schedule.samples)
+    }
   }
   // Layouts that are the same stay the same, however chaotic their wakes are.
   claim if @setup.changes_nothing() and @state is :running(current) { current.is_mirrored() }
@@ -298,6 +304,12 @@ export fn Study.report(self) -> Report fails NoResult {
       samples = @setup.settings.rounds * @setup.schedule.samples
       report =
         Report.new(@ledger.winds, @ledger.round_changes, @setup.existing, @setup.proposed, samples)
+
+      // Each wind's tallies come from its direction's run, which has a meter at each probe's cell.
+      prove every wind, each_run in @ledger.winds {
+        @runs[@rose.places[wind].direction].outcome(@rose.places[wind].slot) == each_run.outcome
+      }
+
       prove every each_run in @ledger.winds {
         every i in 0..@setup.spots.size {
           (each_run.tally(:existing, i) is none) == (@setup.existing.probes[i].cell() is none)
