@@ -1,7 +1,10 @@
 # Notes
 
 ## Open questions
-None.
+- **Should the allowance clear a spot that's ranked?** For now it doesn't. Changes of 0, 0, 0, 0 and
+  +100 hours give a rise of 20 and an uncertainty of 60, which the allowance's ticket would call no
+  worse from 80 on. But any rise is ranked (rule 5), and a ranked spot is never called no worse (rule
+  9), so it stays unsure. To clear it, one of those two rules has to give way.
 
 ## Rules that must always hold
 1. No air passes through a solid building, however thin it is.
@@ -19,6 +22,9 @@ None.
     alone.
 11. A study of one round doesn't turn its winds, whatever the sector. It gives the same counts, fields
     and ranking as it did before there were rounds, and is no slower.
+12. With an allowance of 0, every answer is as it was before there was an allowance.
+13. Raising the allowance can only turn unsure into no worse. It changes nothing else in the report,
+    and neither the fields nor the time that a study takes.
 
 ## Other rules
 - A run is unstable once any cell, in either layout, moves faster than 0.4 cells a step, is more
@@ -33,8 +39,11 @@ None.
 - In round k of n, counting from 0, each wind is turned clockwise by sector × (2k + 1 − n) / 2n
   degrees, so that 0 less 10 is 350. Each round is a whole run from still air, with its own warmup.
 - If rounds times samples passes 1,000,000, it's the rounds that are refused, unless the samples are
-  out of range by themselves. A bad sector is refused even with one round.
-- A verdict is decided in whole numbers, so a rise that equals its uncertainty isn't more than it.
+  out of range by themselves. A bad sector or allowance is refused even with one round.
+- A verdict is decided in whole numbers, so a rise that equals its uncertainty isn't more than it,
+  and a rise plus its uncertainty that equals what's allowed is within it.
+- The allowance turns an unsure spot into no worse only if neither of its rises is above 0, and each
+  plus its uncertainty is within the allowance. For excess, that's so many hours at 1 m/s over the limit.
 - A spot that's inside a building or on its outline has no rating in that layout, and isn't ranked.
   So a seat on newly opened ground is rated, but has nothing to be worse than.
 - A spot is measured at the nearest open cell that it can see, among its own and the eight around
