@@ -268,7 +268,9 @@ export fn Study.report(self) -> Report fails NoResult {
   }
 
   claim if succeeds {
-    every spot in result.spots { is_verdict_on(spot.verdict, spot.round_changes) }
+    every spot in result.spots {
+      is_verdict_on(spot.verdict, spot.round_changes, result.samples, @setup.settings.allowance)
+    }
   }
 
   // A spot that's called worse is always ranked, and one that's called no worse never is.
@@ -302,8 +304,10 @@ export fn Study.report(self) -> Report fails NoResult {
     :unstable(instability) => fail :unstable(instability)
     :finished => {
       samples = @setup.settings.rounds * @setup.schedule.samples
-      report =
-        Report.new(@ledger.winds, @ledger.round_changes, @setup.existing, @setup.proposed, samples)
+      report = Report.new(
+        @ledger.winds, @ledger.round_changes, @setup.existing, @setup.proposed, samples,
+        @setup.settings.allowance,
+      )
 
       // Each wind's tallies come from its direction's run, which has a meter at each probe's cell.
       prove every wind, each_run in @ledger.winds {

@@ -144,6 +144,8 @@ test "a site or a setting that's wrong is refused, and can be described" {
   expect Study.new(Site { ..kiosk_site(), winds: [] }, default_settings()) fails :no_winds
   expect Study.new(kiosk_site(), Settings { samples: 0 }) fails :bad_setting(:samples)
   expect describe(:bad_setting(:samples)) == "the setting samples is out of range"
+  expect Study.new(kiosk_site(), Settings { allowance: -1 }) fails :bad_setting(:allowance)
+  expect describe(:bad_setting(:allowance)) == "the setting allowance is out of range"
 }
 
 // A panic would end the map tool's process.
@@ -316,7 +318,8 @@ test "a warning changes no verdict" {
     finished(streets.lane_site(), Settings { ..quick, lattice_speed: 0.08, rounds: 5 }).report()
   expect report.spots[0].proposed_warning is not none
   for spot in report.spots {
-    expect spot.verdict is not none and spot.verdict == verdict.verdict_on(spot.round_changes, 40)
+    expect spot.verdict is not none
+      and spot.verdict == verdict.verdict_on(spot.round_changes, 40, 0)
   }
 }
 

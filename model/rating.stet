@@ -107,17 +107,18 @@ pub fn Report.new(
   existing: Street,
   proposed: Street,
   samples: SampleCount,
+  allowance: Size,
 ) -> Report {
   claim result.samples == samples and result.spots.size == existing.probes.size
   claim every i, spot in result.spots { spot.is_placed_as(existing, proposed, i) }
   claim if all_have_samples(runs, samples) { result.is_even() }
   claim is_ranking(result.ranking, result.spots)
   claim result.follows_from(runs)
-  claim every i, spot in result.spots { spot.has_rounds(round_changes[i]) }
+  claim every i, spot in result.spots { spot.has_rounds(round_changes[i], samples, allowance) }
 
   spots = List.filled_by(
     existing.probes.size,
-    spot => rate(runs, round_changes[spot], existing, proposed, spot, samples),
+    spot => rate(runs, round_changes[spot], existing, proposed, spot, samples, allowance),
   )
   Report { samples, ranking: rank(spots), spots }
 }
@@ -129,6 +130,7 @@ fn rate(
   proposed: Street,
   spot: Size,
   samples: SampleCount,
+  allowance: Size,
 ) -> SpotRating {
   claim if all_have_samples(runs, samples) {
     has_samples(result.existing, samples) and has_samples(result.proposed, samples)
@@ -139,7 +141,7 @@ fn rate(
   claim is_year_of(result.proposed, runs, :proposed, spot, samples)
   claim result.has_change_of(runs, spot)
   claim result.has_worst_wind_of(runs, spot)
-  claim result.has_rounds(round_changes)
+  claim result.has_rounds(round_changes, samples, allowance)
 
   rating = SpotRating {
     existing: rating_of(runs, :existing, spot, existing.probes[spot], samples),
@@ -177,7 +179,7 @@ fn rate(
     change,
     worst_wind,
     round_changes,
-    verdict: verdict_on(round_changes, samples),
+    verdict: verdict_on(round_changes, samples, allowance),
   }
 }
 

@@ -39,6 +39,7 @@ fn report_of(runs: [Measured], samples: SampleCount = 10, unmeasured: Probe = :i
     street_of(existing, unmeasured),
     street_of(proposed, unmeasured),
     samples,
+    allowance: 0,
   )
 }
 

@@ -93,9 +93,14 @@ pub spec fn add_up(parts: [Change], runs: [Measured], spot: Int) -> Bool {
 }
 
 // Just the spots that have a change have one for each round, and any verdict comes from those.
-pub spec fn SpotRating.has_rounds(self, round_changes: [Change]) -> Bool {
+pub spec fn SpotRating.has_rounds(
+  self,
+  round_changes: [Change],
+  samples: Int,
+  allowance: Int,
+) -> Bool {
   (if @change is none { @round_changes.is_empty() } else { @round_changes == round_changes })
-    and is_verdict_on(@verdict, @round_changes)
+    and is_verdict_on(@verdict, @round_changes, samples, allowance)
 }
 
 // No wind adds more gusty hours than the worst one, or more excess if those hours didn't rise.

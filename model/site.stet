@@ -63,6 +63,9 @@ pub data Settings {
   rounds: Int = 1,
   // The degrees that each direction stands for, from 1 to 90. Its rounds are spread over them.
   sector: F64 = 10.0,
+  // How many more gusty hours a year are too few to matter, from 0 to 8,784. It can only turn the
+  // verdict on a spot that isn't ranked from unsure into no worse.
+  allowance: Int = 0,
 }
 
 pub type Stage = existing | proposed
@@ -80,6 +83,7 @@ pub type Setting =
   | max_cells
   | rounds
   | sector
+  | allowance
 
 // Why a site can't be studied. Positions in lists count from 0.
 pub type Problem =
@@ -131,6 +135,7 @@ pub fn Settings.check(self) fails Problem {
   }
 
   if not 1.0 <= @sector <= 90.0 { fail :bad_setting(:sector) }
+  if not 0 <= @allowance <= hours_in_leap_year { fail :bad_setting(:allowance) }
 }
 
 pub fn Site.check(self) fails Problem {

@@ -39,6 +39,16 @@ test "the sector is from 1 to 90 degrees, even with one round" {
   for sector in [1.0, 90.0] { expect Settings { rounds, sector }.check() succeeds }
 }
 
+test "the allowance is from 0 to 8,784 hours, even with too few rounds for a verdict" {
+  rounds = each(1, 5)
+  for allowance in [Int.min_value(), -1, 8785, Int.max_value()] {
+    expect Settings { rounds, allowance }.check() fails :bad_setting(:allowance)
+  }
+
+  for allowance in [0, 8784] { expect Settings { rounds, allowance }.check() succeeds }
+  expect Settings { rounds }.allowance == 0
+}
+
 test "a bad building is named, with its layout" {
   var site = kiosk_site(), outline: List<Point> = [at(0.0, 0.0), at(1.0, 1.0)]
   if each(false, true) { outline.push(at(0.0, each(not_finite))) }
