@@ -313,6 +313,22 @@ test "from five rounds on, a spot that's rated in both layouts has a verdict" {
   }
 }
 
+test "an allowance changes nothing in a study but an unsure spot's finding" {
+  var site = kiosk_site()
+  site.spots[0].comfort_limit = 6.0
+  swap(edit site.existing, edit site.proposed)
+  settings = Settings { ..quick, rounds: 5, sector: 90.0 }
+  (strict, lenient) =
+    (finished(site, settings), finished(site, Settings { ..settings, allowance: 8784 }))
+  expect lenient.schedule() == strict.schedule() and lenient.fields(0) == strict.fields(0)
+
+  var expected = strict.report()
+  edit cleared = expected.spots[0].verdict else panic("there are enough rounds")
+  expect cleared.finding == :unsure
+  cleared.finding = :no_worse
+  expect lenient.report() == expected
+}
+
 test "a warning changes no verdict" {
   report =
     finished(streets.lane_site(), Settings { ..quick, lattice_speed: 0.08, rounds: 5 }).report()
