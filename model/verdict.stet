@@ -123,3 +123,36 @@ proof fn squares_expand(changes: [Int], n: Int, total: Int) {
       - 2 * n * total * changes.sum()
       + changes.size * total * total
 }
+
+// At an allowance of 0, a spot is no worse exactly if each rise plus its uncertainty is at most 0.
+pub proof fn zero_allowance_clears_nothing(rounds: [Change], samples: SampleCount) {
+  claim if verdict_on(rounds, samples, 0) is some(found) {
+    (found.finding is :no_worse)
+      == (surely_within(rounds.map(round => round.gusty), 0)
+        and surely_within(rounds.map(round => round.excess), 0))
+  }
+}
+
+// Raising the allowance can only turn unsure into no worse.
+pub proof fn more_allowance_only_clears(
+  rounds: [Change],
+  samples: SampleCount,
+  low: Size,
+  high: Size,
+) {
+  require low <= high
+  claim if verdict_on(rounds, samples, low) is some(before)
+      and verdict_on(rounds, samples, high) is some(after) {
+    identical(after, before)
+      or (before.finding is :unsure and identical(after, Verdict { ..before, finding: :no_worse }))
+  }
+
+  // Each measure that's within the lower allowance is within the higher one.
+  stays_within(rounds.map(round => round.gusty), low * samples, high * samples)
+  stays_within(rounds.map(round => round.excess), low * samples * 1000, high * samples * 1000)
+}
+
+proof fn stays_within(changes: [Int], low: Int, high: Int) {
+  require low <= high
+  claim if surely_within(changes, low) { surely_within(changes, high) }
+}
