@@ -96,6 +96,14 @@ test "the largest changes don't overflow" {
   expect not is_steady or (verdict.rise == 8784.0 and verdict.uncertainty == 0.0)
 }
 
+test "the largest fall doesn't overflow against the largest allowance" {
+  count = each(5, 100)
+  gusty = -8784 * (1_000_000 / count)
+  rounds = List.filled(count, Change { gusty, excess: gusty * 10_000_000 })
+  expect verdict_on(rounds, 1_000_000, 8784)
+    == Verdict { finding: :no_worse, rise: -8784.0, uncertainty: 0.0 }
+}
+
 fn plain_rise_and_uncertainty(hours: [Int]) -> (F64, F64) {
   n = F64(hours.size)
   mean = F64(hours.sum()) / n

@@ -1,4 +1,4 @@
-// Runs the most rounds and samples that the settings allow, in the strongest wind for a whole year.
+// Runs the most rounds, samples and allowance there can be, in the strongest wind for a whole year.
 #include "testing.h"
 
 int main(void) {
@@ -9,6 +9,7 @@ int main(void) {
   settings.rounds = 100;
   settings.samples = 10000;
   settings.sector = 90;
+  settings.allowance = 8784;
   settings.margin = 0;
   settings.lattice_speed = 0.1;
 
