@@ -91,7 +91,7 @@ the mean of the rounds' changes, and an *uncertainty*, which is three standard e
 | `finding` | When | Ranked |
 |-|-|-|
 | `worse` | Either rise is more than its uncertainty | Always |
-| `no_worse` | For both, the rise plus its uncertainty is at most 0 | Never |
+| `no_worse` | For both, the rise is at most 0, and the rise plus its uncertainty is within the allowance | Never |
 | `unsure` | Anything else | If either rise is above 0 |
 
 The verdict's `rise` and `uncertainty` are those of the gusty hours, in hours a year. So a spot that's
@@ -101,6 +101,31 @@ worse by its excess alone may show no rise. A verdict changes no place in the ra
 - A wide sector widens the uncertainty, since real differences between its directions count as chance.
 - Verdicts leave out the model's own errors. A flat model, or cells that are too large, can be wrong
   in the same way in every round. A warning of a narrow gap changes no verdict, so read both.
+
+### The allowance
+
+The setting `allowance` says how many more gusty hours a year are too few to matter. It's a whole
+number from 0 to 8,784, the same for every spot, and 0 by default. **The library recommends no
+figure:** that's the planner's judgment. A spot that would be unsure is called no worse if:
+
+- for gusty hours, its rise plus its uncertainty is at most the allowance,
+- for excess, its rise plus its uncertainty is at most the excess of that many hours at 1 m/s over
+  the spot's limit, and
+- it isn't ranked. A rise above 0 in either measure keeps it unsure, however large the allowance.
+
+A sum that exactly equals what's allowed is within it. Nothing else changes: a spot that's worse stays
+worse, one with no verdict still has none, and the rise, the uncertainty and the ranking stay the same.
+
+For example, a seat that a new block shelters has these figures:
+
+| Measure | Rise | Uncertainty | Sum |
+|-|-|-|-|
+| Gusty hours | -600 | 734.85 | 134.85 |
+| Excess, in hours at 1 m/s over the limit | -609.46 | 795.50 | 186.04 |
+
+An allowance of 135 covers its gusty hours, but not its excess. So it's unsure up to 186, and no worse
+from 187 on. To get a round's excess in those hours, divide its `excess` by 1,000 times the schedule's
+`samples`.
 
 ## Warnings of narrow gaps
 
@@ -187,9 +212,13 @@ is refused only by the checks on the input and on the grid's bounds, whose limit
   is.
 - **Verdicts.** A spot that's rated in both layouts has a change for each round, and they add up to
   its year's change. It has a verdict exactly if there are five or more, and its finding follows from
-  them by the table above, with no rounding. One that's called worse is always ranked, and one that's
-  called no worse never is. That each change belongs to its own round, and the figures for the rise
-  and its uncertainty, are only tested.
+  them and the allowance by the table above, with no rounding. One that's called worse is always
+  ranked, and one that's called no worse never is. That each change belongs to its own round, and the
+  figures for the rise and its uncertainty, are only tested.
+- **The allowance.** At 0, a spot is no worse exactly if each rise plus its uncertainty is at most 0.
+  For the same rounds' changes, raising it can only turn unsure into no worse, and leaves the rise and
+  its uncertainty as they are. That it has no effect on the runs, and so on the counts and fields, is
+  only tested.
 - **No change.** If the two layouts are identical, no spot is ranked. That the order and direction
   in which buildings and hedges are drawn make no difference is only tested.
 
