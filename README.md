@@ -170,18 +170,22 @@ wind's fields.
 
 ## What's proved
 
-These hold for every site that's accepted and every size of grid, in the calls that return. A site
-is refused only by the checks on the input and on the grid's bounds, whose limits are only tested.
+These hold for every site that's accepted and every size of grid, unless the process stops (see the
+end of this page). A site is refused only by the checks on the input and on the grid's bounds, whose
+limits are only tested.
 
-- **Buildings.** Each of the caller's buildings closes every link between neighboring cells that
-  touches its outline, however thin it is, and every link of a cell whose center it covers. It
-  closes no others. The test for touching never misses a crossing. Each layout's air is stepped
-  among its own walls, in every wind. That the test finds no false crossings, where each link lies,
-  converting meters to the grid, and telling inside from outside, are only tested.
+The proofs are about corners and spots as they lie on the grid, rounded to 1/1,024 of a cell. That
+conversion from meters, and telling a building's inside from its outside, are only tested. Nothing
+here proves that the wind is realistic: a stable study can still show false gusts, as at the only way
+into a large courtyard (see [REVIEWS.md](REVIEWS.md)).
+
+- **Buildings.** Air moves along *links* between the centers of neighboring cells. A building, however
+  thin, closes every link that touches its outline, and every link of a cell whose center it covers.
+  It closes no others, and no crossing of a wall is missed. Each layout's air is stepped among its own
+  walls, in every wind. That no false crossing is found, and where each link lies, are only tested.
 - **A step.** A cell's next air depends on no air but its own and what arrives by its open links, so
-  nothing that the air does outside a sealed yard reaches the air inside. That a building's air
-  starts still, and that the open wind is fed in only at the border, clear of every building, are
-  only tested.
+  nothing that the air does outside a sealed yard reaches the air inside. That the open wind is
+  fed in only at the border, clear of every building, is only tested.
 - **Instability.** A study becomes unstable in exactly the first step in which the air that arrives
   at some cell is too fast, too dense, too thin or not a number, and it names that round, layout
   and step, and the direction's first wind. It then stays so, and gives no report. A study that
@@ -190,10 +194,10 @@ is refused only by the checks on the input and on the grid's bounds, whose limit
   layouts, has exactly the number that was asked for from each round, and they're taken together,
   from the same air. Working out the warmup's length, and converting speeds to millimeters a second,
   are only tested.
-- **Spots.** A spot is reported as indoors exactly where a building stands on it. One that's found to
-  have no room is reported as too narrow, and never rated. Any other is measured against its own
-  limit, in an open cell, with no building in between. That this is the nearest such cell, and which
-  places have room, are only tested.
+- **Spots.** A spot is reported as indoors exactly where a building stands on it, after the rounding.
+  So one that's right on a slanting wall may count as indoors or outdoors. An outdoor spot is either
+  reported as too narrow, or measured against its own limit, in an open cell, with no building in
+  between. Which spots are too narrow, and that the cell is the nearest such one, are only tested.
 - **Warnings.** In each layout, a spot has a warning exactly if it's outdoors and within ten cells of
   one of the narrow gaps that were found, and the warning gives the shortest of those. Finding the
   gaps, and measuring lengths and distances, are only tested.
@@ -206,10 +210,11 @@ is refused only by the checks on the input and on the grid's bounds, whose limit
   round, and gives it the same counts and fields. Reading a direction, so that 360 is 0, is only
   tested, and so is that the winds have no effect on the grid.
 - **The report.** A spot's gusty hours, peak speed, change and worst wind all follow from those
-  counts and hours, and a wind of 0 hours never sets the peak. The ranking has each spot that worsens
-  exactly once, worst first, with ties in the site's order, and no other. So a seat that's no worse
-  in any wind is never ranked, and one that's worse in a wind that blows, and better in none, always
-  is.
+  counts and hours, and a wind of 0 hours never sets the peak. Only spots that are rated in both
+  layouts can be ranked, so a seat that the proposal leaves too narrow never is. Of those spots, the
+  ranking has just the ones that worsen, once each, worst first, with ties in the site's order. One
+  that worsens in no wind is never ranked. One that worsens in a wind that blows, and improves in
+  none, always is.
 - **Verdicts.** A spot that's rated in both layouts has a change for each round, and they add up to
   its year's change. It has a verdict exactly if there are five or more, and its finding follows from
   them and the allowance by the table above, with no rounding. One that's called worse is always
@@ -219,8 +224,10 @@ is refused only by the checks on the input and on the grid's bounds, whose limit
   For the same rounds' changes, raising it can only turn unsure into no worse, and leaves the rise and
   its uncertainty as they are. That it has no effect on the runs, and so on the counts and fields, is
   only tested.
-- **No change.** If the two layouts are identical, no spot is ranked. That the order and direction
-  in which buildings and hedges are drawn make no difference is only tested.
+- **No change.** If the two layouts are identical, point for point, no spot is ranked. That the order
+  and direction in which buildings and hedges are drawn make no difference is only tested. Redrawing
+  one with other points, even one more along a straight wall, can get spots ranked and called worse.
+  So give whatever stays the very same points in both layouts.
 
 The claims on the exports are in [wind.stet](wind.stet). [model/air_rules.stet](model/air_rules.stet)
 and [model/rating_rules.stet](model/rating_rules.stet) say what a step and a report have to be, and
