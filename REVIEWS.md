@@ -80,3 +80,81 @@ empty existing layout, the wind (0, 5, 1000), and limits of 5.5.
   one, negative steps, and settings that are huge, tiny or not a number.
 - The most rounds and samples in 100 m/s all year (40 s), and 8,784 winds from four directions (2 s).
   Setting up 1,600 buildings of 32 corners with 1,000 spots took 13 s.
+
+## 2027-01-08, a second review, at a759b4c
+
+This looks where the review above didn't, and uses the same kind of caller and the same notation.
+Unless a case says otherwise, there are 5 rounds, the other settings are the defaults, the existing
+layout is empty, the wind is (0, 5, 1000), and each limit is 5.5. Every study in the next two
+sections was stable, and gave no warning.
+
+### Bugs, worst first
+
+**1. At the default margin, a new block's wake loses its gusts, and its seats are called no worse.
+Listing one more seat turns them to worse.**
+
+- Input: the proposal is the box (-30, 0, 30, 10). The spots are (1, -9) behind it, and (35, 5) at its end.
+- Right answer: both are ranked and worse, as they are once the grid has room. A spot only measures
+  the air, so listing another shouldn't decide their verdicts. README.md says that the grid's edges
+  "squeeze the wind a little", and gives 9% *more* wind as its example.
+- What it did: it ranked nothing, in five rounds or in one. These are the rises in gusty hours:
+
+  | Study | (1, -9) | (35, 5) |
+  |-|-|-|
+  | As above | no worse, 0 ± 0, peak 4.67 | no worse, 0 ± 0, peak 3.69 |
+  | With a third spot at (1, -101) | worse, 718 ± 27, peak 13.23 | worse, 436 ± 68, peak 12.43 |
+  | With a `margin` of 2 | unsure, 373 ± 460, peak 11.95 | unsure, 210 ± 270, peak 11.94 |
+  | With a `margin` of 4 | worse, 697 ± 10, peak 11.92 | worse, 350 ± 106, peak 10.90 |
+
+  It's not one unlucky shape. Behind blocks of 20 by 10 m, 40 by 10, 40 by 20 and 80 by 12, the spot
+  (1, -9) also went from no worse, 0 ± 0, to worse when a spot was added two widths downwind.
+
+**2. A seat near the middle of a five-cell passage is called no worse, in a jet of 9 m/s or more.**
+
+- Input: the proposal is the boxes (-25, 0, -5, 20) and (5, 0, 25, 20), which leave a passage of 10 m.
+  The spots are (-2, 10) and its mirror image (2, 10), each 3 m from a wall.
+- Right answer: both are ranked and worse. The site and the rounds' winds are symmetrical, the passage
+  has the five cells that README.md asks for, and the seat is in none of its list of misses. On cells
+  of 1 m and of 0.5 m, both are worse by over 970 hours.
+- What it did: (2, 10) is worse by 1,000 ± 0, with a peak of 9.64. But (-2, 10) is no worse, 0 ± 0,
+  with a peak of 4.19, and isn't ranked. Move the whole site 1 cm east or west, spots and all, and both
+  are worse by 1,000 ± 0.
+
+**3. A hedge inside a sealed yard slows the wind outside its wall.**
+
+- Input: both layouts have a walled yard, made of the boxes (1.2, 1.2, 30.8, 1.5), (1.2, 1.2, 1.5, 30.8),
+  (30.5, 1.2, 30.8, 30.8) and (1.2, 30.5, 30.8, 30.8). The existing one has a hedge from (2.1, 2.1) to
+  (2.1, 29.9), 1 m wide with a porosity of 0.3, which is wholly inside and touches no wall. The proposal
+  removes it. The spots (1, 1) and (1, 31) are in the street, and the wind is (270, 5, 1000).
+- Right answer: no change, and nothing ranked. No air passes through a wall, and NOTES.md says that a
+  closed courtyard has no wind at all, so no wind reaches the hedge.
+- What it did: both went from 0 gusty hours to 1,000, and are worse by 1,000 ± 0. Their peaks went from
+  5.07 and 5.25 to 6.84 and 7.06. With the hedge 1 m further in, nothing changes.
+
+### For the owner to decide
+
+NOTES.md admits the rule behind each of these, but they could hurt a planner.
+
+- **A 10 cm post can hide a funnel, and a bus stop has such a post.** Both layouts have the box
+  (0.95, 0.95, 1.05, 1.05), and the proposal adds (-32, -10, -12, 10) and (14, -10, 34, 10). The spot
+  (1, -5), 6 m behind the post, is no worse, 0 ± 0, with a peak of 0.97. Without the post, or with it
+  0.5 m to the east, the spot is worse by 1,000 ± 0, with a peak of over 9.5. Should so small a
+  building be left out, or give a warning?
+- **A hedge that's drawn in two pieces shelters more than the same hedge in one.** The existing hedges
+  run from (-20, 1) to (1, 1) and from there to (20, 1), 1 m wide with a porosity of 0.5. The proposal
+  has one hedge through the same three points. In the wind (0, 7, 1000), with limits of 5, the spots
+  (1, -3) and (1, -9) go from 0 gusty hours to 1,000, and are called worse. "Overlapping hedges add up"
+  covers the pieces' round ends, but a planner would say that nothing has changed (rule 6).
+
+### Tried, with nothing found
+
+- Six studies at once on the caller's threads, with different numbers of steps in a call, and two of
+  them in other rounding modes. The field that was compared matched a lone study's exactly, and progress
+  only rose. The spots and winds were overwritten and freed after `wind_Study_new`, and the reports and
+  fields were read after their studies were dropped. Fields were refused for winds that don't exist.
+- Following a warning's advice for gaps of 3.3 m and 7.1 m. The warnings went, and the seats were ranked.
+- Pulling down a bus shelter with 10 cm walls, at four offsets from the grid. Its seat was always worse.
+- A building listed twice, one inside another, a hedge with a porosity of 1, and an extra point along a
+  slanting hedge. None got a spot ranked. Open ground read exactly the wind's speed from five directions.
+- Setting up a hedge of 10,000 points (7 s), a building of 10,000 corners (under 1 s), and 10,000 spots
+  among 400 buildings (6 s).
