@@ -1,0 +1,14 @@
+// Checks that the default settings find gusty seats. slow_seat_tests.c has the larger studies.
+#include "seats.h"
+
+static void the_seats_in_a_blocks_wake_are_ranked(void) {
+  wind_Building deep[] = {BOX(-20, 0, 20, 20)}, thin[] = {BOX(0, -20, 10, 20)};
+  wind_Spot by_deep[] = {SEAT(1, -9), SEAT(25, 5)}, by_thin[] = {SEAT(19, 1), SEAT(5, 25)};
+  wind_Wind westerly[] = {{270, 5, 1000}};
+  expect_worse((wind_Site){.proposed.buildings = LIST(deep), .spots = LIST(by_deep), .winds = LIST(northerly)}, 1, 2);
+  expect_worse((wind_Site){.proposed.buildings = LIST(thin), .spots = LIST(by_thin), .winds = LIST(westerly)}, 1, 2);
+}
+
+int main(void) {
+  the_seats_in_a_blocks_wake_are_ranked();
+}
