@@ -9,6 +9,12 @@ static void the_seats_in_a_blocks_wake_are_ranked(void) {
   expect_worse((wind_Site){.proposed.buildings = LIST(thin), .spots = LIST(by_thin), .winds = LIST(westerly)}, 1, 2);
 }
 
+static void a_small_block_has_a_wake_in_any_direction(void) {
+  for (int degrees = 0; degrees < 360; degrees += 90) expect_wake(16, 4, degrees);
+  expect_wake(24, 6, 210);
+}
+
 int main(void) {
+  a_small_block_has_a_wake_in_any_direction();
   the_seats_in_a_blocks_wake_are_ranked();
 }

@@ -31,3 +31,27 @@ static inline void expect_worse(wind_Site site, int64_t rounds, size_t count) {
   }
   wind_drop_Report(&report);
 }
+
+// A block that faces the wind sheds eddies, which bring gusts to a seat 9 m behind it. A spot only
+// measures the air, so listing another a width further downwind mustn't change that by much.
+static inline void expect_wake(double width, double depth, double from_degrees) {
+  double along = from_degrees * M_PI / 180, c = cos(along), s = sin(along), half = width / 2;
+  wind_Point points[] = {{-half, 0}, {half, 0}, {half, depth}, {-half, depth}, {1, -9}, {1, -9 - width}};
+  for (size_t i = 0; i < COUNT(points); i++) {
+    points[i] = (wind_Point){points[i].x * c + points[i].y * s, points[i].y * c - points[i].x * s};
+  }
+
+  wind_Building block[] = {{{points, 4, 0}}};
+  wind_Spot spots[] = {SEAT(points[4].x, points[4].y), SEAT(points[5].x, points[5].y)};
+  wind_Wind winds[] = {{from_degrees, 5, 1000}};
+  double peaks[2];
+  for (size_t count = 1; count <= 2; count++) {
+    wind_Report report = report_of(
+      (wind_Site){.proposed.buildings = LIST(block), .spots = {spots, count, 0}, .winds = LIST(winds)},
+      wind_default_settings());
+    EXPECT(is_ranked(&report, 0));
+    peaks[count - 1] = report.spots.data[0].proposed.rated.peak_speed;
+    wind_drop_Report(&report);
+  }
+  EXPECT(fabs(peaks[0] / peaks[1] - 1) < 0.15);
+}
