@@ -1,10 +1,7 @@
 # Notes
 
 ## Open questions
-- **Should the allowance clear a spot that's ranked?** For now it doesn't. Changes of 0, 0, 0, 0 and
-  +100 hours give a rise of 20 and an uncertainty of 60, which the allowance's ticket would call no
-  worse from 80 on. But any rise is ranked (rule 5), and a ranked spot is never called no worse (rule
-  9), so it stays unsure. To clear it, one of those two rules has to give way.
+None.
 
 ## Rules that must always hold
 1. No air passes through a solid building, however thin it is.
@@ -17,12 +14,12 @@
 7. A spot that the grid has no room to measure is never given a rating, and is never reported as
    indoors.
 8. Every outdoor spot within ten cells of a narrow gap has a warning, and no other spot has.
-9. A spot that's called worse is always ranked, and one that's called no worse never is.
+9. A spot that's called worse is always ranked, and one that's called no worse never is, whatever
+   the allowance.
 10. Sharing a run changes nothing: each wind has exactly the counts and fields that it would have
     alone.
-11. A study of one round doesn't turn its winds, whatever the sector. It gives the same counts, fields
-    and ranking as it did before there were rounds, and is no slower.
-12. With an allowance of 0, every answer is as it was before there was an allowance.
+11. A study of one round doesn't turn its winds, whatever the sector.
+12. An allowance of 0 clears nothing.
 13. Raising the allowance can only turn unsure into no worse. It changes nothing else in the report,
     and neither the fields nor the time that a study takes.
 

@@ -157,11 +157,15 @@ A seat with no warning can still read too calm. The rule misses:
 - **`cell_size`**: a passage needs about five cells across it. A seat in a narrower one may go
   unrated, and one at its mouth or beyond it reads too calm, which the warnings above are for. Halving
   the cells takes eight times as long.
-- **`margin`**: the grid's edges squeeze the wind a little. At the default of 1, about 9% more wind
-  got through a hedge than at 8. A wider margin is truer and slower.
-- **`warmup_crossings`**: below the default of 2, eddies from the start can be counted as gusts.
-- **`sampling_crossings`**: wakes are chaotic, so a small change near the foot of the ranking may be
-  chance. Sampling for longer helps, and five or more `rounds` say how sure it is.
+- **`margin`**: below the default of 3, the grid's edges can hold a wake steady. Its seats are then
+  called no worse, with no warning, and listing one more seat can change that. A block 60 m wide lost
+  all its gusts at 2, and at 1 even a long warmup didn't bring them back. The default found the
+  wakes of blocks up to 120 m wide, the widest that was tried.
+- **`warmup_crossings`**: below the default of 2, eddies from the start can be counted as gusts, and
+  sampling can begin before a wake has any.
+- **`sampling_crossings`**: a wide block's gusts take about two crossings to start, so a value well
+  under the default of 4 can lose its wake too. Wakes are chaotic, so a small change near the foot of
+  the ranking may be chance. Sampling for longer helps, and five or more `rounds` say how sure it is.
 - **`lattice_speed`**: if a study is unstable, lower this and run it again.
 
 On four cores, a site 200 m across takes about 10 seconds for each round of each direction. The

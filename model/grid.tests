@@ -7,8 +7,8 @@ test "the grid covers both layouts and the spots, with a margin and a border" {
 
   // The site runs from -3 to 5 and from 0 to 13, which is 5 cells by 7.
   grid = Grid.new(site, Settings {})
-  expect grid.extent == Extent { width: 5 + 2 * 23, height: 7 + 2 * 23 }
-  expect grid.position(at(-4.0, 1.0)) == Position { x: 23 * 1024, y: 23 * 1024 + 512 }
+  expect grid.extent == Extent { width: 5 + 2 * 37, height: 7 + 2 * 37 }
+  expect grid.position(at(-4.0, 1.0)) == Position { x: 37 * 1024, y: 37 * 1024 + 512 }
 }
 
 test "a hedge's width is inside the grid" {
@@ -53,8 +53,8 @@ test "a map with nothing on it is refused" {
 }
 
 test "a grid that's too large is refused" {
-  expect Grid.new(kiosk_site(), Settings { max_cells: 49 * 53 }) succeeds
-  expect Grid.new(kiosk_site(), Settings { max_cells: 49 * 53 - 1 }) fails :grid_too_large
+  expect Grid.new(kiosk_site(), Settings { max_cells: 77 * 81 }) succeeds
+  expect Grid.new(kiosk_site(), Settings { max_cells: 77 * 81 - 1 }) fails :grid_too_large
 
   settings = each(
     Settings { cell_size: 1e-320 },
@@ -63,6 +63,12 @@ test "a grid that's too large is refused" {
   )
 
   expect Grid.new(kiosk_site(), settings) fails :grid_too_large
+}
+
+test "the defaults accept a square site of 562 m, and no more" {
+  site = Site { ..kiosk_site(), proposed: built([rectangle(0.0, 0.0, 562.0, 562.0)]) }
+  expect Grid.new(site, Settings {}).extent == Extent { width: 1999, height: 1999 }
+  expect Grid.new(Site { ..site, spots: [seat(562.1, 0.0)] }, Settings {}) fails :grid_too_large
 }
 
 test "any site that gets a grid is clear of its border" (points: List<(F64, F64)>, cell_size: F64) {

@@ -46,8 +46,9 @@ pub data Site {
 pub data Settings {
   // In meters. A passage needs about five cells across it.
   cell_size: F64 = 2.0,
-  // The open ground on each side, as a multiple of the site's longer side.
-  margin: F64 = 1.0,
+  // The open ground on each side, as a multiple of the site's longer side. Below 3, the grid's
+  // edges can hold a wake steady, so that its gusts are missed.
+  margin: F64 = 3.0,
   // The open wind's speed in cells a step, from 0.01 to 0.3. Lower is steadier, and takes longer.
   lattice_speed: F64 = 0.04,
   // How long to wait before sampling, in crossings of the grid by the open wind, from 1 to 1,000.

@@ -7,13 +7,14 @@ compile() {
   cc -O2 -Wall -Wextra -Werror -iquote dist/c "hosts/c/$1.c" dist/c/libwind.a -pthread -lm -o "dist/$1"
 }
 
-compile demo
-dist/demo dist/demo.ppm > dist/demo.txt
+compile demo_on_small_grid
+dist/demo_on_small_grid dist/demo.ppm > dist/demo.txt
 test "$(sed '1,/^Worth a fuller study:$/d' dist/demo.txt)" = '1. Bus stop, mostly in wind from 270 degrees
 2. Garden bench, mostly in wind from 225 degrees'
 grep -q '^Car park bench .* indoors$' dist/demo.txt
 test "$(head -n 1 dist/demo.ppm)" = 'P6 270 132 255'
 
+compile demo
 refusal() { dist/demo "$@" 2>&1 || echo "exit $?"; }
 test "$(refusal --rounds 101)" = "Can't study this site: the setting rounds is out of range.
 exit 1"

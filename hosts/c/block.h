@@ -13,7 +13,7 @@ static inline wind_Site block_in(wind_Wind *winds, size_t count) {
 }
 
 static inline wind_Settings in_rounds(int64_t rounds, double sector) {
-  wind_Settings settings = wind_default_settings();
+  wind_Settings settings = small_grid();
   settings.rounds = rounds;
   settings.sector = sector;
   return settings;

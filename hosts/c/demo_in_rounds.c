@@ -1,5 +1,5 @@
-// Runs the demo, and checks the parts of its report that it doesn't print. test/demo_rounds.sh asks
-// it for five rounds, and reads the rest.
+// Runs the demo on a small grid, and checks the parts of its report that it doesn't print.
+// test/demo_rounds.sh asks it for five rounds, and reads the rest.
 #include "testing.h"
 
 static wind_ReportOrNoResult checked_report(const wind_Study *study) {
@@ -23,5 +23,6 @@ static wind_ReportOrNoResult checked_report(const wind_Study *study) {
   return report;
 }
 
+#define wind_default_settings small_grid
 #define wind_Study_report checked_report
 #include "demo.c"

@@ -1,10 +1,10 @@
 // The demo's own site has no narrow places. This runs it with the flats 3 m from the library, so that
 // test/hosts.sh can read its advice.
-#include "wind.h"
+#include "testing.h"
 
 // The advice doesn't depend on the samples, so there's no need to wait for them.
 static wind_Settings quick_settings(void) {
-  wind_Settings settings = wind_default_settings();
+  wind_Settings settings = small_grid();
   settings.warmup_crossings = 1;
   settings.sampling_crossings = 0;
   return settings;

@@ -16,7 +16,7 @@ static void three_rounds_are_three_studies_put_together(void) {
   wind_Fields fields = fields_of(&study, 0), parts[3];
   double degrees[] = {350, 0, 10}, hours[] = {834, 506, 0};
   for (size_t k = 0; k < 3; k++) {
-    wind_Study alone = finish(block_in(&(wind_Wind){degrees[k], 5, 1000}, 1), wind_default_settings());
+    wind_Study alone = finish(block_in(&(wind_Wind){degrees[k], 5, 1000}, 1), small_grid());
     reports[k] = wind_Study_report(&alone).ok;
     parts[k] = fields_of(&alone, 0);
     wind_drop_Study(&alone);
@@ -73,7 +73,7 @@ static void expect_as_if_alone(const wind_Study *study, const wind_Report *repor
 
 static void five_winds_share_the_runs_of_two_directions(void) {
   wind_Site site = block_in(rose, COUNT(rose));
-  wind_Settings settings = wind_default_settings();
+  wind_Settings settings = small_grid();
   settings.rounds = 5;
   wind_Study study = begin(&site, settings);
   wind_Schedule schedule = wind_Study_schedule(&study);

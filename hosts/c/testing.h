@@ -19,6 +19,13 @@
     } \
   } while (0)
 
+// About ten times as quick as the defaults, for tests that don't need every wake to be found.
+static inline wind_Settings small_grid(void) {
+  wind_Settings settings = wind_default_settings();
+  settings.margin = 1;
+  return settings;
+}
+
 static inline wind_Study begin(const wind_Site *site, wind_Settings settings) {
   wind_StudyOrProblem study = wind_Study_new(site, &settings);
   EXPECT(study.kind == wind_StudyOrProblem_ok);

@@ -4,7 +4,7 @@
 static wind_Wind westerly[] = {{.from_degrees = 270, .speed = 5, .hours = 1000}};
 
 static wind_Study finish(const wind_Site *site) {
-  wind_Study study = begin(site, wind_default_settings());
+  wind_Study study = begin(site, small_grid());
   EXPECT(wind_Study_advance(&study, INT64_MAX).kind == wind_Status_finished);
   return study;
 }
@@ -65,7 +65,7 @@ static void the_wind_down_a_smooth_funnel_is_steady(void) {
   wind_Point north[] = {{0, 100}, {100, 25}, {300, 25}, {300, 100}};
   wind_Point south[] = {{0, -100}, {100, -25}, {300, -25}, {300, -100}};
   wind_Building sides[] = {{LIST(north)}, {LIST(south)}};
-  wind_Settings settings = wind_default_settings();
+  wind_Settings settings = small_grid();
   settings.margin = 0;
   settings.warmup_crossings = 4;
   settings.sampling_crossings = 1;
@@ -129,7 +129,7 @@ static void a_lane_that_is_demolished_is_narrow_only_beforehand(void) {
 }
 
 static void smaller_cells_find_the_gusts_beyond_a_lane(void) {
-  wind_Settings settings = wind_default_settings();
+  wind_Settings settings = small_grid();
   settings.cell_size = 0.5;
   wind_Study study = begin(
     &(wind_Site){.proposed.buildings = LIST(lane), .spots = {lane_spots, 3, 0}, .winds = LIST(westerly)}, settings);
@@ -147,7 +147,7 @@ static void smaller_cells_find_the_gusts_beyond_a_lane(void) {
 static void a_denser_hedge_gives_more_shelter(void) {
   wind_Point path[] = {{0, -20}, {0, 20}};
   wind_Hedge sparse[] = {{LIST(path), 1, 0.6}}, dense[] = {{LIST(path), 1, 0.3}};
-  wind_Settings settings = wind_default_settings();
+  wind_Settings settings = small_grid();
   settings.margin = 4;
   wind_Study study = begin(
     &(wind_Site){.existing.hedges = LIST(sparse), .proposed.hedges = LIST(dense), .winds = LIST(westerly)},
@@ -198,7 +198,7 @@ static void no_wind_gets_into_any_of_dozens_of_buildings(void) {
   }
 
   // The first house is the proposal.
-  wind_Settings settings = wind_default_settings();
+  wind_Settings settings = small_grid();
   settings.margin = 0.3;
   wind_Study study = begin(
     &(wind_Site){.existing.buildings = {houses + 1, count - 1, 0}, .proposed.buildings = LIST(houses),
@@ -228,7 +228,7 @@ static void results_depend_only_on_the_site(void) {
   wind_Study whole = finish(&site);
 
   // This one is run a few steps at a time, on one thread, after its site has been overwritten.
-  wind_Study sliced = begin(&site, wind_default_settings());
+  wind_Study sliced = begin(&site, small_grid());
   memset(block[0].outline.data, 0, 4 * sizeof(wind_Point));
   memset(spots, 0, sizeof spots);
   wind_limit_threads(1);
@@ -256,7 +256,7 @@ static void one_unstable_wind_withholds_the_rating(void) {
   wind_Building slab[] = {BOX(0, 0, 2, 60)};
   wind_Spot spots[] = {{{9, 9}, 5}};
   wind_Wind winds[] = {{0, 5, 100}, {270, 5, 100}, {180, 5, 100}};
-  wind_Settings settings = wind_default_settings();
+  wind_Settings settings = small_grid();
   settings.lattice_speed = 0.2;
   wind_Study study = begin(
     &(wind_Site){.proposed.buildings = LIST(slab), .spots = LIST(spots), .winds = LIST(winds)}, settings);
@@ -274,7 +274,7 @@ static void one_unstable_wind_withholds_the_rating(void) {
 
 static void a_bad_map_is_refused_without_stopping_the_caller(void) {
   wind_Building broken[] = {BOX(0, 0, 10, 10), BOX(20, 0, NAN, 10)};
-  wind_Settings settings = wind_default_settings();
+  wind_Settings settings = small_grid();
   wind_Site site = {.proposed.buildings = LIST(broken), .winds = LIST(westerly)};
   wind_StudyOrProblem study = wind_Study_new(&site, &settings);
   EXPECT(study.kind == wind_StudyOrProblem_failed && study.failed.kind == wind_Problem_bad_building);
@@ -292,7 +292,7 @@ static void the_largest_grids_run(void) {
     wind_Point far = far_corners[i];
     wind_Building blocks[] = {BOX(0, 0, 20, 10), BOX(far.x - 20, far.y - 10, far.x, far.y)};
     wind_Site site = {.proposed.buildings = LIST(blocks), .winds = LIST(westerly)};
-    wind_Settings settings = wind_default_settings();
+    wind_Settings settings = small_grid();
     settings.margin = 0;
     wind_Study study = begin(&site, settings);
     EXPECT(wind_Study_advance(&study, 50).kind == wind_Status_running && wind_Study_progress(&study) > 0);
