@@ -21,8 +21,7 @@ static inline bool is_ranked(const wind_Report *report, int64_t spot) {
 }
 
 // The first `count` spots have to be ranked and, from five rounds on, called worse.
-static inline void expect_worse(wind_Site site, int64_t rounds, size_t count) {
-  wind_Settings settings = wind_default_settings();
+static inline void expect_worse(wind_Site site, wind_Settings settings, int64_t rounds, size_t count) {
   settings.rounds = rounds;
   wind_Report report = report_of(site, settings);
   for (size_t spot = 0; spot < count; spot++) {
@@ -54,4 +53,16 @@ static inline void expect_wake(double width, double depth, double from_degrees) 
     wind_drop_Report(&report);
   }
   EXPECT(fabs(peaks[0] / peaks[1] - 1) < 0.15);
+}
+
+// Seats 2 m and 3 m from either wall of a passage of five cells are worse, wherever it falls among the cells.
+static inline void expect_jet_across_passage(wind_Settings settings, int64_t rounds) {
+  double moves[] = {0, 0.01, 0.5, 1, 1.5};
+  for (size_t i = 0; i < COUNT(moves); i++) {
+    double x = moves[i];
+    wind_Building blocks[] = {BOX(x - 25, 0, x - 5, 20), BOX(x + 5, 0, x + 25, 20)};
+    wind_Spot spots[] = {SEAT(x - 3, 10), SEAT(x - 2, 10), SEAT(x + 2, 10), SEAT(x + 3, 10)};
+    wind_Site site = {.proposed.buildings = LIST(blocks), .spots = LIST(spots), .winds = LIST(northerly)};
+    expect_worse(site, settings, rounds, COUNT(spots));
+  }
 }

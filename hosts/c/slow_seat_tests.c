@@ -4,8 +4,10 @@
 static void a_wide_blocks_seats_are_worse_whatever_else_is_listed(void) {
   wind_Building block[] = {BOX(-30, 0, 30, 10)};
   wind_Spot spots[] = {SEAT(1, -9), SEAT(35, 5), SEAT(1, -101)};
-  expect_worse((wind_Site){.proposed.buildings = LIST(block), .spots = {spots, 2, 0}, .winds = LIST(northerly)}, 5, 2);
-  expect_worse((wind_Site){.proposed.buildings = LIST(block), .spots = LIST(spots), .winds = LIST(northerly)}, 1, 2);
+  wind_Site site = {.proposed.buildings = LIST(block), .spots = LIST(spots), .winds = LIST(northerly)};
+  expect_worse(site, wind_default_settings(), 1, 2);
+  site.spots.size = 2;
+  expect_worse(site, wind_default_settings(), 5, 2);
 }
 
 static void a_block_of_any_width_has_a_wake(void) {
@@ -18,4 +20,5 @@ static void a_block_of_any_width_has_a_wake(void) {
 int main(void) {
   a_block_of_any_width_has_a_wake();
   a_wide_blocks_seats_are_worse_whatever_else_is_listed();
+  expect_jet_across_passage(wind_default_settings(), 5);
 }
