@@ -43,8 +43,8 @@ None.
   plus its uncertainty is within the allowance. For excess, that's so many hours at 1 m/s over the limit.
 - A spot that's inside a building or on its outline has no rating in that layout, and isn't ranked.
   So a seat on newly opened ground is rated, but has nothing to be worse than.
-- A spot is measured at the nearest open cell that it can see, among its own and the eight around
-  it. If there's none, it's in too narrow a place.
+- A spot is near a wall if its own cell, or one of the eight around it, has a closed link. If it can
+  see none of those nine that's open, it's in too narrow a place.
 - So is a spot that can't see a square of four cells by four, within six cells of its own. That takes
   in a spot well inside a passage of three cells, and none in a plain passage of five. A closed yard
   needs up to six.

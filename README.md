@@ -64,6 +64,18 @@ the rise in gusty hours, and then by the rise in that excess.
 In each layout, a spot's `wind_Rating` is `rated`, `indoors`, or `too_narrow` if the grid has no room
 to measure it. Unless it's rated in both, it has no change, worst wind or verdict, and isn't ranked.
 
+### Seats near walls
+
+The grid holds the air back for a cell or two from any wall. So a spot that's within about two cells
+of one reads, at each sample, the *fastest* of the open cells that it can see, among its own and the
+eight around it. Any other spot reads the nearest of those.
+
+- A seat that's a cell or more from the walls shows the jet in a passage of five cells. **One that's
+  less than a cell from a wall can still read too calm,** with no warning. Use smaller cells for it.
+- The rule errs toward gusty, in both layouts. A sheltered seat within two cells of a wall's end can
+  read the wind that goes around it, so it may be ranked when that wall is built, and not when it's
+  pulled down.
+
 ## A wind rose, in rounds
 
 Enter a rose as one wind for each direction and speed, with its hours a year, in any order. Winds
@@ -200,8 +212,8 @@ into a large courtyard (see [REVIEWS.md](REVIEWS.md)).
   are only tested.
 - **Spots.** A spot is reported as indoors exactly where a building stands on it, after the rounding.
   So one that's right on a slanting wall may count as indoors or outdoors. An outdoor spot is either
-  reported as too narrow, or measured against its own limit, in an open cell, with no building in
-  between. Which spots are too narrow, and that the cell is the nearest such one, are only tested.
+  reported as too narrow, or measured against its own limit, by the fastest of some open cells with no
+  building in between. Which spots are too narrow, and which cells those are, are only tested.
 - **Warnings.** In each layout, a spot has a warning exactly if it's outdoors and within ten cells of
   one of the narrow gaps that were found, and the warning gives the shortest of those. Finding the
   gaps, and measuring lengths and distances, are only tested.

@@ -309,15 +309,16 @@ export fn Study.report(self) -> Report fails NoResult {
         @setup.settings.allowance,
       )
 
-      // Each wind's tallies come from its direction's run, which has a meter at each probe's cell.
+      // Each wind's tallies come from its direction's run, which has a meter at each probe's cells.
       prove every wind, each_run in @ledger.winds {
         @runs[@rose.places[wind].direction].outcome(@rose.places[wind].slot) == each_run.outcome
       }
 
       prove every each_run in @ledger.winds {
         every i in 0..@setup.spots.size {
-          (each_run.tally(:existing, i) is none) == (@setup.existing.probes[i].cell() is none)
-            and (each_run.tally(:proposed, i) is none) == (@setup.proposed.probes[i].cell() is none)
+          (each_run.tally(:existing, i) is none) == (@setup.existing.probes[i].cells() is none)
+            and (each_run.tally(:proposed, i) is none)
+              == (@setup.proposed.probes[i].cells() is none)
         }
       }
 

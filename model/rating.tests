@@ -23,7 +23,7 @@ fn wind_of(hours: Int, spots: [(Tally?, Tally?)]) -> Measured {
 // A street in which these were measured. `unmeasured` says why a spot has no tally.
 fn street_of(tallies: [Tally?], unmeasured: Probe) -> Street {
   probes =
-    tallies.map(entry => if entry is none { unmeasured } else { :in_cell(Cell { x: 1, y: 1 }) })
+    tallies.map(entry => if entry is none { unmeasured } else { :in_cells([Cell { x: 1, y: 1 }]) })
   Street { walls: Walls.new(shapes.small, []), drag: [], probes, warnings: probes.map(_ => none) }
 }
 

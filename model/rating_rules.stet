@@ -135,7 +135,7 @@ spec fn SpotRating.is_placed_as(self, existing: Street, proposed: Street, spot: 
 
 pub spec fn Rating.agrees_with(self, probe: Probe) -> Bool {
   match probe {
-    :in_cell(_) => self is :rated(_)
+    :in_cells(_) => self is :rated(_)
     :indoors => self is :indoors
     :too_narrow => self is :too_narrow
   }

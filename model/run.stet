@@ -7,11 +7,10 @@ import math { pi }
 import ./air { Air, Velocity }
 import ./comfort { Schedule, Speed, Tally, to_speed }
 import ./flow { Field, Flow }
-import ./geometry { Cell }
 import ./grid { Grid }
 import ./rose { bearing, turned }
 import ./site { Problem, Settings, Site, Spot, Stage, Wind }
-import ./street { Probe, Street }
+import ./street { Cells, Probe, Street }
 
 // The air's viscosity is the open wind's speed times a cell's size, divided by this. Real air is
 // far thinner, but a grid can't hold the eddies that would follow.
@@ -24,7 +23,7 @@ const starting_veer = 30.0
 // The wind rises from nothing over this share of the warmup, since a sudden start sends out shocks.
 const rising_share = 0.25
 
-data Meter { cell: Cell, limit: Speed, tally: Tally = Tally {} }
+data Meter { cells: Cells, limit: Speed, tally: Tally = Tally {} }
 
 // One layout's half of a run. Each wind has its own list of meters, with an item for each spot. A
 // spot that's indoors or in too narrow a place has no meter.
@@ -277,10 +276,10 @@ spec fn Trial.is_in(self, street: Street, setup: Setup) -> Bool {
     and every meters in @meters { stand_at(meters, street.probes, setup.spots) }
 }
 
-// Each meter is in its own spot's cell, and has its limit.
+// Each meter is in its own spot's cells, and has its limit.
 spec fn stand_at(meters: [Meter?], probes: [Probe], spots: [Spot]) -> Bool {
   meters.size == spots.size <= probes.size and every i, entry in meters {
-    entry?.cell == probes[i].cell()
+    entry?.cells == probes[i].cells()
       and if entry is some(meter) { meter.limit == to_speed(spots[i].comfort_limit) } else { true }
   }
 }
@@ -298,7 +297,7 @@ spec fn Trial.adds_sample_to(self, before: Trial, scales: [F64]) -> Bool {
 spec fn add_sample_to(meters: [Meter?], before: [Meter?], air: Air, scale: F64) -> Bool {
   meters.size == before.size and every i, entry in before {
     if entry is some(meter) {
-      speed = to_speed(F64(air.velocity(meter.cell).speed()) * scale)
+      speed = to_speed(F64(fastest(air, meter.cells)) * scale)
       meters[i] == Meter { ..meter, tally: meter.tally.plus(speed, meter.limit) }
     } else {
       meters[i] is none
@@ -320,7 +319,7 @@ fn Trial.new(street: Street, setup: Setup, wind_count: Size) -> Trial {
 
   viscosity = setup.settings.lattice_speed / cell_reynolds_number
   meters: List<Meter?> = List.filled_by(setup.spots.size, i => {
-    Meter { cell: try street.probes[i].cell(), limit: to_speed(setup.spots[i].comfort_limit) }
+    Meter { cells: try street.probes[i].cells(), limit: to_speed(setup.spots[i].comfort_limit) }
   })
 
   Trial {
@@ -343,10 +342,23 @@ fn sample_spots(edit meters: [Meter?], air: Air, scale: F64) {
 
   for edit entry in meters {
     if edit entry is some(meter) {
-      speed = to_speed(F64(air.velocity(meter.cell).speed()) * scale)
+      speed = to_speed(F64(fastest(air, meter.cells)) * scale)
       meter.tally = meter.tally.plus(speed, meter.limit)
     }
   }
+}
+
+fn fastest(air: Air, cells: Cells) -> F32 {
+  claim any cell in cells { identical(result, air.velocity(cell).speed()) }
+  claim every cell in cells { not air.velocity(cell).speed() > result }
+
+  var speed = air.velocity(cells[0]).speed()
+  for cell in cells[1..] {
+    here = air.velocity(cell).speed()
+    if here > speed { speed = here }
+  }
+
+  speed
 }
 
 fn Trial.tallies(self, slot: Size) -> List<Tally?> { @meters[slot].map(meter => meter?.tally) }

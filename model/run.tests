@@ -1,4 +1,5 @@
 import ./streets { built, kiosk_site, rectangle, westerly }
+import ./geometry { Cell }
 
 // The schedule is cut short, so that these tests stay quick. test/hosts.sh runs whole ones.
 fn short_run(site: Site, warmup_steps: comfort.Steps, lattice_speed: F64 = 0.1) -> Run {
@@ -96,10 +97,12 @@ test "the fields and the counts are of the air at the sampled steps, and at no o
   check_field(run.fields(0).existing, before)
   check_field(run.fields(0).proposed, after)
 
-  // The map's origin is 20 cells from the grid's corner.
-  for (tallies, airs) in [(outcome.existing, before), (outcome.proposed, after)] {
-    expect tallies[0] == plain_tally(airs, Cell { x: 21, y: 26 }, 4000)
-    expect tallies[1] == plain_tally(airs, Cell { x: 22, y: 22 }, 500)
+  // The map's origin is 20 cells from the grid's corner. The first seat is in the open, and the
+  // second has a wall to its east before, and to its west after.
+  for (tallies, airs, west) in [(outcome.existing, before, 21), (outcome.proposed, after, 22)] {
+    expect tallies[0] == plain_tally(airs, [Cell { x: 21, y: 26 }], 4000)
+    in_sight = List.filled_by(6, i => Cell { x: west + i % 2, y: 21 + i / 2 })
+    expect tallies[1] == plain_tally(airs, in_sight, 500)
   }
 }
 
@@ -110,6 +113,7 @@ fn check_field(field: Field, airs: [Air]) {
   for i, cell in field.cells {
     seen =
       airs.map(air => air.velocity(Cell { x: 16 + i % field.columns, y: 16 + i / field.columns }))
+
     expect F64(cell.east).is_near(seen.sum(v => F64(v.east)) * plain_scale / 4.0, 1e-5)
     expect F64(cell.north).is_near(seen.sum(v => F64(v.north)) * plain_scale / 4.0, 1e-5)
     peak = seen.map(v => F64(v.east).hypot(F64(v.north))).max() else panic("there are four")
@@ -117,8 +121,12 @@ fn check_field(field: Field, airs: [Air]) {
   }
 }
 
-fn plain_tally(airs: [Air], cell: Cell, limit: Int) -> Tally {
-  speeds = airs.map(air => to_speed(F64(air.velocity(cell).speed()) * plain_scale))
+fn plain_tally(airs: [Air], cells: [Cell], limit: Int) -> Tally {
+  speeds = airs.map(air => {
+    cells.map(cell => to_speed(F64(air.velocity(cell).speed()) * plain_scale)).max()
+      else panic("there's a cell")
+  })
+
   Tally {
     samples: speeds.size,
     gusty: speeds.count(speed => speed > limit),

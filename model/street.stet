@@ -7,11 +7,14 @@ import ./hedges
 import ./site { Layout, Spot }
 import ./walls { Direction, Walls, is_closed, is_in_the_way }
 
-// The cell where a spot's wind is measured, or the reason why it can't be.
-pub type Probe = in_cell(Cell) | indoors | too_narrow
+// A spot's wind is the fastest in any of these.
+pub type Cells = List<Cell> where it.size > 0
 
-pub fn Probe.cell(self) -> Cell? {
-  if self is :in_cell(cell) { cell } else { none }
+// The cells where a spot's wind is measured, or the reason why it can't be.
+pub type Probe = in_cells(Cells) | indoors | too_narrow
+
+pub fn Probe.cells(self) -> Cells? {
+  if self is :in_cells(cells) { cells } else { none }
 }
 
 pub data Street {
@@ -43,14 +46,16 @@ pub fn Street.new(layout: Layout, spots: [Spot], grid: Grid) -> Street {
     }
   }
 
-  // No building stands between a spot and the cell where it's measured, or on that cell.
+  // No building stands between a spot and a cell where it's measured, or on that cell.
   claim every i, spot in spots {
-    if result.probes[i] is :in_cell(cell) {
-      result.walls.is_open(cell) and every building in layout.buildings {
-        not touches(grid.outline(building), Segment {
-          from: grid.position(spot.at),
-          to: cell.center(),
-        })
+    if result.probes[i] is :in_cells(cells) {
+      every cell in cells {
+        result.walls.is_open(cell) and every building in layout.buildings {
+          not touches(grid.outline(building), Segment {
+            from: grid.position(spot.at),
+            to: cell.center(),
+          })
+        }
       }
     }
   }
@@ -83,15 +88,17 @@ pub fn Street.new(layout: Layout, spots: [Spot], grid: Grid) -> Street {
 
 fn probe_at(at: Position, outlines: [Outline], walls: Walls) -> Probe {
   claim (result is :indoors) == any outline in outlines { encloses(outline, at) }
-  claim if result is :in_cell(cell) {
-    has_room(at, outlines) and walls.is_open(cell) and every outline in outlines {
-      not touches(outline, Segment { from: at, to: cell.center() })
+  claim if result is :in_cells(cells) {
+    has_room(at, outlines) and every cell in cells {
+      walls.is_open(cell) and every outline in outlines {
+        not touches(outline, Segment { from: at, to: cell.center() })
+      }
     }
   }
 
   if outlines.any(outline => encloses(outline, at)) { return :indoors }
   if not has_room(at, outlines) { return :too_narrow }
-  :in_cell(nearest_open_cell(at, outlines, walls) else return :too_narrow)
+  :in_cells(cells_to_measure(at, outlines, walls) else return :too_narrow)
 }
 
 // The grid all but stops the wind in a gap of three cells or fewer, where a gusty seat would be
@@ -106,16 +113,21 @@ fn has_room(at: Position, outlines: [Outline]) -> Bool {
 }
 
 // The nearest cell may be inside a building or behind a thin one, where a gusty seat would be
-// measured as calm. So this looks for one that's in plain sight.
-fn nearest_open_cell(at: Position, outlines: [Outline], walls: Walls) -> Cell? {
-  claim if result is some(cell) {
-    walls.is_open(cell) and is_in_sight(at, cell.center(), outlines)
+// measured as calm. So only cells in plain sight count. The grid also holds the air back for a cell
+// or two from any wall, so a seat near one is measured in all of those, and not just the nearest.
+fn cells_to_measure(at: Position, outlines: [Outline], walls: Walls) -> Cells? {
+  claim if result is some(cells) {
+    every cell in cells {
+      walls.is_open(cell) and is_in_sight(at, cell.center(), outlines)
+    }
   }
 
-  (x, y) = (at.x / units_per_cell, at.y / units_per_cell)
-  square(x - 1, y - 1, 3)
-    .filter(cell => not walls.is_solid(cell) and is_in_sight(at, cell.center(), outlines))
-    .min_by(cell => (cell.center().x - at.x).pow(2) + (cell.center().y - at.y).pow(2))
+  around = square(at.x / units_per_cell - 1, at.y / units_per_cell - 1, 3)
+  in_sight =
+    around.filter(cell => not walls.is_solid(cell) and is_in_sight(at, cell.center(), outlines))
+  nearest =
+    try in_sight.min_by(cell => (cell.center().x - at.x).pow(2) + (cell.center().y - at.y).pow(2))
+  if around.any(cell => walls.has_closed_link(cell)) { in_sight } else { [nearest] }
 }
 
 fn square(west: Int, south: Int, side: Int) -> List<Cell> {

@@ -8,16 +8,21 @@ fn probe_for(spot: Spot, buildings: [Building]) -> (Probe, Grid) {
   (Street.new(site.proposed, site.spots, grid).probes[0], grid)
 }
 
-// Returns the center of the cell where a seat is measured, in meters. Cells are 2 m across.
-fn measured_at(spot: Spot, buildings: [Building]) -> (Int, Int)? {
+// Returns the centers of the cells where a seat is measured, in meters. Cells are 2 m across.
+fn measured_at(spot: Spot, buildings: [Building]) -> List<(Int, Int)>? {
   (probe, grid) = probe_for(spot, buildings)
   origin = grid.position(streets.at(0.0, 0.0))
-  center = (try probe.cell()).center()
-  ((center.x - origin.x) / 512, (center.y - origin.y) / 512)
+  centers = (try probe.cells()).map(cell => cell.center())
+  centers.map(center => ((center.x - origin.x) / 512, (center.y - origin.y) / 512))
 }
 
 test "a seat in the open is measured in its own cell" {
-  expect measured_at(seat(6.2, 3.9), [rectangle(0.0, 0.0, 4.0, 8.0)]) == (7, 3)
+  expect measured_at(seat(8.2, 3.9), [rectangle(0.0, 0.0, 4.0, 8.0)]) == [(9, 3)]
+}
+
+test "a seat within two cells of a wall is measured in its own cell and the eight around it" {
+  expect measured_at(seat(7.9, 3.9), [rectangle(0.0, 0.0, 4.0, 8.0)])
+    == [(5, 1), (7, 1), (9, 1), (5, 3), (7, 3), (9, 3), (5, 5), (7, 5), (9, 5)]
 }
 
 test "a seat under a building isn't measured" {
@@ -27,7 +32,7 @@ test "a seat under a building isn't measured" {
 
 test "a seat against a wall is measured on its own side" {
   wall = each(rectangle(0.0, 0.0, 5.2, 8.0), rectangle(5.15, 0.0, 5.2, 8.0))
-  expect measured_at(seat(5.3, 3.0), [wall]) == (7, 3)
+  expect measured_at(seat(5.3, 3.0), [wall]) == [(7, 1), (7, 3), (7, 5)]
 }
 
 test "a seat in a gap that the grid can't see isn't measured, and isn't indoors" {
@@ -67,10 +72,16 @@ test "a layout is the same whatever order it's listed and drawn in" (sketches: s
   expect Street.new(backward, [], grid) == Street.new(layout, [], grid)
 }
 
-test "it's the nearest cell that the seat can see, whichever way that is" {
+test "the nearest cell that the seat can see is one of them, whichever way that is" {
   // A post stands on the center of the seat's own cell, at (3, 3).
   post = rectangle(2.9, 2.9, 3.1, 3.1)
-  (x, y, expected) =
+  (x, y, nearest) =
     each((3.5, 3.2, (5, 3)), (3.2, 3.5, (3, 5)), (2.5, 2.8, (1, 3)), (2.8, 2.5, (3, 1)))
-  expect measured_at(seat(x, y), [post]) == expected
+  expect measured_at(seat(x, y), [post]) is some(cells)
+    and cells.has(nearest)
+    and not cells.has((3, 3))
+}
+
+test "a post that touches no link only hides a cell, so the seat is measured in the next nearest" {
+  expect measured_at(seat(3.8, 3.4), [rectangle(3.39, 3.19, 3.41, 3.21)]) == [(5, 3)]
 }

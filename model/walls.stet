@@ -128,6 +128,8 @@ pub fn Walls.is_solid(self, cell: Cell) -> Bool {
   @closed[@extent.index(cell)] == all_closed
 }
 
+pub fn Walls.has_closed_link(self, cell: Cell) -> Bool { @closed[@extent.index(cell)] != 0 }
+
 // Returns two corners of a box that holds every cell whose links could reach the outline.
 fn cells_near(outline: [Position]) -> (Cell, Cell) {
   claim every cell: Cell {
