@@ -4,16 +4,15 @@ import ./site { Hedge, Layout, Settings, Site }
 import ./street { Street }
 import ./streets { at, built, kiosk_site, lane, rectangle, seat, turned }
 
-fn street_of(buildings: [Building], places: [Point], cell_size: F64) -> Street {
+fn street_of(layout: Layout, places: [Point], cell_size: F64) -> Street {
   spots = places.map(place => seat(place.x, place.y))
-  site = Site { ..kiosk_site(), proposed: built(buildings), spots }
+  site = Site { ..kiosk_site(), proposed: layout, spots }
   Street.new(site.proposed, spots, Grid.new(site, Settings { cell_size, margin: 0.0 }))
 }
 
 // The length that a seat's warning gives, in centimeters.
 fn warned(buildings: [Building], place: Point, cell_size: F64 = 2.0) -> Int? {
-  warning = try street_of(buildings, [place], cell_size).warnings[0]
-  (warning.gap_length * 100.0).round().to_int()
+  warned_among([], place, buildings, cell_size)
 }
 
 test "a lane is a narrow gap from 1 m up to five cells" {
@@ -76,16 +75,56 @@ test "a corner with two nearest points has a gap to each" {
   expect warned_when_turned([chevron, spike], at(each(-22.0, 22.0), -3.0)) == 424
 }
 
-test "a hedge neither makes a gap nor fills one" {
-  hedge = Hedge { path: [at(-1.0, 1.5), at(21.0, 1.5)], width: each(0.5, 3.0), porosity: 0.05 }
+test "a hedge makes no gap with a building, and fills none between buildings" {
+  between = Hedge { path: [at(-1.0, 1.5), at(21.0, 1.5)], width: each(0.5, 3.0), porosity: 0.05 }
   (count, expected): (Int, F64?) = each((1, none), (2, 3.0))
   site = Site {
     ..streets.lane_site(),
-    proposed: Layout { buildings: lane(3.0)[..count], hedges: [hedge] },
+    proposed: Layout { buildings: lane(3.0)[..count], hedges: [between] },
   }
 
   street = Street.new(site.proposed, site.spots, Grid.new(site, Settings {}))
   expect street.warnings[1]?.gap_length == expected
+}
+
+fn hedge(path: [Point], width: F64 = 1.0) -> Hedge { Hedge { path, width, porosity: 0.1 } }
+
+// Two hedges, 1 m wide, whose paths stop so far to each side of the origin.
+fn gateway(end: F64) -> List<Hedge> {
+  [hedge([at(-20.0, 0.0), at(-end, 0.0)]), hedge([at(end, 0.0), at(20.0, 0.0)])]
+}
+
+fn warned_among(
+  hedges: [Hedge],
+  place: Point,
+  buildings: [Building] = [],
+  cell_size: F64 = 2.0,
+) -> Int? {
+  warning = try street_of(Layout { buildings, hedges }, [place], cell_size).warnings[0]
+  (warning.gap_length * 100.0).round().to_int()
+}
+
+test "a gap between hedges gives a warning for ten cells from its line" {
+  (y, expected): (F64, Int?) = each((-3.0, 300), (-20.0, 300), (-21.0, none))
+  expect warned_among(gateway(2.0), at(0.0, y)) == expected
+  expect warned_among(gateway(2.0), at(0.0, y), cell_size: 0.6) is none
+}
+
+test "it's narrow from 1 m up to five cells, between the hedges' edges" {
+  (end, expected): (F64, Int?) = each((0.9, none), (1.0, 100), (5.4, 980), (5.5, none))
+  expect warned_among(gateway(end), at(0.0, -3.0)) == expected
+}
+
+test "a third hedge or a building can fill it" {
+  expect warned_among(gateway(2.0) + [hedge([at(-2.0, 0.0), at(2.0, 0.0)])], at(0.0, -3.0)) is none
+  expect warned_among(gateway(2.0), at(0.0, -3.0), [rectangle(-0.1, 0.0, 0.1, 1.0)]) is none
+}
+
+test "a warning gives the shortest gap of either kind" {
+  (width, expected) = each((2.0, 200), (4.0, 300))
+  hedges =
+    gateway(2.0).map(each_hedge => hedge(each_hedge.path.map(point => at(point.x + 24.0, -15.0))))
+  expect warned_among(hedges, at(24.0, -3.0), lane(width)) == expected
 }
 
 // The plain version follows the rule word for word, and never rounds. It measures in half meters.
@@ -219,7 +258,7 @@ test "just the outdoor spots near a narrow gap have warnings, wherever the site 
   degrees = F64(rng.below(360))
   for (angle, origin) in [(0.0, at(0.0, 0.0)), (degrees, at(512_345.67, 5_712_345.89))] {
     street = street_of(
-      shapes.map(shape => Building { outline: on_map(shape, angle, origin) }),
+      built(shapes.map(shape => Building { outline: on_map(shape, angle, origin) })),
       on_map(points, angle, origin),
       F64(five_cells) / 10.0,
     )

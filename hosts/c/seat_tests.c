@@ -16,8 +16,21 @@ static void a_small_block_has_a_wake_in_any_direction(void) {
   expect_wake(24, 6, 210);
 }
 
+static void a_gap_between_hedges_gives_warnings(void) {
+  wind_Spot spots[] = {SEAT(0, -3), SEAT(0, -20), SEAT(0, -21)};
+  wind_Report report = report_of(
+    (wind_Site){.proposed.hedges = LIST(gateway), .spots = LIST(spots), .winds = LIST(northerly)}, small_grid());
+  for (size_t i = 0; i < COUNT(spots); i++) {
+    wind_SpotRating spot = report.spots.data[i];
+    EXPECT(!spot.existing_warning.is_some && spot.proposed_warning.is_some == (i < 2));
+    EXPECT(i == 2 || spot.proposed_warning.value.gap_length == 3);
+  }
+  wind_drop_Report(&report);
+}
+
 int main(void) {
   a_small_block_has_a_wake_in_any_direction();
   the_seats_in_a_blocks_wake_are_ranked();
   expect_jet_across_passage(small_grid(), 1);
+  a_gap_between_hedges_gives_warnings();
 }

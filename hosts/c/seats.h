@@ -5,6 +5,10 @@
 
 static wind_Wind northerly[] = {{0, 5, 1000}};
 
+// Two hedges with 3 m between their edges.
+static wind_Point west_path[] = {{-20, 0}, {-2, 0}}, east_path[] = {{2, 0}, {20, 0}};
+static wind_Hedge gateway[] = {{LIST(west_path), 1, 0.1}, {LIST(east_path), 1, 0.1}};
+
 static inline wind_Report report_of(wind_Site site, wind_Settings settings) {
   wind_Study study = begin(&site, settings);
   EXPECT(wind_Study_advance(&study, INT64_MAX).kind == wind_Status_finished);

@@ -17,8 +17,19 @@ static void a_block_of_any_width_has_a_wake(void) {
   expect_wake(80, 12, 270);
 }
 
+static void smaller_cells_find_the_jet_between_hedges(void) {
+  wind_Spot spots[] = {SEAT(0, -3)};
+  wind_Settings settings = wind_default_settings();
+  settings.cell_size = 0.6;
+  wind_Report report = report_of(
+    (wind_Site){.proposed.hedges = LIST(gateway), .spots = LIST(spots), .winds = LIST(northerly)}, settings);
+  EXPECT(is_ranked(&report, 0) && !report.spots.data[0].proposed_warning.is_some);
+  wind_drop_Report(&report);
+}
+
 int main(void) {
   a_block_of_any_width_has_a_wake();
   a_wide_blocks_seats_are_worse_whatever_else_is_listed();
   expect_jet_across_passage(wind_default_settings(), 5);
+  smaller_cells_find_the_jet_between_hedges();
 }
