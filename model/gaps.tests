@@ -131,8 +131,11 @@ test "a warning gives the shortest gap of either kind" {
 data Exact { x: Int, y: Int }
 type Shape = List<Exact>
 
-// A line whose coordinates have been multiplied by `scale`, to make them whole.
-data Reach { from: Exact, to: Exact, scale: Int }
+// A line whose coordinates have been multiplied by `scale`, to make them whole. `filled` is how
+// much of its length is inside the hedges at its ends.
+data Reach { from: Exact, to: Exact, scale: Int, filled: Int = 0 }
+
+data ExactHedge { path: Shape, half_width: Int }
 
 fn Exact.plus(self, other: Exact) -> Exact { Exact { x: @x + other.x, y: @y + other.y } }
 fn Exact.minus(self, other: Exact) -> Exact { @plus(other.times(-1)) }
@@ -141,8 +144,11 @@ fn Exact.dot(self, other: Exact) -> Int { @x * other.x + @y * other.y }
 fn Exact.cross(self, other: Exact) -> Int { @x * other.y - @y * other.x }
 
 fn Reach.squared(self) -> Int { @to.minus(@from).dot(@to.minus(@from)) }
-fn Reach.is_under(self, length: Int) -> Bool { @squared() < (length * @scale).pow(2) }
-fn Reach.meters(self) -> F64 { F64(@squared()).sqrt() / F64(2 * @scale) }
+fn Reach.is_under(self, length: Int) -> Bool { @squared() < ((length + @filled) * @scale).pow(2) }
+
+fn Reach.meters(self) -> F64 {
+  F64(@squared()).sqrt() / F64(2 * @scale) - F64(@filled) / 2.0
+}
 
 fn sides(shape: [Exact], scale: Int = 1) -> List<(Exact, Exact)> {
   List.filled_by(shape.size, i => (shape[i].times(scale), shape[(i + 1) % shape.size].times(scale)))
@@ -195,6 +201,12 @@ fn reaches_into(one: [Exact], other: [Exact]) -> Bool {
   })
 }
 
+fn shortest(lines: [Reach]) -> List<Reach> {
+  lines.filter(line => {
+    lines.all(rival => line.squared() * rival.scale.pow(2) <= rival.squared() * line.scale.pow(2))
+  })
+}
+
 fn plain_gaps(shapes: [Shape], five_cells: Int) -> List<Reach> {
   var found = List<Reach>()
   for one in shapes {
@@ -202,18 +214,46 @@ fn plain_gaps(shapes: [Shape], five_cells: Int) -> List<Reach> {
       if reaches_into(one, other) or reaches_into(other, one) { continue }
       for corner in one {
         lines = sides(other).map(((a, b)) => to_side(corner, a, b))
-        found.append(lines.filter(line => {
-          lines.all(
-            rival => line.squared() * rival.scale.pow(2) <= rival.squared() * line.scale.pow(2)
-          )
-            and line.is_under(five_cells)
-            and not shapes.any(shape => line.touches(shape))
+        found.append(shortest(lines).filter(line => {
+          line.is_under(five_cells) and not shapes.any(shape => line.touches(shape))
         }))
       }
     }
   }
 
   found
+}
+
+// A path isn't closed. A bush is one piece, of no length.
+fn ExactHedge.pieces(self, scale: Int = 1) -> List<(Exact, Exact)> {
+  sides(@path, scale)[..max(@path.size - 1, 1)]
+}
+
+fn ExactHedge.lines_from(self, point: Exact, of: ExactHedge) -> List<Reach> {
+  @pieces().map(((a, b)) => Reach { ..to_side(point, a, b), filled: @half_width + of.half_width })
+}
+
+fn ExactHedge.runs_into(self, other: ExactHedge) -> Bool {
+  @path.any(point => other.lines_from(point, self).any(line => line.is_under(2)))
+    or @pieces().any(((from, to)) => other.pieces().any(((a, b)) => meets_between(from, to, a, b)))
+}
+
+fn plain_hedge_gaps(hedges: [ExactHedge], shapes: [Shape], five_cells: Int) -> List<Reach> {
+  var found = List<Reach>()
+  for one in hedges {
+    for other in hedges {
+      if one.runs_into(other) or other.runs_into(one) { continue }
+      for point in one.path { found.append(shortest(other.lines_from(point, one))) }
+    }
+  }
+
+  found.filter(line => {
+    line.is_under(five_cells)
+      and not shapes.any(shape => line.touches(shape))
+      and not hedges.any(third => {
+        third.pieces(line.scale).any(((a, b)) => meets_between(line.from, line.to, a, b))
+      })
+  })
 }
 
 fn any_point(edit rng: random.Rng, side: Int) -> Exact {
@@ -223,8 +263,7 @@ fn any_point(edit rng: random.Rng, side: Int) -> Exact {
 
 // The shapes keep to a coarse lattice, so that they often touch, line up or tie. Half are boxes,
 // and the rest may be hollow, cross themselves, repeat a corner or have no area.
-fn any_shapes(edit rng: random.Rng) -> List<Shape> {
-  step = rng.between(1, 4)
+fn any_shapes(edit rng: random.Rng, step: Int) -> List<Shape> {
   var shapes = List<Shape>()
   for _ in 0..rng.between(2, 6) {
     var shape = Shape()
@@ -242,11 +281,28 @@ fn any_shapes(edit rng: random.Rng) -> List<Shape> {
   shapes
 }
 
+// These keep to the same lattice. Some are bushes, some are rings, and a few are very wide.
+fn any_hedges(edit rng: random.Rng, step: Int) -> List<ExactHedge> {
+  var hedges = List<ExactHedge>()
+  for _ in 0..rng.between(0, 6) {
+    var path = Shape()
+    place = any_point(edit rng, 14)
+    for _ in 0..rng.between(1, 4) { path.push(any_point(edit rng, 6).plus(place).times(step)) }
+
+    if rng.chance(0.2) { path.push(path[0]) }
+    hedges.push(ExactHedge { path, half_width: [1, 1, 1, 2, 3, 12][rng.below(6)] })
+  }
+
+  hedges
+}
+
 test "just the outdoor spots near a narrow gap have warnings, wherever the site is on the map" (
   seed: u32,
 ) {
   var rng = random.new(seed), points = List<Exact>()
-  shapes = any_shapes(edit rng)
+  step = rng.between(1, 4)
+  shapes = any_shapes(edit rng, step)
+  hedges = any_hedges(edit rng, step)
   five_cells = [2, 5, 7, 10, 20, 30][rng.below(6)]
   for _ in 0..20 {
     margin = Exact { x: five_cells, y: five_cells }.times(2)
@@ -254,15 +310,15 @@ test "just the outdoor spots near a narrow gap have warnings, wherever the site 
   }
 
   // Turning the site, or giving it a national grid's coordinates, rounds every one of them.
-  expected = plain_gaps(shapes, five_cells)
+  expected = plain_gaps(shapes, five_cells) + plain_hedge_gaps(hedges, shapes, five_cells)
   degrees = F64(rng.below(360))
   for (angle, origin) in [(0.0, at(0.0, 0.0)), (degrees, at(512_345.67, 5_712_345.89))] {
-    street = street_of(
-      built(shapes.map(shape => Building { outline: on_map(shape, angle, origin) })),
-      on_map(points, angle, origin),
-      F64(five_cells) / 10.0,
-    )
+    layout = Layout {
+      buildings: shapes.map(shape => Building { outline: on_map(shape, angle, origin) }),
+      hedges: hedges.map(exact => hedge(on_map(exact.path, angle, origin), F64(exact.half_width))),
+    }
 
+    street = street_of(layout, on_map(points, angle, origin), F64(five_cells) / 10.0)
     for i, point in points {
       near = expected.filter(gap => gap.passes_within(2 * five_cells, point))
       if near.map(gap => gap.meters()).min() is some(length) and street.probes[i] is not :indoors {
