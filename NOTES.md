@@ -1,7 +1,9 @@
 # Notes
 
 ## Open questions
-None.
+- **Does a gap between hedges start from any point along a path, or only from a listed one?** For now
+  only from a listed one, as a gap between buildings starts from a corner. So the middle of a long
+  passage between two straight hedges has no warning.
 
 ## Rules that must always hold
 1. No air passes through a solid building, however thin it is.
@@ -13,7 +15,8 @@ None.
    another order, or draws them the other way around.
 7. A spot that the grid has no room to measure is never given a rating, and is never reported as
    indoors.
-8. Every outdoor spot within ten cells of a narrow gap has a warning, and no other spot has.
+8. Every outdoor spot within ten cells of a narrow gap, between buildings or between hedges, has a
+   warning, and no other spot has.
 9. A spot that's called worse is always ranked, and one that's called no worse never is, whatever
    the allowance.
 10. Sharing a run changes nothing: each wind has exactly the counts and fields that it would have

@@ -141,16 +141,20 @@ from 187 on. To get a round's excess in those hours, divide its `excess` by 1,00
 
 ## Warnings of narrow gaps
 
-The grid all but stops the wind in a narrow passage, so a seat beyond one can read far too calm. The
+The grid all but stops the wind in a narrow gap, so a seat beyond one can read far too calm. The
 report doesn't guess the wind there. It gives an `existing_warning` or a `proposed_warning`:
 
-- A *narrow gap* is a straight line from a corner of one building to a nearest point of another,
-  that's shorter than five cells, and touches no building between its ends.
-- Two buildings that overlap, touch or anywhere come closer than 1 m count as joined, and have no gap
-  with each other. Hedges play no part.
-- In each layout, an outdoor spot that's at most ten cells from any such line has a warning, whatever
-  stands between. Its `gap_length` is the length of the shortest of those lines, in meters. Run the
-  study again with a `cell_size` of at most a fifth of that.
+- A gap between buildings is a straight line from a corner of one to a nearest point of another, that
+  touches no building between its ends. Hedges play no part in it.
+- A gap between hedges is a straight line from a listed point of one's path to a nearest point of
+  another's, that touches no building and no hedge's path between its ends. Its length is the line's,
+  less half of each hedge's width, whatever their porosity.
+- A gap is *narrow* if its length is under five cells.
+- Two buildings, or two hedges, that overlap, cross or anywhere come closer than 1 m, so measured,
+  count as joined, and have no gap with each other.
+- In each layout, an outdoor spot that's at most ten cells from a narrow gap's line has a warning,
+  whatever stands between. Its `gap_length` is the length of the shortest such gap of either kind, in
+  meters. Run the study again with a `cell_size` of at most a fifth of that.
 - A warning changes no rating or verdict, and no place in the ranking.
 - A recess in a terrace gives a warning too, although no air can pass there: if a house under five
   cells wide is set back at all, the line across its front is a gap between its neighbors. A needless
@@ -158,10 +162,13 @@ report doesn't guess the wind there. It gives an `existing_warning` or a `propos
 
 A seat with no warning can still read too calm. The rule misses:
 
-- a passage within a single outline, such as the way into a courtyard
-- a passage between joined buildings, such as one that's under 1 m wide, or tapers to that
-- a gap in or beside a hedge
-- the middle of a long passage, more than ten cells from its corners
+- a passage within a single outline or a single hedge, such as the way into a courtyard or a garden
+- a passage between joined buildings or joined hedges, such as one that's under 1 m wide, or tapers
+  to that, or a gate between two hedges that meet elsewhere
+- a gap between a hedge and a building
+- a gap whose line is touched by a post or, between hedges, by a bush or a third hedge, unless that
+  makes narrow gaps of its own
+- the middle of a long passage, more than ten cells from its corners or its hedges' listed points
 - a seat more than ten cells down the jet
 
 ## Choosing settings

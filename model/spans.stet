@@ -10,6 +10,17 @@ pub data Span { from: Point, to: Point }
 
 pub fn Span.at(point: Point) -> Span { Span { from: point, to: point } }
 
+// The walls of an outline. The last corner is joined to the first.
+pub fn around(corners: [Point]) -> List<Span> {
+  List.filled_by(corners.size, i => Span { from: corners[i], to: corners[(i + 1) % corners.size] })
+}
+
+// The pieces of a hedge's path. A bush has one, of no length.
+pub fn along(path: [Point]) -> List<Span> {
+  if path is [bush] { return [Span.at(bush)] }
+  List.filled_by(path.size - 1, i => Span { from: path[i], to: path[i + 1] })
+}
+
 pub fn Span.length(self) -> F64 { (@to.x - @from.x).hypot(@to.y - @from.y) }
 
 pub fn Span.middle(self) -> Point {

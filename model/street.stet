@@ -65,7 +65,7 @@ pub fn Street.new(layout: Layout, spots: [Spot], grid: Grid) -> Street {
     if result.probes[i] is :indoors {
       result.warnings[i] is none
     } else {
-      found = gaps.near(spots, layout.buildings, grid.cell_size)
+      found = gaps.near(spots, layout, grid.cell_size)
       gaps.is_warning_at(result.warnings[i], spot.at, found, grid.cell_size)
     }
   }
@@ -74,7 +74,7 @@ pub fn Street.new(layout: Layout, spots: [Spot], grid: Grid) -> Street {
   walls = Walls.new(grid.extent, outlines)
   prove every i, building in layout.buildings { outlines[i] == grid.outline(building) }
   probes = spots.map(spot => probe_at(grid.position(spot.at), outlines, walls))
-  narrow_gaps = gaps.near(spots, layout.buildings, grid.cell_size)
+  narrow_gaps = gaps.near(spots, layout, grid.cell_size)
   warnings = List.filled_by(spots.size, i => {
     if probes[i] is :indoors {
       none
