@@ -4,7 +4,6 @@
 static void the_seats_in_a_blocks_wake_are_ranked(void) {
   wind_Building deep[] = {BOX(-20, 0, 20, 20)}, thin[] = {BOX(0, -20, 10, 20)};
   wind_Spot by_deep[] = {SEAT(1, -9), SEAT(25, 5)}, by_thin[] = {SEAT(19, 1), SEAT(5, 25)};
-  wind_Wind westerly[] = {{270, 5, 1000}};
   wind_Site sites[] = {
     {.proposed.buildings = LIST(deep), .spots = LIST(by_deep), .winds = LIST(northerly)},
     {.proposed.buildings = LIST(thin), .spots = LIST(by_thin), .winds = LIST(westerly)}};
@@ -28,9 +27,27 @@ static void a_gap_between_hedges_gives_warnings(void) {
   wind_drop_Report(&report);
 }
 
+// Pulls up a hedge, 1 m wide, and returns whether that changes the wind in or around a sealed yard.
+static bool is_felt(wind_Point from, wind_Point to) {
+  wind_Building yard[] = {
+    BOX(1.2, 1.2, 30.8, 1.5), BOX(1.2, 1.2, 1.5, 30.8), BOX(30.5, 1.2, 30.8, 30.8), BOX(1.2, 30.5, 30.8, 30.8)};
+  wind_Point path[] = {from, to};
+  wind_Hedge hedge[] = {{LIST(path), 1, 0.3}};
+  wind_Spot spots[] = {SEAT(1, 1), SEAT(1, 31)};
+  return changes_the_wind((wind_Site){
+    .existing = {LIST(yard), LIST(hedge)}, .proposed.buildings = LIST(yard),
+    .spots = LIST(spots), .winds = LIST(westerly)});
+}
+
+static void a_hedge_is_felt_outside_a_yard_only_if_it_gets_there(void) {
+  EXPECT(!is_felt((wind_Point){2.1, 2.1}, (wind_Point){2.1, 29.9}));
+  EXPECT(is_felt((wind_Point){-10, 16}, (wind_Point){10, 16}));
+}
+
 int main(void) {
   a_small_block_has_a_wake_in_any_direction();
   the_seats_in_a_blocks_wake_are_ranked();
   expect_jet_across_passage(small_grid(), 1);
   a_gap_between_hedges_gives_warnings();
+  a_hedge_is_felt_outside_a_yard_only_if_it_gets_there();
 }

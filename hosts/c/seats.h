@@ -3,7 +3,7 @@
 
 #define SEAT(x, y) {{x, y}, 5.5}
 
-static wind_Wind northerly[] = {{0, 5, 1000}};
+static wind_Wind northerly[] = {{0, 5, 1000}}, westerly[] = {{270, 5, 1000}};
 
 // Two hedges with 3 m between their edges.
 static wind_Point west_path[] = {{-20, 0}, {-2, 0}}, east_path[] = {{2, 0}, {20, 0}};
@@ -33,6 +33,20 @@ static inline void expect_worse(wind_Site site, wind_Settings settings, int64_t 
     EXPECT(rounds < 5 || has_finding(&report.spots.data[spot], wind_Finding_worse));
   }
   wind_drop_Report(&report);
+}
+
+// Returns whether the layouts' fields differ in any cell. If they don't, nothing may be ranked.
+static inline bool changes_the_wind(wind_Site site) {
+  wind_Study study = begin(&site, wind_default_settings());
+  EXPECT(wind_Study_advance(&study, INT64_MAX).kind == wind_Status_finished);
+  wind_Report report = wind_Study_report(&study).ok;
+  wind_Fields fields = fields_of(&study, 0);
+  bool is_changed = !is_same_flow(&fields.existing, &fields.proposed);
+  EXPECT(is_changed || report.ranking.size == 0);
+  wind_drop_Fields(&fields);
+  wind_drop_Report(&report);
+  wind_drop_Study(&study);
+  return is_changed;
 }
 
 // A block that faces the wind sheds eddies, which bring gusts to a seat 9 m behind it. A spot only
