@@ -1,5 +1,6 @@
+import random
 import ./shapes
-import ./site { Building, Hedge, Settings, Site }
+import ./site { Building, Hedge, Point, Settings, Site }
 import ./streets { built, kiosk_site, rectangle, seat, turned }
 
 fn probe_for(spot: Spot, buildings: [Building]) -> (Probe, Grid) {
@@ -84,4 +85,90 @@ test "the nearest cell that the seat can see is one of them, whichever way that 
 
 test "a post that touches no link only hides a cell, so the seat is measured in the next nearest" {
   expect measured_at(seat(3.8, 3.4), [rectangle(3.39, 3.19, 3.41, 3.21)]) == [(5, 3)]
+}
+
+// The ground from (0, 0) to (12, 12), inside four separate walls or a single outline.
+fn yard(thickness: F64, is_one_outline: Bool) -> List<Building> {
+  (low, high) = (-thickness, 12.0 + thickness)
+  if is_one_outline {
+    rings = [rectangle(low, low, high, high), rectangle(0.0, 0.0, 12.0, 12.0)]
+    return [Building { outline: rings.flat_map(ring => ring.outline + [ring.outline[0]]) }]
+  }
+
+  [
+    rectangle(low, low, high, 0.0),
+    rectangle(low, low, 0.0, high),
+    rectangle(12.0, low, high, high),
+    rectangle(low, 12.0, high, high),
+  ]
+}
+
+fn moved(layout: Layout, degrees: F64, offset: Point) -> Layout {
+  Layout {
+    buildings: layout.buildings.map(building => Building {
+      outline: building.outline.map(corner => turned(corner, degrees, offset)),
+    }),
+    hedges: layout.hedges.map(hedge => Hedge {
+      ..hedge,
+      path: hedge.path.map(point => turned(point, degrees, offset)),
+    }),
+  }
+}
+
+// All that decides the wind in the street: the closed links and the drag of each cell that air can
+// reach from the grid's edge, and where its seats are measured.
+fn outside(layout: Layout, spots: [Spot]) -> (List<(Int, u8, F32)>, List<Probe>) {
+  grid = Grid.new(Site { ..kiosk_site(), proposed: layout, spots }, Settings { margin: 0.0 })
+  Street { walls, drag, probes, .. } = Street.new(layout, spots, grid)
+  var found = List<(Int, u8, F32)>(), is_seen = List.filled(drag.size, false)
+  var waiting: List<Cell> = [Cell { x: 1, y: 1 }]
+  while waiting.pop() is some(cell) {
+    i = grid.extent.index(cell)
+    if is_seen[i] or not grid.extent.surrounds(cell) { continue }
+    is_seen[i] = true
+    found.push((i, walls.closed[i], drag[i]))
+    for way in Direction.all {
+      if (walls.closed[i] & way.bit()) == 0 {
+        waiting.push(Cell { x: cell.x + way.dx, y: cell.y + way.dy })
+      }
+    }
+  }
+
+  (found, probes)
+}
+
+// Points in the yard that keep so far from its walls. Many are no further than that.
+fn in_yard(edit rng: random.Rng, count: Int, clearance: F64) -> List<Point> {
+  var points = List<Point>()
+  for _ in 0..count {
+    x = (rng.float() * 18.0 - 3.0).clamp(clearance, 12.0 - clearance)
+    points.push(streets.at(x, (rng.float() * 18.0 - 3.0).clamp(clearance, 12.0 - clearance)))
+  }
+
+  points
+}
+
+test "nothing that's wholly inside a sealed yard changes the street outside it" (seed: u32) {
+  var rng = random.new(seed)
+  thickness = [0.0, 0.01, 0.3, 1.0][rng.below(4)]
+  empty = built(yard(thickness, rng.chance(0.5)))
+  var full = copy empty
+  full.buildings.push(Building { outline: in_yard(edit rng, 3, 0.01) })
+  for points in 1..=3 {
+    // A hedge may stand right against a wall.
+    width = [0.1, 1.0, 2.0, 5.0][rng.below(4)]
+    clearance = width / 2.0 + [0.0, 0.0001, 0.1][rng.below(3)]
+    full.hedges.push(Hedge { path: in_yard(edit rng, points, clearance), width, porosity: 0.3 })
+  }
+
+  degrees = if rng.chance(0.3) { 0.0 } else { rng.float() * 360.0 }
+  offset = in_yard(edit rng, 1, 0.0)[0]
+  spots = [(-1.1, 3.0), (6.0, 13.5), (14.0, 14.0), (-4.0, -4.0), (16.0, -4.0), (-4.0, 16.0)].map(
+    ((x, y)) => {
+      Spot { at: turned(streets.at(x, y), degrees, offset), comfort_limit: 4.0 }
+    }
+  )
+
+  expect outside(moved(full, degrees, offset), spots)
+    == outside(moved(empty, degrees, offset), spots)
 }
