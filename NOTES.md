@@ -25,6 +25,7 @@
 12. An allowance of 0 clears nothing.
 13. Raising the allowance can only turn unsure into no worse. It changes nothing else in the report,
     and neither the fields nor the time that a study takes.
+14. Nothing wholly inside a sealed yard changes the wind outside it.
 
 ## Other rules
 - A run is unstable once any cell, in either layout, moves faster than 0.4 cells a step, is more
@@ -68,4 +69,7 @@
   rule.
 - A post or a bush that's smaller than a cell can shelter as much as one that fills the cell. A post
   that touches no link between the cells' centers has no effect.
+- A hedge has no effect through a wall that it doesn't overlap. One that only rests against a wall
+  doesn't overlap it, and nor does one that's wholly inside a building. One that overlaps a straight
+  wall anywhere acts on both sides, wherever it runs beside that wall.
 - A hedge's resistance comes from its porosity, whatever its width. Overlapping hedges add up.

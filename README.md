@@ -266,6 +266,9 @@ are divided. Checking the input, laying out the grid, the hedges' drag and where
 map are tested too. Tests fix the value of the viscosity and the demo's ranking, but nothing has been
 compared with a wind tunnel or a real street.
 
+Generated yards, with sheds and hedges inside, are checked to leave every link and all the drag
+outside them as it was.
+
 Studies of several rounds are compared with a separate study of each round, and of each wind.
 
 Warnings are compared with a plain version of their rule in exact arithmetic, on generated layouts

@@ -1,7 +1,7 @@
 // Warns of narrow gaps between buildings, and between hedges. The grid all but stops the wind in
 // one, so a seat that's in its jet can be measured as calm.
 
-import ./grid
+import ./grid { box_around }
 import ./site { Building, Hedge, Layout, Point, Spot }
 import ./spans { Span, tolerance }
 
@@ -116,11 +116,6 @@ fn Footprint.of_hedge(hedge: Hedge) -> Footprint {
     half_width: hedge.width / 2.0,
     has_inside: false,
   }
-}
-
-fn box_around(points: [Point]) -> Span {
-  (from, to) = grid.bounds(points) else panic("a checked building or hedge has points")
-  Span { from, to }
 }
 
 // The gaps from each point to its nearest points of the other footprint, if they're shorter than

@@ -2,6 +2,7 @@
 
 import ./geometry { Outline, Position, max_side, units_per_cell }
 import ./site { Building, Point, Problem, Settings, Site }
+import ./spans { Span }
 import ./walls { Extent }
 
 // The cells at each edge through which the open wind enters. They aren't part of any result.
@@ -68,6 +69,12 @@ pub fn bounds(points: [Point]) -> (Point, Point)? {
   (low, high)
 }
 
+// The same, for a building or a hedge that has passed its check.
+pub fn box_around(points: [Point]) -> Span {
+  (from, to) = bounds(points) else panic("a checked building or hedge has points")
+  Span { from, to }
+}
+
 // Converts a point on the map to cells from the grid's south-west corner.
 pub fn Grid.in_cells(self, point: Point) -> Point {
   Point {
@@ -84,10 +91,9 @@ pub fn Grid.on_map(self, cells: Point) -> Point {
   }
 }
 
-pub fn Grid.position(self, point: Point) -> Position {
-  Point { x, y } = @in_cells(point)
-  Position { x: to_units(x), y: to_units(y) }
-}
+pub fn Grid.position(self, point: Point) -> Position { rounded(@in_cells(point)) }
+
+pub fn rounded(cells: Point) -> Position { Position { x: to_units(cells.x), y: to_units(cells.y) } }
 
 pub fn Grid.outline(self, building: Building) -> Outline {
   claim result.size == building.outline.size

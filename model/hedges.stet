@@ -1,8 +1,9 @@
-// A hedge lets air through, and slows it as a screen would.
+// A hedge lets air through, and slows it as a screen would. Its drag is spread over the cells
+// around it, but not through a wall that it doesn't overlap.
 
-import ./geometry
-import ./grid { Grid }
-import ./site { Hedge, Point }
+import ./geometry { Segment }
+import ./grid { Grid, box_around, rounded }
+import ./site { Hedge, Layout, Point }
 import ./spans { Span }
 
 // Drag is added up in whole numbers. A sum of floats would depend on the order of the hedges, and
@@ -10,16 +11,46 @@ import ./spans { Span }
 const units_per_drag = F64(1 << 32)
 
 // Returns the drag in each cell. Where hedges overlap, their drags add up.
-pub fn drag_of(hedges: [Hedge], grid: Grid) -> List<F32> {
-  var drag = List.filled(grid.extent.cell_count(), 0)
-  for hedge in hedges { add_drag(hedge, grid, edit drag) }
+pub fn drag_of(layout: Layout, on: Grid) -> List<F32> {
+  outlines = layout.buildings.map(building => building.outline)
+  boxes = outlines.map(outline => box_around(outline))
+  var drag = List.filled(on.extent.cell_count(), 0)
+  for hedge in layout.hedges {
+    (box, reach) = (box_around(hedge.path), hedge.width / 2.0 + 2.0 * on.cell_size)
+    var barriers = List<Barrier>()
+    for i, outline in outlines {
+      if boxes[i].may_reach(box, reach) { barriers.push(Barrier.new(outline, hedge, on)) }
+    }
+
+    add_drag(hedge, barriers, on, edit drag)
+  }
 
   drag.map(units => F32(F64(units) / units_per_drag))
 }
 
-fn add_drag(hedge: Hedge, on: Grid, edit drag: [Int]) {
-  path = hedge.path.map(point => on.in_cells(point))
-  (low, high) = grid.bounds(path) else panic("a checked hedge has a path")
+// A building, as it stands in one hedge's way. The walls are rounded to the grid, as those that
+// close its links are.
+type Barrier { untouched_walls: List<Segment>, is_overlapped: Bool }
+
+fn Barrier.new(outline: [Point], hedge: Hedge, on: Grid) -> Barrier {
+  pieces = spans.along(hedge.path)
+  untouched_walls = spans.around(outline)
+    .filter(wall => not pieces.any(piece => piece.is_closer_than(hedge.width / 2.0, wall)))
+    .map(wall => Segment { from: on.position(wall.from), to: on.position(wall.to) })
+  Barrier { untouched_walls, is_overlapped: untouched_walls.size < outline.size }
+}
+
+// A hedge that overlaps a wall acts on both sides, even if it stops short of the far face. So it
+// may pass one face that it doesn't touch, but never go in by one and out by another.
+fn Barrier.stops(self, line: Segment) -> Bool {
+  @untouched_walls.count(wall => wall.meets(line)) > Int(@is_overlapped)
+}
+
+fn add_drag(hedge: Hedge, barriers: [Barrier], on: Grid, edit drag: [Int]) {
+  var path = hedge.path.map(point => on.in_cells(point))
+  path.dedup()
+  pieces = spans.along(path)
+  Span { from: low, to: high } = box_around(path)
 
   // A hedge that's thinner than a cell is spread over one, and its edges are blended over another.
   // That gives the same resistance wherever it falls among the cells.
@@ -29,7 +60,8 @@ fn add_drag(hedge: Hedge, on: Grid, edit drag: [Int]) {
   for y in line_at(low.y - reach)..=line_at(high.y + reach) {
     for x in line_at(low.x - reach)..=line_at(high.x + reach) {
       center = Point { x: F64(x) + 0.5, y: F64(y) + 0.5 }
-      cover = (reach - distance_to_path(center, path)).clamp(0.0, 1.0)
+      distance = distance_in_sight(center, pieces, reach, barriers) else continue
+      cover = (reach - distance).clamp(0.0, 1.0)
       units = (cover * full_drag * units_per_drag).round()
       drag[y * on.extent.width + x] += units.to_int() else panic("a checked hedge's drag is small")
     }
@@ -44,13 +76,23 @@ fn line_at(cells: F64) -> geometry.Line {
   cells.floor().to_int(0, geometry.max_side - 1) else panic("the grid covers its hedges")
 }
 
-fn distance_to_path(point: Point, path: [Point]) -> F64 {
-  if path is [bush] { return Span.at(bush).distance_to(point) }
+// A path may pass a point several times, with a wall in between for only some of them. This returns
+// the distance to the nearest pass that's within reach and has none.
+fn distance_in_sight(point: Point, pieces: [Span], reach: F64, barriers: [Barrier]) -> F64? {
+  var distances = List<F64>()
+  for i, piece in pieces {
+    if not piece.reaches(point, reach) { continue }
 
-  var nearest = F64.infinity()
-  for i in 1..path.size {
-    nearest = min(nearest, Span { from: path[i - 1], to: path[i] }.distance_to(point))
+    // Where the path goes on to come nearer, an extra point along it mustn't see around a corner.
+    (nearest, distance) = (piece.nearest_to(point), piece.distance_to(point))
+    adjoining = pieces[max(i - 1, 0)..min(i + 2, pieces.size)]
+    if adjoining.any(next => next.reaches(nearest, 0.0) and next.distance_to(point) < distance) {
+      continue
+    }
+
+    line = Segment { from: rounded(nearest), to: rounded(point) }
+    if not barriers.any(barrier => barrier.stops(line)) { distances.push(distance) }
   }
 
-  nearest
+  distances.min()
 }

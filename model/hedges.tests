@@ -1,5 +1,5 @@
-import ./site { Settings, Site }
-import ./streets { at, kiosk_site, open_ground, seat }
+import ./site { Building, Settings, Site }
+import ./streets { at, kiosk_site, open_ground, rectangle, seat }
 
 // A grid with room for any of these tests' hedges.
 fn park() -> Grid {
@@ -15,7 +15,11 @@ fn park() -> Grid {
 // The pressure that an eastward wind loses along the row of cells at y = 1 m.
 fn loss_across(hedges: [Hedge]) -> F64 {
   row = line_at(park().in_cells(at(0.0, 1.0)).y)
-  2.0 * drag_of(hedges, park()).chunk(row, park().extent.width).sum(drag => F64(drag))
+  2.0 * drag_among(hedges).chunk(row, park().extent.width).sum(drag => F64(drag))
+}
+
+fn drag_among(hedges: [Hedge], buildings: [Building] = []) -> List<F32> {
+  drag_of(Layout { buildings, hedges }, park())
 }
 
 fn north_to_south(x: F64, width: F64, porosity: F64) -> Hedge {
@@ -48,7 +52,7 @@ test "extra points along a hedge don't thicken it" {
 test "a single point is a round bush" {
   bush = Hedge { path: [at(1.0, 1.0)], width: 4.0, porosity: 0.5 }
   expect loss_across([bush]).is_near(2.0, 1e-5)
-  expect drag_of([bush], park()).count(drag => drag > 0.0) == 9
+  expect drag_among([bush]).count(drag => drag > 0.0) == 9
 }
 
 // Wakes are chaotic, so a difference in the last bit would rank a spot that nothing has touched.
@@ -59,13 +63,66 @@ test "the order of the hedges makes no difference, even in the last bit" {
     Hedge { path: [at(0.3, 0.2), at(18.0, 3.0)], width: 3.0, porosity: 0.6 },
   ]
 
-  expect drag_of(hedges.reversed(), park()) == drag_of(hedges, park())
+  expect drag_among(hedges.reversed()) == drag_among(hedges)
 }
 
 type Decimeters = Int where -150 <= it <= 150
 
 test "nor does the end that a hedge is drawn from" (ends: [(Decimeters, Decimeters); 3]) {
-  [point, from, to] =
-    ends.map(((x, y)) => at(F64(x) / 10.0, F64(y) / 10.0)) else panic("there are three")
-  expect distance_to_path(point, [from, to]) == distance_to_path(point, [to, from])
+  [point, from, to] = ends.map(((x, y)) => at(15.0 + F64(x) / 10.0, 15.0 + F64(y) / 10.0))
+    else panic("there are three")
+  expect distance_in_sight(point, [Span { from, to }], 50.0, [])
+    == distance_in_sight(point, [Span { from: to, to: from }], 50.0, [])
+}
+
+// It has the cells at x = 1 m on one side, and those at x = 3 m on the other.
+fn thin_wall() -> Building { rectangle(1.2, -15.0, 1.5, 15.0) }
+
+// The drag in the cell whose center is at a place.
+fn drag_at(x: F64, y: F64, hedge: Hedge, buildings: [Building]) -> F32 {
+  cell = park().in_cells(at(x, y))
+  drag_among([hedge], buildings)[line_at(cell.y) * park().extent.width + line_at(cell.x)]
+}
+
+test "a hedge that's clear of a wall, or only rests against it, acts just on its own side" {
+  hedge = north_to_south(each(2.0, 2.1), 1.0, 0.5)
+  expect drag_at(1.0, 1.0, hedge, []) > 0.0 and drag_at(1.0, 1.0, hedge, [thin_wall()]) == 0.0
+  expect drag_at(3.0, 1.0, hedge, [thin_wall()]) == drag_at(3.0, 1.0, hedge, [])
+}
+
+test "a hedge that overlaps or crosses a wall acts on both sides" {
+  path: List<Point> = each(
+    [at(1.99, -10.0), at(1.99, 10.0)],
+    [at(1.4, -10.0), at(1.4, 10.0)],
+    [at(1.9, 0.0), at(10.0, 0.0)],
+    [at(-10.0, 0.0), at(10.0, 3.0)],
+    [at(0.8, 0.5)],
+  )
+
+  hedge = Hedge { path, width: 1.0, porosity: 0.5 }
+  expect drag_among([hedge], [thin_wall()]) == drag_among([hedge])
+}
+
+test "a hedge that overlaps one of a building's walls isn't felt through another" {
+  corners = [(1.2, -15.0), (1.5, -15.0), (1.5, 10.0), (15.0, 10.0), (15.0, 10.3), (1.2, 10.3)]
+  corner = Building { outline: corners.map(((x, y)) => at(x, y)) }
+  hedge = Hedge { path: [at(2.1, -10.0), at(2.1, 14.0)], width: 1.0, porosity: 0.5 }
+  expect drag_at(1.0, 1.0, hedge, [corner]) == 0.0 and drag_at(3.0, 11.0, hedge, [corner]) > 0.0
+}
+
+test "a hedge that's built over isn't felt outside the building" {
+  expect drag_at(1.0, 1.0, north_to_south(2.1, 1.0, 0.5), [rectangle(1.2, -15.0, 9.0, 15.0)]) == 0.0
+}
+
+test "a hedge that runs along both sides of a wall acts on each from that side" {
+  path = [at(-0.5, -10.0), at(-0.5, 17.0), at(2.1, 17.0), at(2.1, -10.0)]
+  expect drag_at(1.0, 1.0, Hedge { path, width: 1.0, porosity: 0.5 }, [thin_wall()])
+    == drag_at(1.0, 1.0, north_to_south(-0.5, 1.0, 0.5), [])
+}
+
+test "an extra point along a hedge doesn't carry it around the end of a wall" {
+  wall = rectangle(1.2, -15.0, 1.5, 1.1)
+  plain = north_to_south(2.1, 1.0, 0.5)
+  jointed = Hedge { ..plain, path: [at(2.1, -10.0), at(2.1, 2.0), at(2.1, 2.0), at(2.1, 10.0)] }
+  expect drag_among([jointed], [wall]) == drag_among([plain], [wall])
 }

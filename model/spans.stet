@@ -41,6 +41,14 @@ pub fn Span.reaches(self, point: Point, distance: F64) -> Bool {
   @may_reach(Span.at(point), distance) and @distance_to(point) <= distance + tolerance
 }
 
+// Returns whether two spans cross, or come closer than a distance.
+pub fn Span.is_closer_than(self, distance: F64, other: Span) -> Bool {
+  @may_reach(other, distance)
+    and (@crosses(other)
+      or [other.from, other.to].any(end => @distance_to(end) < distance - tolerance)
+      or [@from, @to].any(end => other.distance_to(end) < distance - tolerance))
+}
+
 // Returns whether a point is on the span, and at neither of its ends.
 pub fn Span.passes_through(self, point: Point) -> Bool {
   @reaches(point, 0.0) and not [@from, @to].any(end => Span.at(end).reaches(point, 0.0))

@@ -39,7 +39,7 @@ pub fn Street.new(layout: Layout, spots: [Spot], grid: Grid) -> Street {
     }
   }
 
-  claim identical(result.drag, hedges.drag_of(layout.hedges, grid))
+  claim identical(result.drag, hedges.drag_of(layout, grid))
   claim every i, spot in spots {
     (result.probes[i] is :indoors) == any building in layout.buildings {
       encloses(grid.outline(building), grid.position(spot.at))
@@ -83,7 +83,7 @@ pub fn Street.new(layout: Layout, spots: [Spot], grid: Grid) -> Street {
     }
   })
 
-  Street { walls, drag: hedges.drag_of(layout.hedges, grid), probes, warnings }
+  Street { walls, drag: hedges.drag_of(layout, grid), probes, warnings }
 }
 
 fn probe_at(at: Position, outlines: [Outline], walls: Walls) -> Probe {
