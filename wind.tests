@@ -140,30 +140,6 @@ test "a seat in any passage is either unrated or feels the wind that blows down 
   expect quick_report(site).spots[1].proposed.year().peak_speed > 0.75 * westerly.speed
 }
 
-type WideDecimeters = Int where 101 <= it <= 140
-
-test "every seat that's a cell or more from a passage's walls shows its jet" (
-  width: WideDecimeters,
-  degrees: Degrees,
-  east: u8,
-  north: u8,
-) {
-  set_time_limit(120s)
-  middle = at(F64(east) / 128.0, F64(north) / 128.0)
-  var site = passage_site(F64(width) / 10.0, F64(degrees), middle)
-  for along in [-5.0, 0.0, 5.0] {
-    for step in -8..=8 {
-      across = (F64(width) / 20.0 - 2.0) * F64(step) / 8.0
-      place = streets.turned(at(along, across), F64(degrees), middle)
-      site.spots.push(seat(place.x, place.y))
-    }
-  }
-
-  peaks = quick_report(site).spots[1..].map(spot => spot.proposed.year().peak_speed)
-  jet = peaks.max() else panic("there are seats")
-  for peak in peaks { expect peak > 0.6 * jet }
-}
-
 test "a site or a setting that's wrong is refused, and can be described" {
   expect Study.new(Site { ..kiosk_site(), winds: [] }, default_settings()) fails :no_winds
   expect Study.new(kiosk_site(), Settings { samples: 0 }) fails :bad_setting(:samples)

@@ -9,6 +9,15 @@ static wind_Wind northerly[] = {{0, 5, 1000}}, westerly[] = {{270, 5, 1000}};
 static wind_Point west_path[] = {{-20, 0}, {-2, 0}}, east_path[] = {{2, 0}, {20, 0}};
 static wind_Hedge gateway[] = {{LIST(west_path), 1, 0.1}, {LIST(east_path), 1, 0.1}};
 
+// Turns points clockwise about the origin, as a northerly turns to blow from so many degrees, and moves them.
+static inline void turn(wind_Point *points, size_t count, double degrees, wind_Point offset) {
+  double c = cos(degrees * M_PI / 180), s = sin(degrees * M_PI / 180);
+  for (size_t i = 0; i < count; i++) {
+    wind_Point p = points[i];
+    points[i] = (wind_Point){p.x * c + p.y * s + offset.x, p.y * c - p.x * s + offset.y};
+  }
+}
+
 static inline wind_Report report_of(wind_Site site, wind_Settings settings) {
   wind_Study study = begin(&site, settings);
   EXPECT(wind_Study_advance(&study, INT64_MAX).kind == wind_Status_finished);
@@ -52,11 +61,9 @@ static inline bool changes_the_wind(wind_Site site) {
 // A block that faces the wind sheds eddies, which bring gusts to a seat 9 m behind it. A spot only
 // measures the air, so listing another a width further downwind mustn't change that by much.
 static inline void expect_wake(double width, double depth, double from_degrees) {
-  double along = from_degrees * M_PI / 180, c = cos(along), s = sin(along), half = width / 2;
+  double half = width / 2;
   wind_Point points[] = {{-half, 0}, {half, 0}, {half, depth}, {-half, depth}, {1, -9}, {1, -9 - width}};
-  for (size_t i = 0; i < COUNT(points); i++) {
-    points[i] = (wind_Point){points[i].x * c + points[i].y * s, points[i].y * c - points[i].x * s};
-  }
+  turn(points, COUNT(points), from_degrees, (wind_Point){0, 0});
 
   wind_Building block[] = {{{points, 4, 0}}};
   wind_Spot spots[] = {SEAT(points[4].x, points[4].y), SEAT(points[5].x, points[5].y)};
