@@ -74,9 +74,10 @@ static bool is_felt(wind_Point from, wind_Point to) {
   wind_Point path[] = {from, to};
   wind_Hedge hedge[] = {{LIST(path), 1, 0.3}};
   wind_Spot spots[] = {SEAT(1, 1), SEAT(1, 31)};
-  return changes_the_wind((wind_Site){
+  wind_Site site = {
     .existing = {LIST(yard), LIST(hedge)}, .proposed.buildings = LIST(yard),
-    .spots = LIST(spots), .winds = LIST(westerly)});
+    .spots = LIST(spots), .winds = LIST(westerly)};
+  return changes_the_wind(site, wind_default_settings());
 }
 
 static void a_hedge_is_felt_outside_a_yard_only_if_it_gets_there(void) {
@@ -91,4 +92,5 @@ int main(void) {
   every_seat_a_cell_from_a_passages_walls_shows_its_jet();
   a_gap_between_hedges_gives_warnings();
   a_hedge_is_felt_outside_a_yard_only_if_it_gets_there();
+  expect_extra_points_to_change_nothing(small_grid());
 }

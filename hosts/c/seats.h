@@ -45,8 +45,8 @@ static inline void expect_worse(wind_Site site, wind_Settings settings, int64_t 
 }
 
 // Returns whether the layouts' fields differ in any cell. If they don't, nothing may be ranked.
-static inline bool changes_the_wind(wind_Site site) {
-  wind_Study study = begin(&site, wind_default_settings());
+static inline bool changes_the_wind(wind_Site site, wind_Settings settings) {
+  wind_Study study = begin(&site, settings);
   EXPECT(wind_Study_advance(&study, INT64_MAX).kind == wind_Status_finished);
   wind_Report report = wind_Study_report(&study).ok;
   wind_Fields fields = fields_of(&study, 0);
@@ -89,5 +89,22 @@ static inline void expect_jet_across_passage(wind_Settings settings, int64_t rou
     wind_Spot spots[] = {SEAT(x - 3, 10), SEAT(x - 2, 10), SEAT(x + 2, 10), SEAT(x + 3, 10)};
     wind_Site site = {.proposed.buildings = LIST(blocks), .spots = LIST(spots), .winds = LIST(northerly)};
     expect_worse(site, settings, rounds, COUNT(spots));
+  }
+}
+
+// The proposal only draws a building again, with one more point along its first wall or with three.
+static inline void expect_extra_points_to_change_nothing(wind_Settings settings) {
+  wind_Point plain[] = {{0, 0}, {30, 10}, {24, 28}, {-6, 18}};
+  wind_Point one_more[] = {{0, 0}, {9.9, 3.3}, {30, 10}, {24, 28}, {-6, 18}};
+  wind_Point three_more[] = {{0, 0}, {0.6, 0.2}, {9.9, 3.3}, {20.1, 6.7}, {30, 10}, {24, 28}, {-6, 18}};
+  wind_Building before[] = {{LIST(plain)}}, redrawn[] = {{LIST(one_more)}, {LIST(three_more)}};
+  wind_Spot spots[12];
+  for (int i = 0; i < 12; i++) spots[i] = (wind_Spot){{50 + i / 4 * 10, -5 + i % 4 * 10}, 5};
+
+  for (size_t i = 0; i < COUNT(redrawn); i++) {
+    wind_Site site = {
+      .existing.buildings = LIST(before), .proposed.buildings = {&redrawn[i], 1, 0},
+      .spots = LIST(spots), .winds = LIST(westerly)};
+    EXPECT(!changes_the_wind(site, settings));
   }
 }

@@ -32,4 +32,5 @@ int main(void) {
   a_wide_blocks_seats_are_worse_whatever_else_is_listed();
   expect_jet_across_passage(wind_default_settings(), 5);
   smaller_cells_find_the_jet_between_hedges();
+  expect_extra_points_to_change_nothing(wind_default_settings());
 }
