@@ -172,3 +172,69 @@ test "nothing that's wholly inside a sealed yard changes the street outside it" 
   expect outside(moved(full, degrees, offset), spots)
     == outside(moved(empty, degrees, offset), spots)
 }
+
+// A layout's grid and street, without the warnings, which are measured from every listed point.
+fn as_blown(layout: Layout, spots: [Spot]) -> (Grid, Street) {
+  grid = Grid.new(Site { ..kiosk_site(), proposed: layout, spots }, Settings { margin: 0.0 })
+  (grid, Street { ..Street.new(layout, spots, grid), warnings: [] })
+}
+
+// A point that's a share of the way along a wall, and so many meters to its left.
+fn beside(from: Point, to: Point, share: F64, left: F64) -> Point {
+  (east, north) = (to.x - from.x, to.y - from.y)
+  aside = if from == to { 0.0 } else { left / east.hypot(north) }
+  streets.at(from.x + east * share - north * aside, from.y + north * share + east * aside)
+}
+
+// Adds points along each wall, repeats some corners, and starts from anywhere, in either direction.
+fn redrawn(outline: [Point], edit rng: random.Rng) -> Building {
+  var points = List<Point>()
+  for i, corner in outline {
+    points.push(corner)
+    if rng.chance(0.2) { points.push(corner) }
+    count = rng.below(6)
+    for k in 0..count {
+      share = (F64(k) + 0.05 + 0.9 * rng.float()) / F64(count)
+      left = [0.0, 0.0, 0.9e-6, -0.9e-6][rng.below(4)]
+      points.push(beside(corner, outline[(i + 1) % outline.size], share, left))
+    }
+  }
+
+  if rng.chance(0.5) { points.reverse() }
+  start = rng.below(points.size)
+  Building { outline: points[start..] + points[..start] }
+}
+
+// The corners keep to whole meters, so that walls often pass through the cells' centers and lie
+// along the grid's bounds, where the least rounding would show.
+test "extra points along the walls change neither the grid nor the street" (seed: u32) {
+  var rng = random.new(seed), corners = List<Point>()
+  for _ in 0..rng.between(3, 8) {
+    x = F64(rng.below(16))
+    corners.push(streets.at(x, F64(rng.below(16))))
+  }
+
+  hedge = Hedge { path: [corners[0], streets.at(7.3, 8.1)], width: 0.5, porosity: 0.3 }
+  buildings = if rng.chance(0.7) { [Building { outline: corners }] } else { yard(0.3, true) }
+  degrees = if rng.chance(0.7) { 0.0 } else { rng.float() * 360.0 }
+  origin = if rng.chance(0.5) { streets.at(0.0, 0.0) } else { streets.at(512_346.0, 5_712_346.0) }
+  plain = moved(Layout { buildings, hedges: [hedge] }, degrees, origin)
+  spots = in_yard(edit rng, 3, 2.0)
+    .map(place => Spot { at: turned(place, degrees, origin), comfort_limit: 4.0 })
+
+  noded = Layout { ..plain, buildings: [redrawn(plain.buildings[0].outline, edit rng)] }
+  expect as_blown(noded, spots) == as_blown(plain, spots)
+}
+
+// Each corner of this tower is within a micrometer of the line between its neighbors.
+test "a round tower of 10,000 corners is still solid" {
+  corners =
+    List.filled_by(10_000, i => turned(streets.at(2.0, 0.0), F64(i) * 0.036, streets.at(0.0, 0.0)))
+  (_, street) = as_blown(built([Building { outline: corners }]), [
+    seat(0.0, 0.0),
+    seat(1.9, 0.0),
+    seat(0.0, -1.9),
+  ])
+  expect street.probes == [:indoors, :indoors, :indoors]
+  expect street.walls.closed.count(links => links == walls.all_closed) == 4
+}
