@@ -26,6 +26,7 @@
 13. Raising the allowance can only turn unsure into no worse. It changes nothing else in the report,
     and neither the fields nor the time that a study takes.
 14. Nothing wholly inside a sealed yard changes the wind outside it.
+15. Extra points along a straight wall make no spot worse, and let no air through it.
 
 ## Other rules
 - A run is unstable once any cell, in either layout, moves faster than 0.4 cells a step, is more
@@ -55,6 +56,7 @@
 - A site whose spots are all unrated still gives its report and fields.
 - For narrow gaps and their warnings, lengths that differ by less than a micrometer count as equal,
   and things that come that close touch. A corner with several nearest points has a line to each.
+- An extra point along a wall still counts as a corner for narrow gaps, so it can add a warning.
 - Each spot has its own limit, which the caller gives. No comfort standard is built in.
 - Speeds are compared in whole millimeters a second, and one that equals the limit isn't gusty.
 - Any rise is ranked, however small. Spots that tie in the ranking stay in the site's order.

@@ -64,6 +64,13 @@ the rise in gusty hours, and then by the rise in that excess.
 In each layout, a spot's `wind_Rating` is `rated`, `indoors`, or `too_narrow` if the grid has no room
 to measure it. Unless it's rated in both, it has no change, worst wind or verdict, and isn't ranked.
 
+### Extra points along a wall
+
+A point that's within a micrometer of the straight wall between its neighbors is ignored, and changes
+no rating or field. **A point that's further off counts as a change,** and even a millimeter can get
+spots in a wake ranked. So don't round whatever stays differently in the two layouts. A curve that's
+drawn so finely that every point is in line with its neighbors keeps its shape, to two micrometers.
+
 ### Seats near walls
 
 The grid holds the air back for a cell or two from any wall. So a spot that's within about two cells
@@ -197,10 +204,11 @@ These hold for every site that's accepted and every size of grid, unless the pro
 end of this page). A site is refused only by the checks on the input and on the grid's bounds, whose
 limits are only tested.
 
-The proofs are about corners and spots as they lie on the grid, rounded to 1/1,024 of a cell. That
-conversion from meters, and telling a building's inside from its outside, are only tested. Nothing
-here proves that the wind is realistic: a stable study can still show false gusts, as at the only way
-into a large courtyard (see [REVIEWS.md](REVIEWS.md)).
+The proofs are about corners and spots as they lie on the grid, rounded to 1/1,024 of a cell.
+Picking out an outline's corners from its extra points, that conversion from meters, and telling a
+building's inside from its outside, are only tested. Nothing here proves that the wind is realistic:
+a stable study can still show false gusts, as at the only way into a large courtyard (see
+[REVIEWS.md](REVIEWS.md)).
 
 - **Buildings.** Air moves along *links* between the centers of neighboring cells. A building, however
   thin, closes every link that touches its outline, and every link of a cell whose center it covers.
@@ -208,7 +216,8 @@ into a large courtyard (see [REVIEWS.md](REVIEWS.md)).
   walls, in every wind. That no false crossing is found, and where each link lies, are only tested.
 - **A step.** A cell's next air depends on no air but its own and what arrives by its open links, so
   nothing that the air does outside a sealed yard reaches the air inside. That the open wind is
-  fed in only at the border, clear of every building, is only tested.
+  fed in only at the border, clear of every building, and that a hedge's drag stops at a wall, are
+  only tested.
 - **Instability.** A study becomes unstable in exactly the first step in which the air that arrives
   at some cell is too fast, too dense, too thin or not a number, and it names that round, layout
   and step, and the direction's first wind. It then stays so, and gives no report. A study that
@@ -248,9 +257,8 @@ into a large courtyard (see [REVIEWS.md](REVIEWS.md)).
   its uncertainty as they are. That it has no effect on the runs, and so on the counts and fields, is
   only tested.
 - **No change.** If the two layouts are identical, point for point, no spot is ranked. That the order
-  and direction in which buildings and hedges are drawn make no difference is only tested. Redrawing
-  one with other points, even one more along a straight wall, can get spots ranked and called worse.
-  So give whatever stays the very same points in both layouts.
+  and direction in which buildings and hedges are drawn make no difference is only tested, and so is
+  that extra points along a wall make none.
 
 The claims on the exports are in [wind.stet](wind.stet). [model/air_rules.stet](model/air_rules.stet)
 and [model/rating_rules.stet](model/rating_rules.stet) say what a step and a report have to be, and

@@ -1,5 +1,6 @@
 // Lays one grid over both layouts, so that any difference between them comes from the proposal.
 
+import ./corners { corners_of }
 import ./geometry { Outline, Position, max_side, units_per_cell }
 import ./site { Building, Point, Problem, Settings, Site }
 import ./spans { Span }
@@ -44,7 +45,7 @@ pub fn Grid.new(site: Site, settings: Settings) -> Grid fails Problem {
 fn points_of(site: Site) -> List<Point> {
   var points = site.spots.map(spot => spot.at)
   for layout in [site.existing, site.proposed] {
-    for building in layout.buildings { points.extend(building.outline) }
+    for building in layout.buildings { points.extend(corners_of(building.outline)) }
     for hedge in layout.hedges {
       for point in hedge.path {
         for offset in [-hedge.width / 2.0, hedge.width / 2.0] {
@@ -96,10 +97,10 @@ pub fn Grid.position(self, point: Point) -> Position { rounded(@in_cells(point))
 pub fn rounded(cells: Point) -> Position { Position { x: to_units(cells.x), y: to_units(cells.y) } }
 
 pub fn Grid.outline(self, building: Building) -> Outline {
-  claim result.size == building.outline.size
-  claim every i, corner in building.outline { result[i] == @position(corner) }
+  claim result.size == corners_of(building.outline).size
+  claim every i, corner in corners_of(building.outline) { result[i] == @position(corner) }
 
-  building.outline.map(corner => @position(corner))
+  corners_of(building.outline).map(corner => @position(corner))
 }
 
 fn to_units(cells: F64) -> geometry.Coordinate {

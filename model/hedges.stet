@@ -1,6 +1,7 @@
 // A hedge lets air through, and slows it as a screen would. Its drag is spread over the cells
 // around it, but not through a wall that it doesn't overlap.
 
+import ./corners { corners_of }
 import ./geometry { Segment }
 import ./grid { Grid, box_around, rounded }
 import ./site { Hedge, Layout, Point }
@@ -12,7 +13,7 @@ const units_per_drag = F64(1 << 32)
 
 // Returns the drag in each cell. Where hedges overlap, their drags add up.
 pub fn drag_of(layout: Layout, on: Grid) -> List<F32> {
-  outlines = layout.buildings.map(building => building.outline)
+  outlines = layout.buildings.map(building => corners_of(building.outline))
   boxes = outlines.map(outline => box_around(outline))
   var drag = List.filled(on.extent.cell_count(), 0)
   for hedge in layout.hedges {
