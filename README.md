@@ -6,7 +6,7 @@ lattice Boltzmann model. It returns flow fields, and ranks the spots that worsen
 
 It's a screening aid. The model has no height, so all air goes around buildings and none goes over
 them or down their faces. That overstates funneling and misses a tower's downdraft. Flat wakes also
-carry a long way: in the demo, a 2 m kiosk that's 50 m from the cafe moves its gusty hours by half.
+carry a long way, so a small kiosk can move the gusty hours of a seat that's 50 m from it.
 Use the ranking to choose what to study properly, and don't quote the hours as a forecast.
 
 ## Try it
@@ -15,18 +15,18 @@ Use the ranking to choose what to study properly, and don't quote the hours as a
     cc -O2 -iquote dist/c hosts/c/demo.c dist/c/libwind.a -pthread -o dist/demo
     dist/demo dist/gusts.ppm
 
-The demo puts a block of flats on a car park, draws the gusts before and after, and prints:
+The demo puts a block of flats on a car park, and draws the gusts before and after. In about 100
+seconds on four cores, it prints:
 
     Gusty hours a year existing proposed
-    Bus stop                  0     4700
-    Cafe tables            5077      754
-    Garden bench              0       92
+    Bus stop                  0     3024
+    Cafe tables            3164      142
+    Garden bench              0        0
     Shop doors                0        0
-    Car park bench         2943  indoors
+    Car park bench         2703  indoors
 
     Worth a fuller study:
     1. Bus stop, mostly in wind from 270 degrees
-    2. Garden bench, mostly in wind from 225 degrees
 
 After the ranking, it names any spot that has a warning or is in too narrow a place, and advises
 smaller cells. This site has none.
@@ -34,10 +34,10 @@ smaller cells. This site has none.
 `dist/demo --rounds 5` takes five times as long, and adds a verdict for each spot that has one:
 
     Gusty hours a year     rise  uncertainty  verdict
-    Bus stop             4688.2         35.3  worse
-    Cafe tables         -4078.1       1004.2  no worse
-    Garden bench           45.4         65.7  unsure
-    Shop doors             12.5         30.2  unsure
+    Bus stop             3056.1        192.5  worse
+    Cafe tables         -3016.7        203.5  no worse
+    Garden bench            3.4         10.1  unsure
+    Shop doors              0.0          0.0  no worse
 
 ## Call it
 
@@ -181,8 +181,9 @@ A seat with no warning can still read too calm. The rule misses:
 ## Choosing settings
 
 - **`cell_size`**: a passage needs about five cells across it. A seat in a narrower one may go
-  unrated, and one at its mouth or beyond it reads too calm, which the warnings above are for. Halving
-  the cells takes eight times as long.
+  unrated, and one at its mouth or beyond it reads too calm, which the warnings above are for. A block
+  that's only about five cells wide can lose its wake's gusts, with no warning: a 10 m square has none
+  on 2 m cells, and has them on 0.7 m ones. Halving the cells takes eight times as long.
 - **`margin`**: below the default of 3, the grid's edges can hold a wake steady. Its seats are then
   called no worse, with no warning, and listing one more seat can change that. A block 60 m wide lost
   all its gusts at 2, and at 1 even a long warmup didn't bring them back. The default found the
@@ -194,9 +195,20 @@ A seat with no warning can still read too calm. The rule misses:
   the ranking may be chance. Sampling for longer helps, and five or more `rounds` say how sure it is.
 - **`lattice_speed`**: if a study is unstable, lower this and run it again.
 
-On four cores, a site 200 m across takes about 10 seconds for each round of each direction. The
-default limit of four million cells takes about an hour for each, and 800 MB, plus 130 MB for each
-wind's fields.
+A site's size is that of the box around both layouts and all the spots. At the defaults, on four
+cores, each round of each direction takes about:
+
+| Square site | Time |
+|-|-|
+| 50 m | 10 seconds |
+| 100 m | 1 minute |
+| 200 m | 8 minutes |
+| 562 m | 3 hours |
+
+**The largest square site that the defaults accept is 562 m,** or 560 m if its edges fall between the
+cells' own. A long, thin one can be up to about 600 m. That's the default limit of four million cells,
+which takes 800 MB, plus 130 MB for each wind's fields. For a larger site, raise `max_cells` or
+`cell_size`, and leave the margin.
 
 ## What's proved
 
@@ -273,6 +285,10 @@ screens, a sealed yard, 48 houses, and that the results don't depend on threads 
 are divided. Checking the input, laying out the grid, the hedges' drag and where a field lies on the
 map are tested too. Tests fix the value of the viscosity and the demo's ranking, but nothing has been
 compared with a wind tunnel or a real street.
+
+The wakes of blocks from 16 to 80 m wide are checked at the defaults, and so is the jet in a passage of
+five cells. Most other studies use a smaller margin, for speed. The scripts in slow/ run the demo and
+the larger studies at the defaults. They take about half an hour, so `stet test` leaves them out.
 
 Generated yards, with sheds and hedges inside, are checked to leave every link and all the drag
 outside them as it was.
