@@ -203,7 +203,7 @@ cores, each round of each direction takes about:
 | 50 m | 10 seconds |
 | 100 m | 1 minute |
 | 200 m | 8 minutes |
-| 562 m | 3 hours |
+| 562 m | 2 hours |
 
 **The largest square site that the defaults accept is 562 m,** or 560 m if its edges fall between the
 cells' own. A long, thin one can be up to about 600 m. That's the default limit of four million cells,

@@ -1,5 +1,5 @@
 #!/bin/sh
-# Runs studies at the default settings from C. It has its own build, since the scripts run side by side.
+# Runs the tests of single seats from C. It has its own build, since the scripts run side by side.
 set -eu
 
 out=dist/seats

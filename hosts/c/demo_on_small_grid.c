@@ -1,4 +1,4 @@
-// Runs the demo quickly enough for test/hosts.sh.
+// Runs the demo quickly enough for test/hosts.sh. slow/demo.sh runs it at the defaults.
 #include "testing.h"
 
 #define wind_default_settings small_grid

@@ -1,19 +1,5 @@
-// Checks that the default settings find gusty seats. slow_seat_tests.c has the larger studies.
+// Checks seats by passages, hedges and redrawn walls. slow_seat_tests.c has the larger studies.
 #include "seats.h"
-
-static void the_seats_in_a_blocks_wake_are_ranked(void) {
-  wind_Building deep[] = {BOX(-20, 0, 20, 20)}, thin[] = {BOX(0, -20, 10, 20)};
-  wind_Spot by_deep[] = {SEAT(1, -9), SEAT(25, 5)}, by_thin[] = {SEAT(19, 1), SEAT(5, 25)};
-  wind_Site sites[] = {
-    {.proposed.buildings = LIST(deep), .spots = LIST(by_deep), .winds = LIST(northerly)},
-    {.proposed.buildings = LIST(thin), .spots = LIST(by_thin), .winds = LIST(westerly)}};
-  for (size_t i = 0; i < COUNT(sites); i++) expect_worse(sites[i], wind_default_settings(), 1, 2);
-}
-
-static void a_small_block_has_a_wake_in_any_direction(void) {
-  for (int degrees = 0; degrees < 360; degrees += 90) expect_wake(16, 4, degrees);
-  expect_wake(24, 6, 210);
-}
 
 // The wind blows straight down a passage, which has three rows of seats from wall to wall, less a cell.
 static void expect_jet_at_every_seat(double width, double degrees, wind_Point middle) {
@@ -58,7 +44,7 @@ static void every_seat_a_cell_from_a_passages_walls_shows_its_jet(void) {
 static void a_gap_between_hedges_gives_warnings(void) {
   wind_Spot spots[] = {SEAT(0, -3), SEAT(0, -20), SEAT(0, -21)};
   wind_Report report = report_of(
-    (wind_Site){.proposed.hedges = LIST(gateway), .spots = LIST(spots), .winds = LIST(northerly)}, small_grid());
+    (wind_Site){.proposed.hedges = gateway(), .spots = LIST(spots), .winds = LIST(northerly)}, small_grid());
   for (size_t i = 0; i < COUNT(spots); i++) {
     wind_SpotRating spot = report.spots.data[i];
     EXPECT(!spot.existing_warning.is_some && spot.proposed_warning.is_some == (i < 2));
@@ -86,8 +72,6 @@ static void a_hedge_is_felt_outside_a_yard_only_if_it_gets_there(void) {
 }
 
 int main(void) {
-  a_small_block_has_a_wake_in_any_direction();
-  the_seats_in_a_blocks_wake_are_ranked();
   expect_jet_across_passage(small_grid(), 1);
   every_seat_a_cell_from_a_passages_walls_shows_its_jet();
   a_gap_between_hedges_gives_warnings();

@@ -1,4 +1,4 @@
-// What the tests of single seats share. Unless they say otherwise, they run at the default settings.
+// What the tests of single seats share.
 #include "testing.h"
 
 #define SEAT(x, y) {{x, y}, 5.5}
@@ -6,8 +6,11 @@
 static wind_Wind northerly[] = {{0, 5, 1000}}, westerly[] = {{270, 5, 1000}};
 
 // Two hedges with 3 m between their edges.
-static wind_Point west_path[] = {{-20, 0}, {-2, 0}}, east_path[] = {{2, 0}, {20, 0}};
-static wind_Hedge gateway[] = {{LIST(west_path), 1, 0.1}, {LIST(east_path), 1, 0.1}};
+static inline wind_HedgeList gateway(void) {
+  static wind_Point west[] = {{-20, 0}, {-2, 0}}, east[] = {{2, 0}, {20, 0}};
+  static wind_Hedge hedges[] = {{LIST(west), 1, 0.1}, {LIST(east), 1, 0.1}};
+  return (wind_HedgeList)LIST(hedges);
+}
 
 // Turns points clockwise about the origin, as a northerly turns to blow from so many degrees, and moves them.
 static inline void turn(wind_Point *points, size_t count, double degrees, wind_Point offset) {

@@ -1,4 +1,4 @@
-// The studies that would make seat_tests.c too slow for the gate. slow/seats.sh runs them.
+// The studies that are too slow for wake_tests.c and seat_tests.c. slow/seats.sh runs them.
 #include "seats.h"
 
 static void a_wide_blocks_seats_are_worse_whatever_else_is_listed(void) {
@@ -22,7 +22,7 @@ static void smaller_cells_find_the_jet_between_hedges(void) {
   wind_Settings settings = wind_default_settings();
   settings.cell_size = 0.6;
   wind_Report report = report_of(
-    (wind_Site){.proposed.hedges = LIST(gateway), .spots = LIST(spots), .winds = LIST(northerly)}, settings);
+    (wind_Site){.proposed.hedges = gateway(), .spots = LIST(spots), .winds = LIST(northerly)}, settings);
   EXPECT(is_ranked(&report, 0) && !report.spots.data[0].proposed_warning.is_some);
   wind_drop_Report(&report);
 }
