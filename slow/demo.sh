@@ -1,10 +1,10 @@
 #!/bin/sh
 # Checks that the demo prints what README.md shows. Run it from the package's folder.
 set -eu
+. hosts/c/build.sh
 
-out=dist/slow_demo
-stet build --lib c wind.stet -o $out
-cc -O2 -Wall -Wextra -Werror -iquote $out hosts/c/demo.c $out/libwind.a -pthread -o $out/demo
+build_library slow_demo
+compile demo
 
 $out/demo > $out/printed.txt
 $out/demo --rounds 5 > $out/rounds.txt

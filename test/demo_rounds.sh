@@ -1,12 +1,12 @@
 #!/bin/sh
-# Runs the demo with five rounds. It has its own build, since the scripts run side by side.
+# Runs the demo with five rounds.
 set -eu
+. hosts/c/build.sh
 
-out=dist/demo_rounds
-stet build --lib c wind.stet -o $out
-cc -O2 -Wall -Wextra -Werror -iquote $out hosts/c/demo_in_rounds.c $out/libwind.a -pthread -lm -o $out/demo
+build_library demo_rounds
+compile demo_in_rounds
 
-$out/demo --rounds 5 > $out/demo.txt
+$out/demo_in_rounds --rounds 5 > $out/demo.txt
 test "$(sed '1,/^Worth a fuller study:$/d; s/, mostly .*//' $out/demo.txt)" = '1. Bus stop
 2. Garden bench
 3. Shop doors

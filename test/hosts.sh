@@ -1,35 +1,33 @@
 #!/bin/sh
 # Builds the library for C, and runs its callers. It runs in the package's folder.
 set -eu
+. hosts/c/build.sh
 
-stet build --lib c wind.stet -o dist/c
-compile() {
-  cc -O2 -Wall -Wextra -Werror -iquote dist/c "hosts/c/$1.c" dist/c/libwind.a -pthread -lm -o "dist/$1"
-}
+build_library hosts
 
 compile demo_on_small_grid
-dist/demo_on_small_grid dist/demo.ppm > dist/demo.txt
-test "$(sed '1,/^Worth a fuller study:$/d' dist/demo.txt)" = '1. Bus stop, mostly in wind from 270 degrees
+$out/demo_on_small_grid $out/demo.ppm > $out/demo.txt
+test "$(sed '1,/^Worth a fuller study:$/d' $out/demo.txt)" = '1. Bus stop, mostly in wind from 270 degrees
 2. Garden bench, mostly in wind from 225 degrees'
-grep -q '^Car park bench .* indoors$' dist/demo.txt
-test "$(head -n 1 dist/demo.ppm)" = 'P6 270 132 255'
+grep -q '^Car park bench .* indoors$' $out/demo.txt
+test "$(head -n 1 $out/demo.ppm)" = 'P6 270 132 255'
 
 compile demo
-refusal() { dist/demo "$@" 2>&1 || echo "exit $?"; }
+refusal() { $out/demo "$@" 2>&1 || echo "exit $?"; }
 test "$(refusal --rounds 101)" = "Can't study this site: the setting rounds is out of range.
 exit 1"
-for arguments in '--rounds' '--rounds 5x' 'dist/demo.ppm 5'; do
+for arguments in '--rounds' '--rounds 5x' "$out/demo.ppm 5"; do
   test "$(refusal $arguments)" = 'Usage: demo [--rounds N] [PICTURE.ppm]
 exit 2'
 done
 
 compile demo_with_lane
-dist/demo_with_lane > dist/demo_with_lane.txt
-test "$(tail -n 5 dist/demo_with_lane.txt)" = '
+$out/demo_with_lane > $out/demo_with_lane.txt
+test "$(tail -n 5 $out/demo_with_lane.txt)" = '
 Bus stop (proposed) is in too narrow a place to rate.
 Bus stop (proposed) is near a narrow gap of 3.00 m.
 Cafe tables (proposed) is near a narrow gap of 3.00 m.
 Gusts may be missed there. Run it again with smaller cells, five across each gap.'
 
 compile tests
-dist/tests
+$out/tests

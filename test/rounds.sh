@@ -1,12 +1,10 @@
 #!/bin/sh
-# Runs studies of several rounds from C. It has its own build, since the scripts run side by side.
+# Runs studies of several rounds from C.
 set -eu
+. hosts/c/build.sh
 
-out=dist/rounds
-stet build --lib c wind.stet -o $out
-for name in rounds_tests most_rounds allowance_tests; do
-  cc -O2 -Wall -Wextra -Werror -iquote $out "hosts/c/$name.c" $out/libwind.a -pthread -lm -o "$out/$name"
-done
+build_library rounds
+compile rounds_tests most_rounds allowance_tests
 
 # Each of these uses one thread.
 $out/most_rounds &

@@ -1,8 +1,8 @@
 #!/bin/sh
-# Runs the tests of single seats from C. It has its own build, since the scripts run side by side.
+# Runs the tests of single seats from C.
 set -eu
+. hosts/c/build.sh
 
-out=dist/seats
-stet build --lib c wind.stet -o $out
-cc -O2 -Wall -Wextra -Werror -iquote $out hosts/c/seat_tests.c $out/libwind.a -pthread -lm -o $out/tests
-$out/tests
+build_library seats
+compile seat_tests
+$out/seat_tests
