@@ -11,7 +11,7 @@ static Result expect_findings(wind_Site site, int64_t rounds, int64_t allowance,
   wind_Settings settings = in_rounds(rounds, 30);
   settings.allowance = allowance;
   wind_Study study = finish(site, settings);
-  wind_Report report = wind_Study_report(&study).ok;
+  wind_Report report = report_of(&study);
 
   char letters[] = {[wind_Finding_worse] = 'w', [wind_Finding_no_worse] = 'n', [wind_Finding_unsure] = 'u'};
   for (size_t spot = A; spot <= D; spot++) {
@@ -62,7 +62,7 @@ static void expect_only_findings_change(wind_Site site, const Result *low, int64
 
 // B's gusty hours are within 135, but its excess needs 187.
 static void the_excess_has_to_be_within_the_allowance(void) {
-  wind_Site site = block_in(&(wind_Wind){0, 5, 1000}, 1);
+  wind_Site site = block_in(northerly, 1);
   Result low = expect_findings(site, 5, 0, "nuu-");
   EXPECT(has_figures(&low, B, -600, 734.85));
   expect_only_findings_change(site, &low, 135, "nuu-");
@@ -77,7 +77,7 @@ static void the_excess_has_to_be_within_the_allowance(void) {
 
 // The square is pulled down. C's excess is within 34, but its gusty hours need 44.
 static void the_gusty_hours_have_to_be_within_the_allowance(void) {
-  wind_Site site = block_in(&(wind_Wind){0, 5, 1000}, 1);
+  wind_Site site = block_in(northerly, 1);
   site.existing = site.proposed;
   site.proposed = (wind_Layout){0};
   Result low = expect_findings(site, 5, 43, "nuu-");
@@ -96,7 +96,7 @@ static void a_worse_spot_stays_worse(void) {
 }
 
 static void no_allowance_gives_a_verdict_on_four_rounds(void) {
-  Result result = expect_findings(block_in(&(wind_Wind){0, 5, 1000}, 1), 4, 8784, "----");
+  Result result = expect_findings(block_in(northerly, 1), 4, 8784, "----");
   drop_result(&result);
 }
 

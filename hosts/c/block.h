@@ -19,12 +19,6 @@ static inline wind_Settings in_rounds(int64_t rounds, double sector) {
   return settings;
 }
 
-static inline wind_Study finish(wind_Site site, wind_Settings settings) {
-  wind_Study study = begin(&site, settings);
-  EXPECT(wind_Study_advance(&study, INT64_MAX).kind == wind_Status_finished);
-  return study;
-}
-
 static inline wind_Tally tally_of(const wind_Report *report, wind_Stage stage, size_t spot, size_t wind) {
   const wind_SpotRating *both = &report->spots.data[spot];
   const wind_Rating *rating = stage == wind_Stage_existing ? &both->existing : &both->proposed;

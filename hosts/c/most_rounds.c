@@ -14,12 +14,11 @@ int main(void) {
   settings.lattice_speed = 0.1;
 
   wind_limit_threads(1);
-  wind_Study study = begin(
-    &(wind_Site){.existing.buildings = LIST(post), .spots = LIST(sheltered), .winds = LIST(gale)}, settings);
-  EXPECT(wind_Study_advance(&study, INT64_MAX).kind == wind_Status_finished);
+  wind_Study study = finish(
+    (wind_Site){.existing.buildings = LIST(post), .spots = LIST(sheltered), .winds = LIST(gale)}, settings);
 
   // The seat is always gusty, and loses its shelter.
-  wind_Report report = wind_Study_report(&study).ok;
+  wind_Report report = report_of(&study);
   const wind_SpotRating *seat = &report.spots.data[0];
   EXPECT(report.samples == 1000000 && seat->proposed.rated.winds.data[0].gusty == 1000000);
   EXPECT(seat->round_changes.size == 100 && has_finding(seat, wind_Finding_worse) && report.ranking.size == 1);

@@ -11,13 +11,13 @@ static void expect_fields(const wind_Study *study, const char *expected) {
 }
 
 static void three_rounds_are_three_studies_put_together(void) {
-  wind_Study study = finish(block_in(&(wind_Wind){0, 5, 1000}, 1), in_rounds(3, 30));
-  wind_Report report = wind_Study_report(&study).ok, reports[3];
+  wind_Study study = finish(block_in(northerly, 1), in_rounds(3, 30));
+  wind_Report report = report_of(&study), reports[3];
   wind_Fields fields = fields_of(&study, 0), parts[3];
   double degrees[] = {350, 0, 10}, hours[] = {834, 506, 0};
   for (size_t k = 0; k < 3; k++) {
     wind_Study alone = finish(block_in(&(wind_Wind){degrees[k], 5, 1000}, 1), small_grid());
-    reports[k] = wind_Study_report(&alone).ok;
+    reports[k] = report_of(&alone);
     parts[k] = fields_of(&alone, 0);
     wind_drop_Study(&alone);
     EXPECT(report.spots.data[C].round_changes.data[k].gusty == hours[k] * 500);
@@ -57,7 +57,7 @@ static void three_rounds_are_three_studies_put_together(void) {
 
 static void expect_as_if_alone(const wind_Study *study, const wind_Report *report, size_t wind) {
   wind_Study alone = finish(block_in(&rose[wind], 1), in_rounds(5, 10));
-  wind_Report own_report = wind_Study_report(&alone).ok;
+  wind_Report own_report = report_of(&alone);
   wind_Fields own = fields_of(&alone, 0), shared = fields_of(study, wind);
   for (wind_Stage stage = wind_Stage_existing; stage <= wind_Stage_proposed; stage++) {
     EXPECT(is_same_flow(field_in(&own, stage), field_in(&shared, stage)));
@@ -75,7 +75,7 @@ static void five_winds_share_the_runs_of_two_directions(void) {
   wind_Site site = block_in(rose, COUNT(rose));
   wind_Settings settings = small_grid();
   settings.rounds = 5;
-  wind_Study study = begin(&site, settings);
+  wind_Study study = begin(site, settings);
   wind_Schedule schedule = wind_Study_schedule(&study);
   EXPECT(schedule.warmup_steps + schedule.interval * schedule.samples == 14100);
 
@@ -85,7 +85,7 @@ static void five_winds_share_the_runs_of_two_directions(void) {
   expect_fields(&study, "y-y-y");
   EXPECT(wind_Study_advance(&study, 1).kind == wind_Status_finished);
 
-  wind_Report report = wind_Study_report(&study).ok;
+  wind_Report report = report_of(&study);
   const wind_SpotRating *ratings = report.spots.data;
   EXPECT(has_finding(&ratings[A], wind_Finding_no_worse) && has_finding(&ratings[B], wind_Finding_no_worse));
 
@@ -102,7 +102,7 @@ static void a_proposal_that_changes_nothing_is_surely_no_worse(void) {
   wind_Site site = block_in(rose, COUNT(rose));
   site.existing = site.proposed;
   wind_Study study = finish(site, in_rounds(5, 10));
-  wind_Report report = wind_Study_report(&study).ok;
+  wind_Report report = report_of(&study);
   for (size_t spot = A; spot <= C; spot++) {
     const wind_SpotRating *rating = &report.spots.data[spot];
     EXPECT(has_finding(rating, wind_Finding_no_worse));
@@ -120,7 +120,7 @@ static void one_unstable_round_withholds_the_rating(void) {
   wind_Site site = {.proposed.buildings = LIST(wall), .spots = LIST(seat), .winds = LIST(winds)};
   wind_Settings settings = in_rounds(3, 45);
   settings.lattice_speed = 0.18;
-  wind_Study study = begin(&site, settings);
+  wind_Study study = begin(site, settings);
 
   wind_Status status = wind_Study_advance(&study, INT64_MAX);
   EXPECT(status.kind == wind_Status_unstable && status.unstable.wind == 1 && status.unstable.round == 2);
@@ -137,7 +137,7 @@ static void one_unstable_round_withholds_the_rating(void) {
   wind_Wind repeated[] = {{270, 5, 1000}, {270, 8, 1000}, {315, 2, 0}, {315, 5, 1000}};
   wind_Site reordered = site;
   reordered.winds = (wind_WindList)LIST(repeated);
-  study = begin(&reordered, settings);
+  study = begin(reordered, settings);
   status = wind_Study_advance(&study, INT64_MAX);
   EXPECT(status.kind == wind_Status_unstable && status.unstable.wind == 2 && status.unstable.step == 1319);
   wind_drop_Study(&study);

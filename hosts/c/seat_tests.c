@@ -21,8 +21,8 @@ static void expect_jet_at_every_seat(double width, double degrees, wind_Point mi
   settings.warmup_crossings = 1;
   settings.sampling_crossings = 0;
   settings.samples = 8;
-  wind_Report report =
-    report_of((wind_Site){.proposed.buildings = LIST(blocks), .spots = LIST(spots), .winds = LIST(winds)}, settings);
+  wind_Report report = finish_and_report(
+    (wind_Site){.proposed.buildings = LIST(blocks), .spots = LIST(spots), .winds = LIST(winds)}, settings);
 
   double calmest = INFINITY, jet = 0;
   for (int i = 0; i < seats; i++) {
@@ -43,7 +43,7 @@ static void every_seat_a_cell_from_a_passages_walls_shows_its_jet(void) {
 
 static void a_gap_between_hedges_gives_warnings(void) {
   wind_Spot spots[] = {SEAT(0, -3), SEAT(0, -20), SEAT(0, -21)};
-  wind_Report report = report_of(
+  wind_Report report = finish_and_report(
     (wind_Site){.proposed.hedges = gateway(), .spots = LIST(spots), .winds = LIST(northerly)}, small_grid());
   for (size_t i = 0; i < COUNT(spots); i++) {
     wind_SpotRating spot = report.spots.data[i];

@@ -3,8 +3,6 @@
 
 #define SEAT(x, y) {{x, y}, 5.5}
 
-static wind_Wind northerly[] = {{0, 5, 1000}}, westerly[] = {{270, 5, 1000}};
-
 // Two hedges with 3 m between their edges.
 static inline wind_HedgeList gateway(void) {
   static wind_Point west[] = {{-20, 0}, {-2, 0}}, east[] = {{2, 0}, {20, 0}};
@@ -21,14 +19,6 @@ static inline void turn(wind_Point *points, size_t count, double degrees, wind_P
   }
 }
 
-static inline wind_Report report_of(wind_Site site, wind_Settings settings) {
-  wind_Study study = begin(&site, settings);
-  EXPECT(wind_Study_advance(&study, INT64_MAX).kind == wind_Status_finished);
-  wind_Report report = wind_Study_report(&study).ok;
-  wind_drop_Study(&study);
-  return report;
-}
-
 static inline bool is_ranked(const wind_Report *report, int64_t spot) {
   for (size_t place = 0; place < report->ranking.size; place++) {
     if (report->ranking.data[place] == spot) return true;
@@ -39,7 +29,7 @@ static inline bool is_ranked(const wind_Report *report, int64_t spot) {
 // The first `count` spots have to be ranked and, from five rounds on, called worse.
 static inline void expect_worse(wind_Site site, wind_Settings settings, int64_t rounds, size_t count) {
   settings.rounds = rounds;
-  wind_Report report = report_of(site, settings);
+  wind_Report report = finish_and_report(site, settings);
   for (size_t spot = 0; spot < count; spot++) {
     EXPECT(is_ranked(&report, spot));
     EXPECT(rounds < 5 || has_finding(&report.spots.data[spot], wind_Finding_worse));
@@ -49,9 +39,8 @@ static inline void expect_worse(wind_Site site, wind_Settings settings, int64_t 
 
 // Returns whether the layouts' fields differ in any cell. If they don't, nothing may be ranked.
 static inline bool changes_the_wind(wind_Site site, wind_Settings settings) {
-  wind_Study study = begin(&site, settings);
-  EXPECT(wind_Study_advance(&study, INT64_MAX).kind == wind_Status_finished);
-  wind_Report report = wind_Study_report(&study).ok;
+  wind_Study study = finish(site, settings);
+  wind_Report report = report_of(&study);
   wind_Fields fields = fields_of(&study, 0);
   bool is_changed = !is_same_flow(&fields.existing, &fields.proposed);
   EXPECT(is_changed || report.ranking.size == 0);
@@ -73,7 +62,7 @@ static inline void expect_wake(double width, double depth, double from_degrees) 
   wind_Wind winds[] = {{from_degrees, 5, 1000}};
   double peaks[2];
   for (size_t count = 1; count <= 2; count++) {
-    wind_Report report = report_of(
+    wind_Report report = finish_and_report(
       (wind_Site){.proposed.buildings = LIST(block), .spots = {spots, count, 0}, .winds = LIST(winds)},
       wind_default_settings());
     EXPECT(is_ranked(&report, 0));

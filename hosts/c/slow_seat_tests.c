@@ -21,7 +21,7 @@ static void smaller_cells_find_the_jet_between_hedges(void) {
   wind_Spot spots[] = {SEAT(0, -3)};
   wind_Settings settings = wind_default_settings();
   settings.cell_size = 0.6;
-  wind_Report report = report_of(
+  wind_Report report = finish_and_report(
     (wind_Site){.proposed.hedges = gateway(), .spots = LIST(spots), .winds = LIST(northerly)}, settings);
   EXPECT(is_ranked(&report, 0) && !report.spots.data[0].proposed_warning.is_some);
   wind_drop_Report(&report);

@@ -19,6 +19,8 @@
     } \
   } while (0)
 
+__attribute__((unused)) static wind_Wind northerly[] = {{0, 5, 1000}}, westerly[] = {{270, 5, 1000}};
+
 // About ten times as quick as the defaults, for tests that don't need every wake to be found.
 static inline wind_Settings small_grid(void) {
   wind_Settings settings = wind_default_settings();
@@ -26,10 +28,31 @@ static inline wind_Settings small_grid(void) {
   return settings;
 }
 
-static inline wind_Study begin(const wind_Site *site, wind_Settings settings) {
-  wind_StudyOrProblem study = wind_Study_new(site, &settings);
+static inline wind_Study begin(wind_Site site, wind_Settings settings) {
+  wind_StudyOrProblem study = wind_Study_new(&site, &settings);
   EXPECT(study.kind == wind_StudyOrProblem_ok);
   return study.ok;
+}
+
+// Returns a study that has run stably to its end.
+static inline wind_Study finish(wind_Site site, wind_Settings settings) {
+  wind_Study study = begin(site, settings);
+  EXPECT(wind_Study_advance(&study, INT64_MAX).kind == wind_Status_finished);
+  return study;
+}
+
+static inline wind_Report report_of(const wind_Study *study) {
+  wind_ReportOrNoResult report = wind_Study_report(study);
+  EXPECT(report.kind == wind_ReportOrNoResult_ok);
+  return report.ok;
+}
+
+// For a test that needs nothing from a study but its report.
+static inline wind_Report finish_and_report(wind_Site site, wind_Settings settings) {
+  wind_Study study = finish(site, settings);
+  wind_Report report = report_of(&study);
+  wind_drop_Study(&study);
+  return report;
 }
 
 static inline wind_Fields fields_of(const wind_Study *study, int64_t wind) {

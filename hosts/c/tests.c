@@ -1,22 +1,6 @@
 // Runs whole studies through the C interface, and checks that the air behaves like wind.
 #include "testing.h"
 
-static wind_Wind westerly[] = {{.from_degrees = 270, .speed = 5, .hours = 1000}};
-
-static wind_Study finish(const wind_Site *site) {
-  wind_Study study = begin(site, small_grid());
-  EXPECT(wind_Study_advance(&study, INT64_MAX).kind == wind_Status_finished);
-  return study;
-}
-
-static wind_Report report_of(const wind_Site *site) {
-  wind_Study study = finish(site);
-  wind_ReportOrNoResult report = wind_Study_report(&study);
-  EXPECT(report.kind == wind_ReportOrNoResult_ok);
-  wind_drop_Study(&study);
-  return report.ok;
-}
-
 static wind_FlowCell flow_at(const wind_Field *field, double x, double y) {
   int64_t column = (int64_t)((x - field->origin.x) / field->cell_size);
   int64_t row = (int64_t)((y - field->origin.y) / field->cell_size);
@@ -26,7 +10,7 @@ static wind_FlowCell flow_at(const wind_Field *field, double x, double y) {
 static void open_ground_has_the_open_wind(void) {
   wind_Spot spots[] = {{{0, 0}, 4.9}, {{40, 20}, 5.1}};
   wind_Wind winds[] = {{0, 5, 100}, {135, 5, 100}, {290, 5, 100}};
-  wind_Study study = finish(&(wind_Site){.spots = LIST(spots), .winds = LIST(winds)});
+  wind_Study study = finish((wind_Site){.spots = LIST(spots), .winds = LIST(winds)}, small_grid());
   for (size_t w = 0; w < COUNT(winds); w++) {
     wind_Fields fields = fields_of(&study, w);
     double from = winds[w].from_degrees * M_PI / 180;
@@ -37,7 +21,7 @@ static void open_ground_has_the_open_wind(void) {
     wind_drop_Fields(&fields);
   }
 
-  wind_Report report = wind_Study_report(&study).ok;
+  wind_Report report = report_of(&study);
   EXPECT(report.spots.data[0].existing.rated.gusty_hours == 300);
   EXPECT(report.spots.data[1].existing.rated.gusty_hours == 0);
   wind_drop_Report(&report);
@@ -47,9 +31,9 @@ static void open_ground_has_the_open_wind(void) {
 static void a_funnel_is_ranked_and_a_shelter_is_not(void) {
   wind_Building before[] = {BOX(0, 6, 16, 30)}, after[] = {BOX(0, 6, 16, 30), BOX(0, -30, 16, -6)};
   wind_Spot spots[] = {{{19, -19}, 4}, {{9, -1}, 7.5}};
-  wind_Report report = report_of(&(wind_Site){
+  wind_Report report = finish_and_report((wind_Site){
     .existing.buildings = LIST(before), .proposed.buildings = LIST(after),
-    .spots = LIST(spots), .winds = LIST(westerly)});
+    .spots = LIST(spots), .winds = LIST(westerly)}, small_grid());
 
   EXPECT(report.ranking.size == 1 && report.ranking.data[0] == 1);
   EXPECT(report.spots.data[0].change.value.gusty < 0);
@@ -69,8 +53,7 @@ static void the_wind_down_a_smooth_funnel_is_steady(void) {
   settings.margin = 0;
   settings.warmup_crossings = 4;
   settings.sampling_crossings = 1;
-  wind_Study study = begin(&(wind_Site){.proposed.buildings = LIST(sides), .winds = LIST(westerly)}, settings);
-  EXPECT(wind_Study_advance(&study, INT64_MAX).kind == wind_Status_finished);
+  wind_Study study = finish((wind_Site){.proposed.buildings = LIST(sides), .winds = LIST(westerly)}, settings);
 
   wind_Fields fields = fields_of(&study, 0);
   for (int y = -15; y <= 15; y += 2) {
@@ -96,8 +79,8 @@ static bool warns_of_lane(wind_WarningOrNone warning, size_t spot) {
 
 static void a_narrow_lane_gives_warnings_that_change_no_rating(void) {
   for (size_t count = 3; count <= 5; count += 2) {
-    wind_Report report = report_of(&(wind_Site){
-      .proposed.buildings = LIST(lane), .spots = {lane_spots, count, 0}, .winds = LIST(westerly)});
+    wind_Report report = finish_and_report((wind_Site){
+      .proposed.buildings = LIST(lane), .spots = {lane_spots, count, 0}, .winds = LIST(westerly)}, small_grid());
     EXPECT(report.ranking.size == 2 && report.ranking.data[0] == C && report.ranking.data[1] == B);
 
     double hours[] = {[A] = 0, [B] = 404, [C] = 508};
@@ -117,8 +100,8 @@ static void a_narrow_lane_gives_warnings_that_change_no_rating(void) {
 }
 
 static void a_lane_that_is_demolished_is_narrow_only_beforehand(void) {
-  wind_Report report = report_of(&(wind_Site){
-    .existing.buildings = LIST(lane), .spots = LIST(lane_spots), .winds = LIST(westerly)});
+  wind_Report report = finish_and_report((wind_Site){
+    .existing.buildings = LIST(lane), .spots = LIST(lane_spots), .winds = LIST(westerly)}, small_grid());
   EXPECT(report.spots.data[D].existing.kind == wind_Rating_too_narrow && report.ranking.size == 0);
   for (size_t i = 0; i < COUNT(lane_spots); i++) {
     wind_SpotRating spot = report.spots.data[i];
@@ -131,17 +114,14 @@ static void a_lane_that_is_demolished_is_narrow_only_beforehand(void) {
 static void smaller_cells_find_the_gusts_beyond_a_lane(void) {
   wind_Settings settings = small_grid();
   settings.cell_size = 0.5;
-  wind_Study study = begin(
-    &(wind_Site){.proposed.buildings = LIST(lane), .spots = {lane_spots, 3, 0}, .winds = LIST(westerly)}, settings);
-  EXPECT(wind_Study_advance(&study, INT64_MAX).kind == wind_Status_finished);
+  wind_Report report = finish_and_report(
+    (wind_Site){.proposed.buildings = LIST(lane), .spots = {lane_spots, 3, 0}, .winds = LIST(westerly)}, settings);
 
-  wind_Report report = wind_Study_report(&study).ok;
   EXPECT(report.ranking.size > 0 && report.ranking.data[0] == A);
   for (size_t i = A; i <= C; i++) {
     EXPECT(!report.spots.data[i].existing_warning.is_some && !report.spots.data[i].proposed_warning.is_some);
   }
   wind_drop_Report(&report);
-  wind_drop_Study(&study);
 }
 
 static void a_denser_hedge_gives_more_shelter(void) {
@@ -149,10 +129,9 @@ static void a_denser_hedge_gives_more_shelter(void) {
   wind_Hedge sparse[] = {{LIST(path), 1, 0.6}}, dense[] = {{LIST(path), 1, 0.3}};
   wind_Settings settings = small_grid();
   settings.margin = 4;
-  wind_Study study = begin(
-    &(wind_Site){.existing.hedges = LIST(sparse), .proposed.hedges = LIST(dense), .winds = LIST(westerly)},
+  wind_Study study = finish(
+    (wind_Site){.existing.hedges = LIST(sparse), .proposed.hedges = LIST(dense), .winds = LIST(westerly)},
     settings);
-  EXPECT(wind_Study_advance(&study, INT64_MAX).kind == wind_Status_finished);
 
   // By Taylor's theory of a screen in open air, 4 / (4 + K) of the wind gets through. K is 1.11 here.
   // Open air takes a wide margin, since the grid's edges push a little more through.
@@ -171,13 +150,13 @@ static void no_wind_gets_through_a_wall_one_centimeter_thick(void) {
   };
   wind_Building yard[] = {{LIST(ring)}};
   wind_Spot spots[] = {{{0, 0}, 0}, {{-16.5, 0}, 0}};
-  wind_Study study = finish(&(wind_Site){
-    .existing.buildings = LIST(yard), .spots = LIST(spots), .winds = LIST(westerly)});
+  wind_Study study = finish((wind_Site){
+    .existing.buildings = LIST(yard), .spots = LIST(spots), .winds = LIST(westerly)}, small_grid());
 
   wind_Fields fields = fields_of(&study, 0);
   wind_FlowCell middle = flow_at(&fields.existing, 1, 1);
   EXPECT(!middle.is_solid && middle.peak_speed == 0);
-  wind_Report report = wind_Study_report(&study).ok;
+  wind_Report report = report_of(&study);
   for (size_t i = 0; i < COUNT(spots); i++) {
     EXPECT(report.spots.data[i].existing.kind == wind_Rating_rated);
     EXPECT(report.spots.data[i].existing.rated.peak_speed == 0);
@@ -200,11 +179,10 @@ static void no_wind_gets_into_any_of_dozens_of_buildings(void) {
   // The first house is the proposal.
   wind_Settings settings = small_grid();
   settings.margin = 0.3;
-  wind_Study study = begin(
-    &(wind_Site){.existing.buildings = {houses + 1, count - 1, 0}, .proposed.buildings = LIST(houses),
+  wind_Study study = finish(
+    (wind_Site){.existing.buildings = {houses + 1, count - 1, 0}, .proposed.buildings = LIST(houses),
                  .winds = LIST(westerly)},
     settings);
-  EXPECT(wind_Study_advance(&study, INT64_MAX).kind == wind_Status_finished);
 
   wind_Fields fields = fields_of(&study, 0);
   for (int y = 1; y < 72; y += 2) {
@@ -225,10 +203,10 @@ static void results_depend_only_on_the_site(void) {
   wind_Site site = {
     .existing.buildings = LIST(block), .proposed.buildings = LIST(block),
     .spots = LIST(spots), .winds = LIST(westerly)};
-  wind_Study whole = finish(&site);
+  wind_Study whole = finish(site, small_grid());
 
   // This one is run a few steps at a time, on one thread, after its site has been overwritten.
-  wind_Study sliced = begin(&site, small_grid());
+  wind_Study sliced = begin(site, small_grid());
   memset(block[0].outline.data, 0, 4 * sizeof(wind_Point));
   memset(spots, 0, sizeof spots);
   wind_limit_threads(1);
@@ -239,7 +217,7 @@ static void results_depend_only_on_the_site(void) {
   EXPECT(is_same_flow(&first.existing, &second.existing) && is_same_flow(&first.existing, &first.proposed));
 
   // The wake has gusts, although the block is symmetrical, but nothing has got worse.
-  wind_Report report = wind_Study_report(&sliced).ok;
+  wind_Report report = report_of(&sliced);
   double hours = report.spots.data[0].existing.rated.gusty_hours;
   wind_FlowCell wake = flow_at(&first.existing, 45, 11);
   EXPECT(wake.peak_speed > 1.5 * hypot(wake.east, wake.north));
@@ -259,7 +237,7 @@ static void one_unstable_wind_withholds_the_rating(void) {
   wind_Settings settings = small_grid();
   settings.lattice_speed = 0.2;
   wind_Study study = begin(
-    &(wind_Site){.proposed.buildings = LIST(slab), .spots = LIST(spots), .winds = LIST(winds)}, settings);
+    (wind_Site){.proposed.buildings = LIST(slab), .spots = LIST(spots), .winds = LIST(winds)}, settings);
 
   wind_Status status = wind_Study_advance(&study, INT64_MAX);
   EXPECT(status.kind == wind_Status_unstable);
@@ -294,7 +272,7 @@ static void the_largest_grids_run(void) {
     wind_Site site = {.proposed.buildings = LIST(blocks), .winds = LIST(westerly)};
     wind_Settings settings = small_grid();
     settings.margin = 0;
-    wind_Study study = begin(&site, settings);
+    wind_Study study = begin(site, settings);
     EXPECT(wind_Study_advance(&study, 50).kind == wind_Status_running && wind_Study_progress(&study) > 0);
     wind_drop_Study(&study);
 
