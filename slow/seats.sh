@@ -4,5 +4,6 @@ set -eu
 . hosts/c/build.sh
 
 build_library slow_seats
-compile slow_seat_tests
-$out/slow_seat_tests
+compile wake_tests seat_tests
+$out/wake_tests --slow
+$out/seat_tests --slow

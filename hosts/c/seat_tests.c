@@ -1,5 +1,17 @@
-// Checks seats by passages, hedges and redrawn walls. slow_seat_tests.c has the larger studies.
+// Checks seats by passages, hedges and redrawn walls. With --slow, it runs the larger studies.
 #include "seats.h"
+
+// Seats 2 m and 3 m from either wall of a passage of five cells are worse, wherever it falls among the cells.
+static void expect_jet_across_passage(wind_Settings settings, int64_t rounds) {
+  double moves[] = {0, 0.01, 0.5, 1, 1.5};
+  for (size_t i = 0; i < COUNT(moves); i++) {
+    double x = moves[i];
+    wind_Building blocks[] = {BOX(x - 25, 0, x - 5, 20), BOX(x + 5, 0, x + 25, 20)};
+    wind_Spot spots[] = {SEAT(x - 3, 10), SEAT(x - 2, 10), SEAT(x + 2, 10), SEAT(x + 3, 10)};
+    wind_Site site = {.proposed.buildings = LIST(blocks), .spots = LIST(spots), .winds = LIST(northerly)};
+    expect_worse(site, settings, rounds, COUNT(spots));
+  }
+}
 
 // The wind blows straight down a passage, which has three rows of seats from wall to wall, less a cell.
 static void expect_jet_at_every_seat(double width, double degrees, wind_Point middle) {
@@ -41,6 +53,13 @@ static void every_seat_a_cell_from_a_passages_walls_shows_its_jet(void) {
   }
 }
 
+// Two hedges with 3 m between their edges.
+static wind_HedgeList gateway(void) {
+  static wind_Point west[] = {{-20, 0}, {-2, 0}}, east[] = {{2, 0}, {20, 0}};
+  static wind_Hedge hedges[] = {{LIST(west), 1, 0.1}, {LIST(east), 1, 0.1}};
+  return (wind_HedgeList)LIST(hedges);
+}
+
 static void a_gap_between_hedges_gives_warnings(void) {
   wind_Spot spots[] = {SEAT(0, -3), SEAT(0, -20), SEAT(0, -21)};
   wind_Report report = finish_and_report(
@@ -51,6 +70,29 @@ static void a_gap_between_hedges_gives_warnings(void) {
     EXPECT(i == 2 || spot.proposed_warning.value.gap_length == 3);
   }
   wind_drop_Report(&report);
+}
+
+static void smaller_cells_find_the_jet_between_hedges(void) {
+  wind_Spot spots[] = {SEAT(0, -3)};
+  wind_Settings settings = wind_default_settings();
+  settings.cell_size = 0.6;
+  wind_Report report = finish_and_report(
+    (wind_Site){.proposed.hedges = gateway(), .spots = LIST(spots), .winds = LIST(northerly)}, settings);
+  EXPECT(is_ranked(&report, 0) && !report.spots.data[0].proposed_warning.is_some);
+  wind_drop_Report(&report);
+}
+
+// Returns whether the layouts' fields differ in any cell. If they don't, nothing may be ranked.
+static bool changes_the_wind(wind_Site site, wind_Settings settings) {
+  wind_Study study = finish(site, settings);
+  wind_Report report = report_of(&study);
+  wind_Fields fields = fields_of(&study, 0);
+  bool is_changed = !is_same_flow(&fields.existing, &fields.proposed);
+  EXPECT(is_changed || report.ranking.size == 0);
+  wind_drop_Fields(&fields);
+  wind_drop_Report(&report);
+  wind_drop_Study(&study);
+  return is_changed;
 }
 
 // Pulls up a hedge, 1 m wide, and returns whether that changes the wind in or around a sealed yard.
@@ -71,7 +113,31 @@ static void a_hedge_is_felt_outside_a_yard_only_if_it_gets_there(void) {
   EXPECT(is_felt((wind_Point){-10, 16}, (wind_Point){10, 16}));
 }
 
-int main(void) {
+// The proposal only draws a building again, with one more point along its first wall or with three.
+static void expect_extra_points_to_change_nothing(wind_Settings settings) {
+  wind_Point plain[] = {{0, 0}, {30, 10}, {24, 28}, {-6, 18}};
+  wind_Point one_more[] = {{0, 0}, {9.9, 3.3}, {30, 10}, {24, 28}, {-6, 18}};
+  wind_Point three_more[] = {{0, 0}, {0.6, 0.2}, {9.9, 3.3}, {20.1, 6.7}, {30, 10}, {24, 28}, {-6, 18}};
+  wind_Building before[] = {{LIST(plain)}}, redrawn[] = {{LIST(one_more)}, {LIST(three_more)}};
+  wind_Spot spots[12];
+  for (int i = 0; i < 12; i++) spots[i] = (wind_Spot){{50 + i / 4 * 10, -5 + i % 4 * 10}, 5};
+
+  for (size_t i = 0; i < COUNT(redrawn); i++) {
+    wind_Site site = {
+      .existing.buildings = LIST(before), .proposed.buildings = {&redrawn[i], 1, 0},
+      .spots = LIST(spots), .winds = LIST(westerly)};
+    EXPECT(!changes_the_wind(site, settings));
+  }
+}
+
+int main(int argc, char **argv) {
+  if (wants_slow_tests(argc, argv)) {
+    expect_jet_across_passage(wind_default_settings(), 5);
+    smaller_cells_find_the_jet_between_hedges();
+    expect_extra_points_to_change_nothing(wind_default_settings());
+    return 0;
+  }
+
   expect_jet_across_passage(small_grid(), 1);
   every_seat_a_cell_from_a_passages_walls_shows_its_jet();
   a_gap_between_hedges_gives_warnings();
