@@ -5,12 +5,11 @@ int main(void) {
   wind_Building post[] = {BOX(0, 0, 2, 2)};
   wind_Spot sheltered[] = {{{3, 1}, 0}};
   wind_Wind gale[] = {{270, 100, 8784}};
-  wind_Settings settings = wind_default_settings();
+  wind_Settings settings = no_margin();
   settings.rounds = 100;
   settings.samples = 10000;
   settings.sector = 90;
   settings.allowance = 8784;
-  settings.margin = 0;
   settings.lattice_speed = 0.1;
 
   wind_limit_threads(1);

@@ -10,6 +10,11 @@ static void expect_fields(const wind_Study *study, const char *expected) {
   }
 }
 
+static int64_t steps_per_round(const wind_Study *study) {
+  wind_Schedule schedule = wind_Study_schedule(study);
+  return schedule.warmup_steps + schedule.interval * schedule.samples;
+}
+
 static void three_rounds_are_three_studies_put_together(void) {
   wind_Study study = finish(block_in(northerly, 1), in_rounds(3, 30));
   wind_Report report = report_of(&study), reports[3];
@@ -76,8 +81,7 @@ static void five_winds_share_the_runs_of_two_directions(void) {
   wind_Settings settings = small_grid();
   settings.rounds = 5;
   wind_Study study = begin(site, settings);
-  wind_Schedule schedule = wind_Study_schedule(&study);
-  EXPECT(schedule.warmup_steps + schedule.interval * schedule.samples == 14100);
+  EXPECT(steps_per_round(&study) == 14100);
 
   EXPECT(wind_Study_advance(&study, 70500).kind == wind_Status_running && wind_Study_progress(&study) == 0.5);
   expect_fields(&study, "y-y-y");
@@ -95,6 +99,25 @@ static void five_winds_share_the_runs_of_two_directions(void) {
   EXPECT(report.ranking.size == 1 && report.ranking.data[0] == C && ratings[C].worst_wind.value == 3);
   for (size_t wind = 0; wind < COUNT(rose); wind++) expect_as_if_alone(&study, &report, wind);
   wind_drop_Report(&report);
+  wind_drop_Study(&study);
+}
+
+// Both winds blow from 0 in one of their rounds, and from 10 in another.
+static void winds_that_are_turned_onto_each_other_share_nothing(void) {
+  wind_Wind winds[] = {{0, 5, 1000}, {10, 5, 1000}};
+  wind_Site site = block_in(winds, COUNT(winds));
+  site.spots.size = 1;
+  wind_Settings settings = in_rounds(3, 30);
+  settings.margin = 0;
+  wind_Study study = begin(site, settings);
+  EXPECT(steps_per_round(&study) == 7350);
+
+  EXPECT(wind_Study_advance(&study, 22050).kind == wind_Status_running && wind_Study_progress(&study) == 0.5);
+  expect_fields(&study, "y-");
+  EXPECT(wind_Study_advance(&study, 44099 - 22050).kind == wind_Status_running);
+  expect_fields(&study, "y-");
+  EXPECT(wind_Study_advance(&study, 1).kind == wind_Status_finished);
+  expect_fields(&study, "yy");
   wind_drop_Study(&study);
 }
 
@@ -152,6 +175,7 @@ int main(void) {
   wind_limit_threads(1);
   three_rounds_are_three_studies_put_together();
   five_winds_share_the_runs_of_two_directions();
+  winds_that_are_turned_onto_each_other_share_nothing();
   a_proposal_that_changes_nothing_is_surely_no_worse();
   one_unstable_round_withholds_the_rating();
 }

@@ -27,8 +27,7 @@ static void expect_jet_at_every_seat(double width, double degrees, wind_Point mi
   }
 
   wind_Wind winds[] = {{degrees, 5, 1000}};
-  wind_Settings settings = wind_default_settings();
-  settings.margin = 0;
+  wind_Settings settings = no_margin();
   settings.lattice_speed = 0.08;
   settings.warmup_crossings = 1;
   settings.sampling_crossings = 0;
@@ -54,16 +53,18 @@ static void every_seat_a_cell_from_a_passages_walls_shows_its_jet(void) {
 }
 
 // Two hedges with 3 m between their edges.
-static wind_HedgeList gateway(void) {
+static wind_HedgeList gateway(double porosity) {
   static wind_Point west[] = {{-20, 0}, {-2, 0}}, east[] = {{2, 0}, {20, 0}};
-  static wind_Hedge hedges[] = {{LIST(west), 1, 0.1}, {LIST(east), 1, 0.1}};
+  static wind_Hedge hedges[2];
+  hedges[0] = (wind_Hedge){LIST(west), 1, porosity};
+  hedges[1] = (wind_Hedge){LIST(east), 1, porosity};
   return (wind_HedgeList)LIST(hedges);
 }
 
 static void a_gap_between_hedges_gives_warnings(void) {
   wind_Spot spots[] = {SEAT(0, -3), SEAT(0, -20), SEAT(0, -21)};
   wind_Report report = finish_and_report(
-    (wind_Site){.proposed.hedges = gateway(), .spots = LIST(spots), .winds = LIST(northerly)}, small_grid());
+    (wind_Site){.proposed.hedges = gateway(0.1), .spots = LIST(spots), .winds = LIST(northerly)}, small_grid());
   for (size_t i = 0; i < COUNT(spots); i++) {
     wind_SpotRating spot = report.spots.data[i];
     EXPECT(!spot.existing_warning.is_some && spot.proposed_warning.is_some == (i < 2));
@@ -77,7 +78,7 @@ static void smaller_cells_find_the_jet_between_hedges(void) {
   wind_Settings settings = wind_default_settings();
   settings.cell_size = 0.6;
   wind_Report report = finish_and_report(
-    (wind_Site){.proposed.hedges = gateway(), .spots = LIST(spots), .winds = LIST(northerly)}, settings);
+    (wind_Site){.proposed.hedges = gateway(0.1), .spots = LIST(spots), .winds = LIST(northerly)}, settings);
   EXPECT(is_ranked(&report, 0) && !report.spots.data[0].proposed_warning.is_some);
   wind_drop_Report(&report);
 }
@@ -130,6 +131,63 @@ static void expect_extra_points_to_change_nothing(wind_Settings settings) {
   }
 }
 
+// Returns the report on a proposal that has to leave every cell's wind as it was.
+static wind_Report expect_no_change(wind_Site site) {
+  EXPECT(!changes_the_wind(site, no_margin()));
+  return finish_and_report(site, no_margin());
+}
+
+static void an_extra_point_along_a_wall_can_add_a_warning(void) {
+  wind_Point redrawn[] = {{0, 9}, {50, 9}, {100, 9}, {100, 19}, {0, 19}};
+  wind_Building before[] = {BOX(0, -10, 100, 0), BOX(0, 9, 100, 19)}, after[] = {before[0], {LIST(redrawn)}};
+  wind_Spot spots[] = {SEAT(50, 4.5)};
+  wind_Report report = expect_no_change((wind_Site){
+    .existing.buildings = LIST(before), .proposed.buildings = LIST(after),
+    .spots = LIST(spots), .winds = LIST(westerly)});
+
+  EXPECT(!report.spots.data[0].existing_warning.is_some && warns_of(report.spots.data[0].proposed_warning, 9));
+  wind_drop_Report(&report);
+}
+
+static void a_gap_between_hedges_starts_only_from_a_listed_point(void) {
+  wind_Point south[] = {{0, 0}, {100, 0}}, north[] = {{0, 4}, {100, 4}}, redrawn[] = {{0, 4}, {50, 4}, {100, 4}};
+  wind_Hedge before[] = {{LIST(south), 1, 0.5}, {LIST(north), 1, 0.5}}, after[] = {before[0], {LIST(redrawn), 1, 0.5}};
+  wind_Spot spots[] = {SEAT(50, 2), SEAT(20, 2)};
+  wind_Site site = {
+    .existing.hedges = LIST(before), .proposed.hedges = LIST(after), .spots = LIST(spots), .winds = LIST(westerly)};
+  wind_Report report = finish_and_report(site, no_margin());
+
+  wind_SpotRating middle = report.spots.data[0], near_end = report.spots.data[1];
+  EXPECT(!middle.existing_warning.is_some && warns_of(middle.proposed_warning, 3));
+  EXPECT(warns_of(near_end.existing_warning, 3) && warns_of(near_end.proposed_warning, 3));
+  wind_drop_Report(&report);
+}
+
+static void hedges_that_stop_no_wind_still_give_a_warning(void) {
+  wind_Spot spots[] = {SEAT(0, -3)};
+  wind_Report report =
+    expect_no_change((wind_Site){.proposed.hedges = gateway(1), .spots = LIST(spots), .winds = LIST(westerly)});
+
+  EXPECT(!report.spots.data[0].existing_warning.is_some && warns_of(report.spots.data[0].proposed_warning, 3));
+  wind_drop_Report(&report);
+}
+
+static void a_building_listed_twice_or_inside_another_changes_nothing(void) {
+  wind_Building before[] = {BOX(0, 0, 10, 10)}, after[] = {before[0], before[0], BOX(2, 2, 8, 8)};
+  wind_Spot spots[] = {SEAT(5, 14), SEAT(5, 5)};
+  wind_Report report = expect_no_change((wind_Site){
+    .existing.buildings = LIST(before), .proposed.buildings = LIST(after),
+    .spots = LIST(spots), .winds = LIST(westerly)});
+
+  uint8_t kinds[] = {wind_Rating_rated, wind_Rating_indoors};
+  for (size_t i = 0; i < COUNT(spots); i++) {
+    wind_SpotRating spot = report.spots.data[i];
+    EXPECT(spot.existing.kind == kinds[i] && spot.proposed.kind == kinds[i]);
+    EXPECT(!spot.existing_warning.is_some && !spot.proposed_warning.is_some);
+  }
+  wind_drop_Report(&report);
+}
+
 int main(int argc, char **argv) {
   if (wants_slow_tests(argc, argv)) {
     expect_jet_across_passage(wind_default_settings(), 5);
@@ -143,4 +201,8 @@ int main(int argc, char **argv) {
   a_gap_between_hedges_gives_warnings();
   a_hedge_is_felt_outside_a_yard_only_if_it_gets_there();
   expect_extra_points_to_change_nothing(small_grid());
+  an_extra_point_along_a_wall_can_add_a_warning();
+  a_gap_between_hedges_starts_only_from_a_listed_point();
+  hedges_that_stop_no_wind_still_give_a_warning();
+  a_building_listed_twice_or_inside_another_changes_nothing();
 }

@@ -28,6 +28,13 @@ static inline wind_Settings small_grid(void) {
   return settings;
 }
 
+// Quicker still, with only a few cells around the site.
+static inline wind_Settings no_margin(void) {
+  wind_Settings settings = wind_default_settings();
+  settings.margin = 0;
+  return settings;
+}
+
 static inline wind_Study begin(wind_Site site, wind_Settings settings) {
   wind_StudyOrProblem study = wind_Study_new(&site, &settings);
   EXPECT(study.kind == wind_StudyOrProblem_ok);
@@ -66,6 +73,7 @@ static inline bool is_same_flow(const wind_Field *first, const wind_Field *secon
   for (size_t i = 0; i < first->cells.size; i++) {
     wind_FlowCell a = first->cells.data[i], b = second->cells.data[i];
     if (a.east != b.east || a.north != b.north || a.peak_speed != b.peak_speed) return false;
+    if (a.is_solid != b.is_solid) return false;
   }
   return true;
 }
@@ -75,4 +83,8 @@ static inline bool is_about(double hours, double expected) { return fabs(hours -
 
 static inline bool has_finding(const wind_SpotRating *spot, wind_Finding finding) {
   return spot->verdict.is_some && spot->verdict.value.finding == finding;
+}
+
+static inline bool warns_of(wind_WarningOrNone warning, double gap_length) {
+  return warning.is_some && warning.value.gap_length == gap_length;
 }

@@ -44,13 +44,26 @@ static void a_funnel_is_ranked_and_a_shelter_is_not(void) {
   wind_drop_Report(&report);
 }
 
+static void the_worst_wind_is_the_first_of_two_that_tie(void) {
+  wind_Building shelter[] = {BOX(0, 0, 10, 10)};
+  wind_Spot spots[] = {{{11, 5}, 4}};
+  wind_Wind winds[] = {{270, 3, 1000}, {270, 5, 1000}, {270, 5, 1000}};
+  wind_Report report = finish_and_report(
+    (wind_Site){.existing.buildings = LIST(shelter), .spots = LIST(spots), .winds = LIST(winds)}, no_margin());
+
+  wind_SpotRating spot = report.spots.data[0];
+  EXPECT(report.ranking.size == 1 && report.ranking.data[0] == 0);
+  EXPECT(spot.existing.rated.gusty_hours == 0 && spot.proposed.rated.gusty_hours == 2000);
+  EXPECT(spot.worst_wind.is_some && spot.worst_wind.value == 1);
+  wind_drop_Report(&report);
+}
+
 // The air speeds up threefold, but nothing upstream sheds a wake, so it has no gusts.
 static void the_wind_down_a_smooth_funnel_is_steady(void) {
   wind_Point north[] = {{0, 100}, {100, 25}, {300, 25}, {300, 100}};
   wind_Point south[] = {{0, -100}, {100, -25}, {300, -25}, {300, -100}};
   wind_Building sides[] = {{LIST(north)}, {LIST(south)}};
-  wind_Settings settings = small_grid();
-  settings.margin = 0;
+  wind_Settings settings = no_margin();
   settings.warmup_crossings = 4;
   settings.sampling_crossings = 1;
   wind_Study study = finish((wind_Site){.proposed.buildings = LIST(sides), .winds = LIST(westerly)}, settings);
@@ -74,7 +87,7 @@ static wind_Spot lane_spots[] = {
   {{21, 1.5}, 5.5}, {{39, 1.5}, 5.5}, {{41, 1.5}, 5.5}, {{10, 1.5}, 5.5}, {{10, -5}, 5.5}};
 
 static bool warns_of_lane(wind_WarningOrNone warning, size_t spot) {
-  return spot == C || spot == E ? !warning.is_some : warning.is_some && warning.value.gap_length == 3;
+  return spot == C || spot == E ? !warning.is_some : warns_of(warning, 3);
 }
 
 static void a_narrow_lane_gives_warnings_that_change_no_rating(void) {
@@ -250,17 +263,51 @@ static void one_unstable_wind_withholds_the_rating(void) {
   wind_drop_Study(&study);
 }
 
-static void a_bad_map_is_refused_without_stopping_the_caller(void) {
-  wind_Building broken[] = {BOX(0, 0, 10, 10), BOX(20, 0, NAN, 10)};
-  wind_Settings settings = small_grid();
-  wind_Site site = {.proposed.buildings = LIST(broken), .winds = LIST(westerly)};
+static void expect_refusal(wind_Site site, wind_Settings settings, uint8_t kind, const char *wanted) {
   wind_StudyOrProblem study = wind_Study_new(&site, &settings);
-  EXPECT(study.kind == wind_StudyOrProblem_failed && study.failed.kind == wind_Problem_bad_building);
+  EXPECT(study.kind == wind_StudyOrProblem_failed && study.failed.kind == kind);
 
-  const char *wanted = "proposed building 1 needs three or more finite corners";
   wind_Text why = wind_describe(&study.failed);
   EXPECT(why.size == strlen(wanted) && memcmp(why.data, wanted, why.size) == 0);
   wind_drop_Text(&why);
+}
+
+static void a_bad_map_is_refused_without_stopping_the_caller(void) {
+  wind_Building broken[] = {BOX(0, 0, 10, 10), BOX(20, 0, NAN, 10)};
+  wind_Site site = {.proposed.buildings = LIST(broken), .winds = LIST(westerly)};
+  expect_refusal(
+    site, small_grid(), wind_Problem_bad_building, "proposed building 1 needs three or more finite corners");
+}
+
+static void a_sites_mistakes_are_named_one_at_a_time(void) {
+  wind_Point origin[] = {{0, 0}}, corners[] = {{0, 0}, {10, 0}, {0, 10}};
+  wind_Hedge bush[] = {{LIST(origin), 1, 0}};
+  wind_Building block[] = {{{corners, 2, 0}}};
+  wind_Spot spots[] = {{{5, 14}, -1}};
+  wind_Wind winds[] = {{270, 5, 8784}, {361, 5, 1}};
+  wind_Site site = {
+    .existing.hedges = LIST(bush), .proposed.buildings = LIST(block), .spots = LIST(spots), .winds = LIST(winds)};
+  wind_Settings settings = no_margin();
+  settings.sector = 0;
+
+  expect_refusal(site, settings, wind_Problem_bad_setting, "the setting sector is out of range");
+  settings.sector = 10;
+  expect_refusal(
+    site, settings, wind_Problem_bad_hedge,
+    "existing hedge 0 needs a finite path, a width, and a porosity from 0.05 to 1");
+  bush[0].porosity = 0.5;
+  expect_refusal(site, settings, wind_Problem_bad_building, "proposed building 0 needs three or more finite corners");
+  block[0].outline.size = 3;
+  expect_refusal(site, settings, wind_Problem_bad_spot, "spot 0 needs a finite position and a limit from 0 to 100 m/s");
+  spots[0].comfort_limit = 5.5;
+  expect_refusal(
+    site, settings, wind_Problem_bad_wind, "wind 1 has a direction, a speed or hours that are out of range");
+  winds[1].from_degrees = 0;
+  expect_refusal(site, settings, wind_Problem_too_many_hours, "the winds blow for more hours than a year has");
+  winds[1].hours = 0;
+
+  wind_Study study = begin(site, settings);
+  wind_drop_Study(&study);
 }
 
 // A whole study of either grid takes an hour or more, so this only takes its first steps.
@@ -270,8 +317,7 @@ static void the_largest_grids_run(void) {
     wind_Point far = far_corners[i];
     wind_Building blocks[] = {BOX(0, 0, 20, 10), BOX(far.x - 20, far.y - 10, far.x, far.y)};
     wind_Site site = {.proposed.buildings = LIST(blocks), .winds = LIST(westerly)};
-    wind_Settings settings = small_grid();
-    settings.margin = 0;
+    wind_Settings settings = no_margin();
     wind_Study study = begin(site, settings);
     EXPECT(wind_Study_advance(&study, 50).kind == wind_Status_running && wind_Study_progress(&study) > 0);
     wind_drop_Study(&study);
@@ -285,6 +331,7 @@ static void the_largest_grids_run(void) {
 int main(void) {
   open_ground_has_the_open_wind();
   a_funnel_is_ranked_and_a_shelter_is_not();
+  the_worst_wind_is_the_first_of_two_that_tie();
   the_wind_down_a_smooth_funnel_is_steady();
   a_narrow_lane_gives_warnings_that_change_no_rating();
   a_lane_that_is_demolished_is_narrow_only_beforehand();
@@ -295,5 +342,6 @@ int main(void) {
   results_depend_only_on_the_site();
   one_unstable_wind_withholds_the_rating();
   a_bad_map_is_refused_without_stopping_the_caller();
+  a_sites_mistakes_are_named_one_at_a_time();
   the_largest_grids_run();
 }
