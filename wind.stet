@@ -39,7 +39,7 @@ pub type Study {
   // For each direction that has finished, the fields of its winds.
   flows: List<List<Fields>>,
   state: State,
-  // The runs that gave those results. Only the claims keep them.
+  // The run of each of those directions. Only the claims keep them.
   runs: ProofOnly<List<Run>> = proof_only([]),
 }
   claim @setup.existing.probes.size == @setup.spots.size
@@ -52,16 +52,16 @@ pub type Study {
       and @flows.size < @rose.directions.size
   }
   claim if @state is :running(current) { is_run_of(current, @flows.size, @rose, @setup) }
-  // Each wind counts for its own hours, and its tallies and fields come from a whole run of it.
+  // Each wind counts for its own hours, and its tallies and fields come from its direction's run.
   claim @ledger.has_shape_of(@rose.winds, @setup.spots.size, @setup.settings.rounds)
-  claim every direction, each_run in @runs {
-    is_run_of(each_run, direction, @rose, @setup)
-      and each_run.schedule == @setup.schedule
-      and each_run.round + 1 == @setup.settings.rounds
+  claim every direction, run in @runs {
+    is_run_of(run, direction, @rose, @setup)
+      and run.schedule == @setup.schedule
+      and run.round + 1 == @setup.settings.rounds
       and @flows[direction].size == @rose.directions[direction].size
       and every slot, wind in @rose.directions[direction] {
-        each_run.outcome(slot) == @ledger.winds[wind].outcome
-          and identical(each_run.fields(slot), @flows[direction][slot])
+        run.outcome(slot) == @ledger.winds[wind].outcome
+          and identical(run.fields(slot), @flows[direction][slot])
       }
   }
   // A wind whose direction has finished has all the samples of all its rounds, in both layouts.
@@ -73,7 +73,7 @@ pub type Study {
   // Layouts that are the same stay the same, however chaotic their wakes are.
   claim if @setup.changes_nothing() and @state is :running(current) { current.is_mirrored() }
   claim if @setup.changes_nothing() {
-    every each_run in @ledger.winds { each_run.outcome.existing == each_run.outcome.proposed }
+    every wind in @ledger.winds { wind.outcome.existing == wind.outcome.proposed }
   }
 
 // The run is in the site's own streets, and blows each of one direction's winds in its own slot.
@@ -310,15 +310,14 @@ export fn Study.report(self) -> Report fails NoResult {
       )
 
       // Each wind's tallies come from its direction's run, which has a meter at each probe's cells.
-      prove every wind, each_run in @ledger.winds {
-        @runs[@rose.places[wind].direction].outcome(@rose.places[wind].slot) == each_run.outcome
+      prove every i, wind in @ledger.winds {
+        @runs[@rose.places[i].direction].outcome(@rose.places[i].slot) == wind.outcome
       }
 
-      prove every each_run in @ledger.winds {
+      prove every wind in @ledger.winds {
         every i in 0..@setup.spots.size {
-          (each_run.tally(:existing, i) is none) == (@setup.existing.probes[i].cells() is none)
-            and (each_run.tally(:proposed, i) is none)
-              == (@setup.proposed.probes[i].cells() is none)
+          (wind.tally(:existing, i) is none) == (@setup.existing.probes[i].cells() is none)
+            and (wind.tally(:proposed, i) is none) == (@setup.proposed.probes[i].cells() is none)
         }
       }
 

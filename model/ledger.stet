@@ -1,14 +1,14 @@
 // Keeps what the finished rounds have measured.
 
 import ./comfort { Tally }
-import ./rating { Change, Measured, add_up }
+import ./rating { Change, WindTotals, add_up }
 import ./run { Outcome }
 import ./site { Wind }
 
 // A round's own tallies aren't kept, since there would be winds times rounds times spots of them.
 pub type Ledger {
   // For each wind, the total of its rounds so far. It has no tallies before the first.
-  pub readonly winds: List<Measured>,
+  pub readonly winds: List<WindTotals>,
   // For each spot, each round's change, over the winds that have run that round.
   pub readonly round_changes: List<List<Change>>,
 }
@@ -16,13 +16,13 @@ pub type Ledger {
 
 pub fn Ledger.new(winds: [Wind], spots: Size, rounds: Size) -> Ledger {
   claim result.has_shape_of(winds, spots, rounds)
-  claim every each_run in result.winds {
-    each_run.outcome.existing.is_empty() and each_run.outcome.proposed.is_empty()
+  claim every wind in result.winds {
+    wind.outcome.existing.is_empty() and wind.outcome.proposed.is_empty()
   }
 
   nothing = Outcome { existing: [], proposed: [] }
   Ledger {
-    winds: winds.map(wind => Measured { hours: wind.hours, outcome: nothing }),
+    winds: winds.map(wind => WindTotals { hours: wind.hours, outcome: nothing }),
     round_changes: List.filled(spots, List.filled(rounds, Change { gusty: 0, excess: 0 })),
   }
 }
@@ -30,7 +30,7 @@ pub fn Ledger.new(winds: [Wind], spots: Size, rounds: Size) -> Ledger {
 // Each wind counts for its own hours, and each spot has a change for each round.
 pub spec fn Ledger.has_shape_of(self, winds: [Wind], spots: Int, rounds: Int) -> Bool {
   @winds.size == winds.size
-    and (every i, each_run in @winds { each_run.hours == winds[i].hours })
+    and (every i, wind in @winds { wind.hours == winds[i].hours })
     and @round_changes.size == spots
     and every changes in @round_changes { changes.size == rounds }
 }
@@ -39,7 +39,7 @@ pub spec fn Ledger.has_shape_of(self, winds: [Wind], spots: Int, rounds: Int) ->
 // was last recorded belongs to this round.
 pub fn Ledger.record(edit self, wind: Size, round: Size, take total: Outcome) {
   claim @winds
-    == (old @winds).with_item_at(wind, Measured { hours: old @winds[wind].hours, outcome: total })
+    == (old @winds).with_item_at(wind, WindTotals { hours: old @winds[wind].hours, outcome: total })
 
   // The changes still add up, and no other round's has moved, so this one's is right.
   claim @round_changes.size == old @round_changes.size and every spot, changes in @round_changes {
@@ -48,7 +48,7 @@ pub fn Ledger.record(edit self, wind: Size, round: Size, take total: Outcome) {
     }
   }
 
-  next = Measured { hours: @winds[wind].hours, outcome: total }
+  next = WindTotals { hours: @winds[wind].hours, outcome: total }
   for spot, edit changes in @round_changes {
     (before, after) = (change_in(@winds[wind], spot), change_in(next, spot))
     changes[round].gusty += after.gusty - before.gusty
@@ -59,14 +59,14 @@ pub fn Ledger.record(edit self, wind: Size, round: Size, take total: Outcome) {
 }
 
 // What one wind adds to a spot's year. Where there's no tally, nothing has been counted.
-fn change_in(measured: Measured, spot: Size) -> Change {
-  claim result.gusty == measured.added_gusty(spot) and result.excess == measured.added_excess(spot)
+fn change_in(wind: WindTotals, spot: Size) -> Change {
+  claim result.gusty == wind.added_gusty(spot) and result.excess == wind.added_excess(spot)
 
-  before = counted(measured.outcome.existing, spot)
-  after = counted(measured.outcome.proposed, spot)
+  before = counted(wind.outcome.existing, spot)
+  after = counted(wind.outcome.proposed, spot)
   Change {
-    gusty: measured.hours * (after.gusty - before.gusty),
-    excess: measured.hours * (after.excess - before.excess),
+    gusty: wind.hours * (after.gusty - before.gusty),
+    excess: wind.hours * (after.excess - before.excess),
   }
 }
 

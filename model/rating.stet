@@ -53,11 +53,11 @@ pub data Report {
   ranking: List<Size>,
 }
 
-// A finished run, and how many hours a year its wind blows.
-pub data Measured { hours: Int, outcome: Outcome }
+// One wind's tallies, over the rounds that it has had so far, and how many hours a year it blows.
+pub data WindTotals { hours: Int, outcome: Outcome }
 
-pub spec fn all_have_samples(runs: [Measured], samples: Int) -> Bool {
-  every each_run in runs { each_run.outcome.has_samples(samples) }
+pub spec fn all_have_samples(winds: [WindTotals], samples: Int) -> Bool {
+  every wind in winds { wind.outcome.has_samples(samples) }
 }
 
 spec fn has_samples(rating: Rating, samples: Int) -> Bool {
@@ -102,7 +102,7 @@ pub spec fn is_ranking(ranking: [Size], spots: [SpotRating]) -> Bool {
 }
 
 pub fn Report.new(
-  runs: [Measured],
+  winds: [WindTotals],
   round_changes: [List<Change>],
   existing: Street,
   proposed: Street,
@@ -111,20 +111,20 @@ pub fn Report.new(
 ) -> Report {
   claim result.samples == samples and result.spots.size == existing.probes.size
   claim every i, spot in result.spots { spot.is_placed_as(existing, proposed, i) }
-  claim if all_have_samples(runs, samples) { result.is_even() }
+  claim if all_have_samples(winds, samples) { result.is_even() }
   claim is_ranking(result.ranking, result.spots)
-  claim result.follows_from(runs)
+  claim result.follows_from(winds)
   claim every i, spot in result.spots { spot.has_rounds(round_changes[i], samples, allowance) }
 
   spots = List.filled_by(
     existing.probes.size,
-    spot => rate(runs, round_changes[spot], existing, proposed, spot, samples, allowance),
+    spot => rate(winds, round_changes[spot], existing, proposed, spot, samples, allowance),
   )
   Report { samples, ranking: rank(spots), spots }
 }
 
 fn rate(
-  runs: [Measured],
+  winds: [WindTotals],
   round_changes: [Change],
   existing: Street,
   proposed: Street,
@@ -132,20 +132,20 @@ fn rate(
   samples: SampleCount,
   allowance: Size,
 ) -> SpotRating {
-  claim if all_have_samples(runs, samples) {
+  claim if all_have_samples(winds, samples) {
     has_samples(result.existing, samples) and has_samples(result.proposed, samples)
   }
 
   claim result.is_placed_as(existing, proposed, spot)
-  claim is_year_of(result.existing, runs, :existing, spot, samples)
-  claim is_year_of(result.proposed, runs, :proposed, spot, samples)
-  claim result.has_change_of(runs, spot)
-  claim result.has_worst_wind_of(runs, spot)
+  claim is_year_of(result.existing, winds, :existing, spot, samples)
+  claim is_year_of(result.proposed, winds, :proposed, spot, samples)
+  claim result.has_change_of(winds, spot)
+  claim result.has_worst_wind_of(winds, spot)
   claim result.has_rounds(round_changes, samples, allowance)
 
   rating = SpotRating {
-    existing: rating_of(runs, :existing, spot, existing.probes[spot], samples),
-    proposed: rating_of(runs, :proposed, spot, proposed.probes[spot], samples),
+    existing: rating_of(winds, :existing, spot, existing.probes[spot], samples),
+    proposed: rating_of(winds, :proposed, spot, proposed.probes[spot], samples),
     existing_warning: existing.warnings[spot],
     proposed_warning: proposed.warnings[spot],
     change: none,
@@ -155,12 +155,12 @@ fn rate(
   }
 
   (:rated(before), :rated(after)) = (rating.existing, rating.proposed) else return rating
-  changes = List.filled_by(runs.size, i => Change {
-    gusty: runs[i].hours * (after.winds[i].gusty - before.winds[i].gusty),
-    excess: runs[i].hours * (after.winds[i].excess - before.winds[i].excess),
+  changes = List.filled_by(winds.size, i => Change {
+    gusty: winds[i].hours * (after.winds[i].gusty - before.winds[i].gusty),
+    excess: winds[i].hours * (after.winds[i].excess - before.winds[i].excess),
   })
 
-  proof changes_add_up(changes, runs, spot)
+  proof changes_add_up(changes, winds, spot)
   change = Change {
     gusty: changes.sum(part => part.gusty),
     excess: changes.sum(part => part.excess),
@@ -185,34 +185,34 @@ fn rate(
 
 // A spot has a tally for every wind, or else it has none, and its probe says why.
 fn rating_of(
-  runs: [Measured],
+  winds: [WindTotals],
   stage: Stage,
   spot: Size,
   probe: Probe,
   samples: SampleCount,
 ) -> Rating {
-  claim is_year_of(result, runs, stage, spot, samples) and result.has_reason_of(probe)
+  claim is_year_of(result, winds, stage, spot, samples) and result.has_reason_of(probe)
 
   unrated: Rating = if probe is :indoors { :indoors } else { :too_narrow }
-  if runs.is_empty() { return unrated }
+  if winds.is_empty() { return unrated }
 
   var tallies = List<Tally>(), gusty = 0, peak = 0
-  for done, each_run in runs {
+  for done, wind in winds {
     invariant tallies.size == done
-      and every i in 0..done { runs[i].tally(stage, spot) == tallies[i] }
-    invariant gusty == gusty_total(runs[..done], stage, spot)
-    invariant every other in runs[..done] {
+      and every i in 0..done { winds[i].tally(stage, spot) == tallies[i] }
+    invariant gusty == gusty_total(winds[..done], stage, spot)
+    invariant every other in winds[..done] {
       if other.hours > 0 { other.peak(stage, spot) <= peak }
     }
 
-    invariant (peak == 0 and every other in runs[..done] { other.hours <= 0 })
-      or any other in runs[..done] { other.hours > 0 and other.peak(stage, spot) == peak }
+    invariant (peak == 0 and every other in winds[..done] { other.hours <= 0 })
+      or any other in winds[..done] { other.hours > 0 and other.peak(stage, spot) == peak }
 
-    Outcome { existing, proposed } = each_run.outcome
+    Outcome { existing, proposed } = wind.outcome
     tally = (if stage is :existing { existing[spot] } else { proposed[spot] }) else return unrated
     tallies.push(tally)
-    gusty += each_run.hours * tally.gusty
-    if each_run.hours > 0 { peak = max(peak, tally.peak) }
+    gusty += wind.hours * tally.gusty
+    if wind.hours > 0 { peak = max(peak, tally.peak) }
   }
 
   :rated(Comfort {

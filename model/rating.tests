@@ -15,9 +15,9 @@ fn tally(gusty: SampleCount, excess: Size) -> Tally? {
 }
 
 // Each pair is one spot's tally before and after.
-fn wind_of(hours: Int, spots: [(Tally?, Tally?)]) -> Measured {
+fn wind_of(hours: Int, spots: [(Tally?, Tally?)]) -> WindTotals {
   outcome = Outcome { existing: spots.map(pair => pair.0), proposed: spots.map(pair => pair.1) }
-  Measured { hours, outcome }
+  WindTotals { hours, outcome }
 }
 
 // A street in which these were measured. `unmeasured` says why a spot has no tally.
@@ -27,14 +27,18 @@ fn street_of(tallies: [Tally?], unmeasured: Probe) -> Street {
   Street { walls: Walls.new(shapes.small, []), drag: [], probes, warnings: probes.map(_ => none) }
 }
 
-fn report_of(runs: [Measured], samples: SampleCount = 10, unmeasured: Probe = :indoors) -> Report {
-  Outcome { existing, proposed } = runs[0].outcome
+fn report_of(
+  winds: [WindTotals],
+  samples: SampleCount = 10,
+  unmeasured: Probe = :indoors,
+) -> Report {
+  Outcome { existing, proposed } = winds[0].outcome
   var ledger =
-    Ledger.new(runs.map(each_run => Wind { ..westerly, hours: each_run.hours }), existing.size, 1)
-  for wind, each_run in runs { ledger.record(wind, 0, each_run.outcome) }
+    Ledger.new(winds.map(wind => Wind { ..westerly, hours: wind.hours }), existing.size, 1)
+  for i, wind in winds { ledger.record(i, 0, wind.outcome) }
 
   Report.new(
-    runs,
+    winds,
     ledger.round_changes,
     street_of(existing, unmeasured),
     street_of(proposed, unmeasured),
@@ -71,12 +75,12 @@ test "a spot that's indoors or cramped is rated only where it isn't, and isn't r
 }
 
 test "each wind counts for as long as it blows" {
-  runs = [
+  winds = [
     wind_of(10, [(tally(0, 0), tally(10, 700)), (tally(0, 0), tally(10, 10))]),
     wind_of(1000, [(tally(2, 20), tally(3, 20)), (tally(2, 20), tally(1, 10))]),
   ]
 
-  Report { spots, ranking, .. } = report_of(runs)
+  Report { spots, ranking, .. } = report_of(winds)
   expect spots[0].existing.year().gusty_hours == 200.0
     and spots[0].proposed.year().gusty_hours == 310.0
   expect spots[0].existing.year().peak_speed == 4.02 and spots[0].proposed.year().peak_speed == 4.7
@@ -88,12 +92,12 @@ test "each wind counts for as long as it blows" {
 type Gusts = Int where 0 <= it <= 10
 data DrawnWind { hours: u8, before: (Gusts, u16), after: (Gusts, u16) }
 
-fn report_on(winds: [DrawnWind]) -> Report {
-  runs = winds.map(wind => {
+fn report_on(drawn: [DrawnWind]) -> Report {
+  winds = drawn.map(wind => {
     wind_of(wind.hours, [(tally(wind.before.0, wind.before.1), tally(wind.after.0, wind.after.1))])
   })
 
-  report_of(runs)
+  report_of(winds)
 }
 
 test "a wind of 0 hours changes nothing in a report but its own counts" (
@@ -117,11 +121,11 @@ test "a wind of 0 hours changes nothing in a report but its own counts" (
 }
 
 test "the worst wind is the one that does the harm, when only the gusts' strength grows" {
-  runs = [
+  winds = [
     wind_of(5, [(tally(10, 50), tally(10, 40))]),
     wind_of(5, [(tally(10, 50), tally(9, 900))]),
   ]
-  expect report_of(runs).spots[0].worst_wind == 1
+  expect report_of(winds).spots[0].worst_wind == 1
 }
 
 test "the largest tallies don't overflow" {

@@ -2,67 +2,67 @@
 
 part of rating
 
-pub spec fn Measured.tally(self, stage: Stage, spot: Int) -> Tally? {
+pub spec fn WindTotals.tally(self, stage: Stage, spot: Int) -> Tally? {
   try match stage {
     :existing => @outcome.existing.get(spot)
     :proposed => @outcome.proposed.get(spot)
   }
 }
 
-spec fn Measured.gusty(self, stage: Stage, spot: Int) -> Int {
+spec fn WindTotals.gusty(self, stage: Stage, spot: Int) -> Int {
   if @tally(stage, spot) is some(tally) { @hours * tally.gusty } else { 0 }
 }
 
-spec fn Measured.excess(self, stage: Stage, spot: Int) -> Int {
+spec fn WindTotals.excess(self, stage: Stage, spot: Int) -> Int {
   if @tally(stage, spot) is some(tally) { @hours * tally.excess } else { 0 }
 }
 
-spec fn Measured.peak(self, stage: Stage, spot: Int) -> Int {
+spec fn WindTotals.peak(self, stage: Stage, spot: Int) -> Int {
   if @tally(stage, spot) is some(tally) { tally.peak } else { 0 }
 }
 
-pub spec fn Measured.added_gusty(self, spot: Int) -> Int {
+pub spec fn WindTotals.added_gusty(self, spot: Int) -> Int {
   @gusty(:proposed, spot) - @gusty(:existing, spot)
 }
 
-pub spec fn Measured.added_excess(self, spot: Int) -> Int {
+pub spec fn WindTotals.added_excess(self, spot: Int) -> Int {
   @excess(:proposed, spot) - @excess(:existing, spot)
 }
 
-spec fn gusty_total(runs: [Measured], stage: Stage, spot: Int) -> Int {
-  runs.sum(each_run => each_run.gusty(stage, spot))
+spec fn gusty_total(winds: [WindTotals], stage: Stage, spot: Int) -> Int {
+  winds.sum(wind => wind.gusty(stage, spot))
 }
 
-spec fn excess_total(runs: [Measured], stage: Stage, spot: Int) -> Int {
-  runs.sum(each_run => each_run.excess(stage, spot))
+spec fn excess_total(winds: [WindTotals], stage: Stage, spot: Int) -> Int {
+  winds.sum(wind => wind.excess(stage, spot))
 }
 
 // A spot is rated if every wind measured it, and each wind then counts for its own hours.
 spec fn is_year_of(
   rating: Rating,
-  runs: [Measured],
+  winds: [WindTotals],
   stage: Stage,
   spot: Int,
   samples: SampleCount,
 ) -> Bool {
   if rating is :rated(year) {
-    year.winds.size == runs.size
-      and (every i, each_run in runs { each_run.tally(stage, spot) == year.winds[i] })
-      and is_ratio(year.gusty_hours, gusty_total(runs, stage, spot), samples)
-      and is_peak_of(year.peak_speed, runs, stage, spot)
+    year.winds.size == winds.size
+      and (every i, wind in winds { wind.tally(stage, spot) == year.winds[i] })
+      and is_ratio(year.gusty_hours, gusty_total(winds, stage, spot), samples)
+      and is_peak_of(year.peak_speed, winds, stage, spot)
   } else {
-    runs.size == 0 or any each_run in runs { each_run.tally(stage, spot) is none }
+    winds.size == 0 or any wind in winds { wind.tally(stage, spot) is none }
   }
 }
 
 // The year's peak is the fastest sample of the winds that blow, or 0 if none does.
-spec fn is_peak_of(peak_speed: F64, runs: [Measured], stage: Stage, spot: Int) -> Bool {
-  if every each_run in runs { each_run.hours <= 0 } { return is_ratio(peak_speed, 0, 1000) }
+spec fn is_peak_of(peak_speed: F64, winds: [WindTotals], stage: Stage, spot: Int) -> Bool {
+  if every wind in winds { wind.hours <= 0 } { return is_ratio(peak_speed, 0, 1000) }
 
-  any highest in runs {
+  any highest in winds {
     highest.hours > 0
       and is_ratio(peak_speed, highest.peak(stage, spot), 1000)
-      and every other in runs {
+      and every other in winds {
         if other.hours > 0 { other.peak(stage, spot) <= highest.peak(stage, spot) }
       }
   }
@@ -73,23 +73,24 @@ spec fn is_ratio(ratio: F64, count: Int, per: SampleCount) -> Bool {
 }
 
 // The change is the proposed layout's year less the existing one's.
-spec fn SpotRating.has_change_of(self, runs: [Measured], spot: Int) -> Bool {
+spec fn SpotRating.has_change_of(self, winds: [WindTotals], spot: Int) -> Bool {
   if @change is some(change) {
     @existing is :rated(_)
       and @proposed is :rated(_)
-      and change.gusty == gusty_total(runs, :proposed, spot) - gusty_total(runs, :existing, spot)
-      and change.excess == excess_total(runs, :proposed, spot) - excess_total(runs, :existing, spot)
+      and change.gusty == gusty_total(winds, :proposed, spot) - gusty_total(winds, :existing, spot)
+      and change.excess
+        == excess_total(winds, :proposed, spot) - excess_total(winds, :existing, spot)
   } else {
     @existing is not :rated(_) or @proposed is not :rated(_)
   }
 }
 
 // These parts make up the whole of a spot's change over the year.
-pub spec fn add_up(parts: [Change], runs: [Measured], spot: Int) -> Bool {
+pub spec fn add_up(parts: [Change], winds: [WindTotals], spot: Int) -> Bool {
   parts.sum(part => part.gusty)
-      == gusty_total(runs, :proposed, spot) - gusty_total(runs, :existing, spot)
+      == gusty_total(winds, :proposed, spot) - gusty_total(winds, :existing, spot)
     and parts.sum(part => part.excess)
-      == excess_total(runs, :proposed, spot) - excess_total(runs, :existing, spot)
+      == excess_total(winds, :proposed, spot) - excess_total(winds, :existing, spot)
 }
 
 // Just the spots that have a change have one for each round, and any verdict comes from those.
@@ -104,13 +105,13 @@ pub spec fn SpotRating.has_rounds(
 }
 
 // No wind adds more gusty hours than the worst one, or more excess if those hours didn't rise.
-spec fn SpotRating.has_worst_wind_of(self, runs: [Measured], spot: Int) -> Bool {
+spec fn SpotRating.has_worst_wind_of(self, winds: [WindTotals], spot: Int) -> Bool {
   if @worst_wind is some(worst) and @change is some(change) {
-    worsens(self) and worst < runs.size and every other in runs {
+    worsens(self) and worst < winds.size and every other in winds {
       if change.gusty > 0 {
-        other.added_gusty(spot) <= runs[worst].added_gusty(spot)
+        other.added_gusty(spot) <= winds[worst].added_gusty(spot)
       } else {
-        other.added_excess(spot) <= runs[worst].added_excess(spot)
+        other.added_excess(spot) <= winds[worst].added_excess(spot)
       }
     }
   } else {
@@ -142,27 +143,26 @@ pub spec fn Rating.agrees_with(self, probe: Probe) -> Bool {
 }
 
 // Every number in the report comes from these tallies and hours.
-pub spec fn Report.follows_from(self, runs: [Measured]) -> Bool {
+pub spec fn Report.follows_from(self, winds: [WindTotals]) -> Bool {
   every spot, rating in @spots {
-    is_year_of(rating.existing, runs, :existing, spot, @samples)
-      and is_year_of(rating.proposed, runs, :proposed, spot, @samples)
-      and rating.has_change_of(runs, spot)
-      and rating.has_worst_wind_of(runs, spot)
+    is_year_of(rating.existing, winds, :existing, spot, @samples)
+      and is_year_of(rating.proposed, winds, :proposed, spot, @samples)
+      and rating.has_change_of(winds, spot)
+      and rating.has_worst_wind_of(winds, spot)
   }
 }
 
-proof fn changes_add_up(changes: [Change], runs: [Measured], spot: Int) {
-  require changes.size == runs.size
-  require every i, each_run in runs {
-    changes[i].gusty == each_run.added_gusty(spot)
-      and changes[i].excess == each_run.added_excess(spot)
+proof fn changes_add_up(changes: [Change], winds: [WindTotals], spot: Int) {
+  require changes.size == winds.size
+  require every i, wind in winds {
+    changes[i].gusty == wind.added_gusty(spot) and changes[i].excess == wind.added_excess(spot)
   }
 
-  claim add_up(changes, runs, spot)
+  claim add_up(changes, winds, spot)
 }
 
 // The spot is outdoors in both layouts, and neither of this wind's counts is higher in `lower`.
-spec fn Measured.is_ordered(self, spot: Int, lower: Stage, higher: Stage) -> Bool {
+spec fn WindTotals.is_ordered(self, spot: Int, lower: Stage, higher: Stage) -> Bool {
   @hours >= 0
     and @tally(lower, spot) is some(low)
     and @tally(higher, spot) is some(high)
@@ -171,35 +171,35 @@ spec fn Measured.is_ordered(self, spot: Int, lower: Stage, higher: Stage) -> Boo
 }
 
 // A planner is never sent to a seat that's no worse in any wind.
-pub proof fn no_false_alarm(report: Report, runs: [Measured], spot: Size) {
-  require report.follows_from(runs), is_ranking(report.ranking, report.spots)
-  require every each_run in runs { each_run.is_ordered(spot, :proposed, :existing) }
+pub proof fn no_false_alarm(report: Report, winds: [WindTotals], spot: Size) {
+  require report.follows_from(winds), is_ranking(report.ranking, report.spots)
+  require every wind in winds { wind.is_ordered(spot, :proposed, :existing) }
   claim not report.ranking.has(spot)
 
-  prove gusty_total(runs, :proposed, spot) <= gusty_total(runs, :existing, spot)
-  prove excess_total(runs, :proposed, spot) <= excess_total(runs, :existing, spot)
+  prove gusty_total(winds, :proposed, spot) <= gusty_total(winds, :existing, spot)
+  prove excess_total(winds, :proposed, spot) <= excess_total(winds, :existing, spot)
 }
 
 // A seat that's gustier in a wind that does blow, and calmer in none, is never missed.
-pub proof fn no_missed_seat(report: Report, runs: [Measured], spot: Size, wind: Size) {
-  require report.follows_from(runs), is_ranking(report.ranking, report.spots)
-  require spot < report.spots.size, wind < runs.size, runs[wind].hours > 0
-  require every each_run in runs { each_run.is_ordered(spot, :existing, :proposed) }
-  require not runs[wind].is_ordered(spot, :proposed, :existing)
+pub proof fn no_missed_seat(report: Report, winds: [WindTotals], spot: Size, gustier: Size) {
+  require report.follows_from(winds), is_ranking(report.ranking, report.spots)
+  require spot < report.spots.size, gustier < winds.size, winds[gustier].hours > 0
+  require every wind in winds { wind.is_ordered(spot, :existing, :proposed) }
+  require not winds[gustier].is_ordered(spot, :proposed, :existing)
   claim report.ranking.has(spot)
 
-  prove gusty_total(runs, :proposed, spot) > gusty_total(runs, :existing, spot)
-    or excess_total(runs, :proposed, spot) > excess_total(runs, :existing, spot)
+  prove gusty_total(winds, :proposed, spot) > gusty_total(winds, :existing, spot)
+    or excess_total(winds, :proposed, spot) > excess_total(winds, :existing, spot)
 }
 
 // If both layouts measured the same in every wind, no spot is ranked.
-pub proof fn no_change_no_ranking(report: Report, runs: [Measured]) {
-  require report.follows_from(runs), is_ranking(report.ranking, report.spots)
-  require every each_run in runs { each_run.outcome.existing == each_run.outcome.proposed }
+pub proof fn no_change_no_ranking(report: Report, winds: [WindTotals]) {
+  require report.follows_from(winds), is_ranking(report.ranking, report.spots)
+  require every wind in winds { wind.outcome.existing == wind.outcome.proposed }
   claim report.ranking.is_empty()
 
   if report.ranking.first() is some(spot) {
-    prove gusty_total(runs, :proposed, spot) == gusty_total(runs, :existing, spot)
-    prove excess_total(runs, :proposed, spot) == excess_total(runs, :existing, spot)
+    prove gusty_total(winds, :proposed, spot) == gusty_total(winds, :existing, spot)
+    prove excess_total(winds, :proposed, spot) == excess_total(winds, :existing, spot)
   }
 }

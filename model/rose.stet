@@ -1,5 +1,5 @@
 // Groups a site's winds by direction, and turns them from round to round. A wind's speed only
-// scales its results, so the winds from one direction can share their runs.
+// scales its results, so the winds from one direction can share a run.
 
 import ./site { Wind }
 
@@ -40,7 +40,7 @@ spec fn is_in_listed_order(directions: [List<Size>]) -> Bool {
   }
 }
 
-// Two winds share their runs if they're from exactly the same direction, and only then.
+// Two winds share a run if they're from exactly the same direction, and only then.
 spec fn shares_by_bearing(winds: [Wind], places: [Place]) -> Bool {
   places.size <= winds.size and every i, first in places {
     every j, second in places {
@@ -71,7 +71,7 @@ pub fn Rose.new(winds: [Wind]) -> Rose {
   Rose { winds, directions, places }
 }
 
-// The winds that share one direction's runs.
+// The winds that share one direction's run.
 pub fn Rose.winds_from(self, direction: Size) -> List<Wind> {
   @directions[direction].map(wind => @winds[wind])
 }

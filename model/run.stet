@@ -40,6 +40,7 @@ type Trial { air: Air, meters: List<List<Meter?>>, flow: Flow }
     }
   }
 
+// All the rounds of one direction, which every wind from that direction shares.
 pub type Run {
   pub readonly schedule: Schedule,
   pub readonly rounds: Int,

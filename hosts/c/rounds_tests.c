@@ -152,7 +152,7 @@ static void one_unstable_round_withholds_the_rating(void) {
   EXPECT(report.kind == wind_ReportOrNoResult_failed && report.failed.kind == wind_NoResult_unstable);
   expect_fields(&study, "y-y-");
 
-  // It stopped in the sixth of nine runs.
+  // It stopped in the sixth of nine rounds.
   EXPECT(wind_Study_progress(&study) > 5.0 / 9 && wind_Study_progress(&study) < 6.0 / 9);
   wind_drop_Study(&study);
 
