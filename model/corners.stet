@@ -1,6 +1,7 @@
 // Finds the corners of an outline. Map tools add points along straight walls, and rounding one to
 // the grid would bend its wall enough to open or close a link.
 
+import ./points { distance_between }
 import ./site { Point }
 import ./spans { Span }
 
@@ -10,30 +11,30 @@ import ./spans { Span }
 pub fn corners_of(outline: [Point]) -> List<Point> {
   // The westernmost point may be along a wall, but the one that's furthest from it is a corner.
   west = outline.min_by(point => (point.x, point.y)) else return []
-  start = furthest(outline, Span.at(west))
+  start = furthest(outline, west, west)
   ring = outline[start..] + outline[..start + 1]
 
   var corners = List<Point>(), done = 0, ends: List<Int> = [ring.size - 1]
   while ends.last() is some(end) {
     (wall, between) = (Span { from: ring[done], to: ring[end] }, ring[done + 1..end])
-    if between.all(point => wall.reaches(point, 0.0)) {
+    if between.all(point => wall.touches(point)) {
       corners.push(wall.from)
       done = end
       _ = ends.pop()
     } else {
-      ends.push(done + 1 + furthest(between, wall))
+      ends.push(done + 1 + furthest(between, wall.from, wall.to))
     }
   }
 
   without_strays(corners)
 }
 
-// Returns the position of the point that's the longest way around, between a span's ends. Unlike
-// the distance from the span, that's never the same all along a wall, so it picks out a corner. A
-// tie doesn't depend on which way the outline was drawn.
-fn furthest(points: [Point], span: Span) -> Size {
+// Returns the position of the point that's the longest detour on the way from one place to another.
+// Unlike the distance from the line between them, that's never the same all along a wall, so it
+// picks out a corner. A tie doesn't depend on which way the outline was drawn.
+fn furthest(points: [Point], from: Point, to: Point) -> Size {
   points.find_max_by(point => {
-    (Span { ..span, to: point }.length() + Span { ..span, from: point }.length(), point.x, point.y)
+    (distance_between(from, point) + distance_between(point, to), point.x, point.y)
   }) else panic("there's a point")
 }
 
@@ -42,9 +43,8 @@ fn furthest(points: [Point], span: Span) -> Size {
 fn without_strays(corners: [Point]) -> List<Point> {
   count = corners.size
   is_in_line = List.filled_by(count, i => {
-    Span { from: corners[(i + count - 1) % count], to: corners[(i + 1) % count] }.reaches(
-      corners[i],
-      0.0,
+    Span { from: corners[(i + count - 1) % count], to: corners[(i + 1) % count] }.touches(
+      corners[i]
     )
   })
 

@@ -1,9 +1,10 @@
 // Warns of narrow gaps between buildings, and between hedges. The grid all but stops the wind in
 // one, so a seat that's in its jet can be measured as calm.
 
-import ./grid { box_around }
+import ./bounds { Bounds }
+import ./points { tolerance }
 import ./site { Building, Hedge, Layout, Point, Spot }
-import ./spans { Span, tolerance }
+import ./spans { Span }
 
 // A gap is narrow if it's shorter than this many cells.
 const narrow_cells = 5.0
@@ -51,8 +52,7 @@ pub spec fn is_warning_at(warning: Warning?, point: Point, gaps: [Gap], cell_siz
 type Footprint {
   points: List<Point>,
   sides: List<Span>,
-  // From the south-west corner of the box around the points to the north-east one.
-  box: Span,
+  bounds: Bounds,
   // How far a hedge stands out from its path. It's 0 for a building.
   half_width: F64,
   // A hedge has none, even if it's a ring.
@@ -75,14 +75,14 @@ fn between(ends: [Footprint], obstacles: [Footprint], spots: [Spot], cell_size: 
   widest = ends.map(end => end.half_width).max() else return []
   longest_line = narrow + 2.0 * widest
   nearby = ends.filter(end => {
-    spots.any(spot => end.box.may_reach(Span.at(spot.at), warning_cells * cell_size + longest_line))
+    spots.any(spot => end.bounds.may_reach_point(spot.at, warning_cells * cell_size + longest_line))
   })
 
   var gaps = List<Gap>()
   for one in nearby {
-    neighbors = obstacles.filter(other => other.box.may_reach(one.box, longest_line))
+    neighbors = obstacles.filter(other => other.bounds.may_reach(one.bounds, longest_line))
     for other in nearby {
-      if not other.box.may_reach(one.box, longest_line) or other == one or one.joins(other) {
+      if not other.bounds.may_reach(one.bounds, longest_line) or other == one or one.joins(other) {
         continue
       }
 
@@ -101,7 +101,7 @@ fn Footprint.of_building(building: Building) -> Footprint {
   Footprint {
     points,
     sides: spans.around(points),
-    box: box_around(points),
+    bounds: Bounds.around(points),
     half_width: 0.0,
     has_inside: true,
   }
@@ -112,7 +112,7 @@ fn Footprint.of_hedge(hedge: Hedge) -> Footprint {
   Footprint {
     points,
     sides: spans.along(points),
-    box: box_around(points),
+    bounds: Bounds.around(points),
     half_width: hedge.width / 2.0,
     has_inside: false,
   }
@@ -125,10 +125,10 @@ fn Footprint.gaps_to(self, other: Footprint, limit: F64) -> List<Gap> {
   longest_line = limit + filled
   var found = List<Gap>()
   for from in @points {
-    if not other.box.may_reach(Span.at(from), longest_line) { continue }
+    if not other.bounds.may_reach_point(from, longest_line) { continue }
 
     lines = other.sides
-      .filter(side => side.may_reach(Span.at(from), longest_line))
+      .filter(side => side.bounds().may_reach_point(from, longest_line))
       .map(side => Span { from, to: side.nearest_to(from) })
     if lines.map(line => line.length()).min() is some(least) and least < longest_line - tolerance {
       for line in lines {
@@ -153,18 +153,18 @@ fn Footprint.joins(self, other: Footprint) -> Bool {
 // Returns whether a line touches the footprint between its ends. One that passes no point and
 // crosses no side is in or on the footprint either all the way or not at all.
 fn Footprint.touches(self, line: Span) -> Bool {
-  @box.may_reach(line, 0.0)
+  @bounds.may_touch(line.bounds())
     and (@is_crossed_by(line)
       or @points.any(point => line.passes_through(point))
       or @covers(line.middle()))
 }
 
 fn Footprint.is_crossed_by(self, line: Span) -> Bool {
-  @box.may_reach(line, 0.0) and @sides.any(side => side.crosses(line))
+  @bounds.may_touch(line.bounds()) and @sides.any(side => side.crosses(line))
 }
 
 // Returns whether a point is on a side, or inside a building by the even-odd rule.
 fn Footprint.covers(self, point: Point) -> Bool {
-  @sides.any(side => side.reaches(point, 0.0))
+  @sides.any(side => side.touches(point))
     or (@has_inside and @sides.count(side => side.is_east_of(point)) % 2 == 1)
 }

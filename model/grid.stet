@@ -1,9 +1,9 @@
 // Lays one grid over both layouts, so that any difference between them comes from the proposal.
 
+import ./bounds { Bounds }
 import ./corners { corners_of }
 import ./geometry { Outline, Position, max_side, units_per_cell }
 import ./site { Building, Point, Problem, Settings, Site }
-import ./spans { Span }
 import ./walls { Extent }
 
 // The cells at each edge through which the open wind enters. They aren't part of any result.
@@ -28,7 +28,10 @@ pub type Grid {
 
 // The site and the settings have to have passed their checks.
 pub fn Grid.new(site: Site, settings: Settings) -> Grid fails Problem {
-  (low, high) = bounds(points_of(site)) else fail :empty_map
+  points = points_of(site)
+  if points.is_empty() { fail :empty_map }
+
+  Bounds { low, high } = Bounds.around(points)
   cell_size = settings.cell_size
   corner = Point { x: (low.x / cell_size).floor(), y: (low.y / cell_size).floor() }
   columns = (high.x / cell_size).ceil() - corner.x
@@ -56,24 +59,6 @@ fn points_of(site: Site) -> List<Point> {
   }
 
   points
-}
-
-// Returns the south-west and north-east corners of the box around some points.
-pub fn bounds(points: [Point]) -> (Point, Point)? {
-  first = try points.first()
-  var low = first, high = first
-  for point in points {
-    low = Point { x: min(low.x, point.x), y: min(low.y, point.y) }
-    high = Point { x: max(high.x, point.x), y: max(high.y, point.y) }
-  }
-
-  (low, high)
-}
-
-// The same, for a building or a hedge that has passed its check.
-pub fn box_around(points: [Point]) -> Span {
-  (from, to) = bounds(points) else panic("a checked building or hedge has points")
-  Span { from, to }
 }
 
 // Converts a point on the map to cells from the grid's south-west corner.

@@ -1,9 +1,10 @@
 // A hedge lets air through, and slows it as a screen would. Its drag is spread over the cells
 // around it, but not through a wall that it doesn't overlap.
 
+import ./bounds { Bounds }
 import ./corners { corners_of }
 import ./geometry { Segment }
-import ./grid { Grid, box_around, rounded }
+import ./grid { Grid, rounded }
 import ./site { Hedge, Layout, Point }
 import ./spans { Span }
 
@@ -14,10 +15,10 @@ const units_per_drag = F64(1 << 32)
 // Returns the drag in each cell. Where hedges overlap, their drags add up.
 pub fn drag_of(layout: Layout, on: Grid) -> List<F32> {
   outlines = layout.buildings.map(building => corners_of(building.outline))
-  boxes = outlines.map(outline => box_around(outline))
+  boxes = outlines.map(outline => Bounds.around(outline))
   var drag = List.filled(on.extent.cell_count(), 0)
   for hedge in layout.hedges {
-    (box, reach) = (box_around(hedge.path), hedge.width / 2.0 + 2.0 * on.cell_size)
+    (box, reach) = (Bounds.around(hedge.path), hedge.width / 2.0 + 2.0 * on.cell_size)
     var barriers = List<Barrier>()
     for i, outline in outlines {
       if boxes[i].may_reach(box, reach) { barriers.push(Barrier.new(outline, hedge, on)) }
@@ -51,7 +52,7 @@ fn add_drag(hedge: Hedge, barriers: [Barrier], on: Grid, edit drag: [Int]) {
   var path = hedge.path.map(point => on.in_cells(point))
   path.dedup()
   pieces = spans.along(path)
-  Span { from: low, to: high } = box_around(path)
+  Bounds { low, high } = Bounds.around(path)
 
   // A hedge that's thinner than a cell is spread over one, and its edges are blended over another.
   // That gives the same resistance wherever it falls among the cells.
@@ -87,7 +88,7 @@ fn distance_in_sight(point: Point, pieces: [Span], reach: F64, barriers: [Barrie
     // Where the path goes on to come nearer, an extra point along it mustn't see around a corner.
     (nearest, distance) = (piece.nearest_to(point), piece.distance_to(point))
     adjoining = pieces[max(i - 1, 0)..min(i + 2, pieces.size)]
-    if adjoining.any(next => next.reaches(nearest, 0.0) and next.distance_to(point) < distance) {
+    if adjoining.any(next => next.touches(nearest) and next.distance_to(point) < distance) {
       continue
     }
 

@@ -1,14 +1,11 @@
-// Straight lines between points that haven't been rounded to the grid.
+// Straight lines between points that haven't been rounded to the grid. A distance has the same unit
+// as the points, which is meters on the map and cells on the grid.
 
+import ./bounds { Bounds }
+import ./points { coincide, distance_between, tolerance }
 import ./site { Point }
 
-// Lengths that differ by less than a micrometer count as equal. A map's decimals are rounded in
-// binary, which would otherwise decide whether a lane is 1 m wide, or a turned terrace is flush.
-pub const tolerance = 1e-6
-
 pub data Span { from: Point, to: Point }
-
-pub fn Span.at(point: Point) -> Span { Span { from: point, to: point } }
 
 // The walls of an outline. The last corner is joined to the first.
 pub fn around(corners: [Point]) -> List<Span> {
@@ -17,33 +14,34 @@ pub fn around(corners: [Point]) -> List<Span> {
 
 // The pieces of a hedge's path. A bush has one, of no length.
 pub fn along(path: [Point]) -> List<Span> {
-  if path is [bush] { return [Span.at(bush)] }
+  if path is [bush] { return [Span { from: bush, to: bush }] }
   List.filled_by(path.size - 1, i => Span { from: path[i], to: path[i + 1] })
 }
 
-pub fn Span.length(self) -> F64 { (@to.x - @from.x).hypot(@to.y - @from.y) }
+pub fn Span.length(self) -> F64 { distance_between(@from, @to) }
 
 pub fn Span.middle(self) -> Point {
   Point { x: (@from.x + @to.x) / 2.0, y: (@from.y + @to.y) / 2.0 }
 }
 
-// A quick test on the boxes around two spans. If it's false, so is any test for coming that close.
-pub fn Span.may_reach(self, other: Span, distance: F64) -> Bool {
-  margin = distance + tolerance
-  min(@from.x, @to.x) - max(other.from.x, other.to.x) <= margin
-    and min(other.from.x, other.to.x) - max(@from.x, @to.x) <= margin
-    and min(@from.y, @to.y) - max(other.from.y, other.to.y) <= margin
-    and min(other.from.y, other.to.y) - max(@from.y, @to.y) <= margin
+pub fn Span.bounds(self) -> Bounds {
+  Bounds {
+    low: Point { x: min(@from.x, @to.x), y: min(@from.y, @to.y) },
+    high: Point { x: max(@from.x, @to.x), y: max(@from.y, @to.y) },
+  }
 }
 
 // Returns whether a point is at most so far from the span.
 pub fn Span.reaches(self, point: Point, distance: F64) -> Bool {
-  @may_reach(Span.at(point), distance) and @distance_to(point) <= distance + tolerance
+  @bounds().may_reach_point(point, distance) and @distance_to(point) <= distance + tolerance
 }
+
+// Returns whether a point is on the span, to within the tolerance.
+pub fn Span.touches(self, point: Point) -> Bool { @reaches(point, 0.0) }
 
 // Returns whether two spans cross, or come closer than a distance.
 pub fn Span.is_closer_than(self, distance: F64, other: Span) -> Bool {
-  @may_reach(other, distance)
+  @bounds().may_reach(other.bounds(), distance)
     and (@crosses(other)
       or [other.from, other.to].any(end => @distance_to(end) < distance - tolerance)
       or [@from, @to].any(end => other.distance_to(end) < distance - tolerance))
@@ -51,12 +49,12 @@ pub fn Span.is_closer_than(self, distance: F64, other: Span) -> Bool {
 
 // Returns whether a point is on the span, and at neither of its ends.
 pub fn Span.passes_through(self, point: Point) -> Bool {
-  @reaches(point, 0.0) and not [@from, @to].any(end => Span.at(end).reaches(point, 0.0))
+  @touches(point) and not [@from, @to].any(end => coincide(end, point))
 }
 
 // Returns whether each span has an end on either side of the other. Touching isn't enough.
 pub fn Span.crosses(self, other: Span) -> Bool {
-  @may_reach(other, 0.0) and @parts_ends_of(other) and other.parts_ends_of(self)
+  @bounds().may_touch(other.bounds()) and @parts_ends_of(other) and other.parts_ends_of(self)
 }
 
 fn Span.parts_ends_of(self, other: Span) -> Bool {
