@@ -14,6 +14,10 @@ pub fn corners_of(outline: [Point]) -> List<Point> {
   start = furthest(outline, west, west)
   ring = outline[start..] + outline[..start + 1]
 
+  // This goes around the ring, and `done` is the last corner that it has reached. `ends` is a stack
+  // of the corners that have been found further on, with the next on top. Both hold positions in
+  // the ring. If a straight wall to that next corner misses a point on the way, there's another
+  // corner in between, which goes on the stack to be reached first.
   var corners = List<Point>(), done = 0, ends: List<Int> = [ring.size - 1]
   while ends.last() is some(end) {
     (wall, between) = (Span { from: ring[done], to: ring[end] }, ring[done + 1..end])
