@@ -8,7 +8,8 @@ import ./model/grid { Grid }
 import ./model/ledger { Ledger }
 import ./model/rating { Report, is_ranking }
 import ./model/rose { Rose }
-import ./model/run { Fields, Run, Setup }
+import ./model/run { Fields, Run }
+import ./model/setup { Setup }
 import ./model/site { Problem, Settings, Site, Stage }
 import ./model/verdict { is_verdict_on }
 

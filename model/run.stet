@@ -5,12 +5,14 @@ part run_rules
 
 import math { pi }
 import ./air { Air, Velocity }
-import ./comfort { Schedule, Speed, Tally, to_speed }
+import ./comfort { Schedule, Tally }
 import ./flow { Field, Flow }
-import ./grid { Grid }
+import ./grid
+import ./meter { Meter, add_sample_to, has_tallies, meters_at, sample_spots, stand_at }
 import ./rose { bearing, turned }
-import ./site { Problem, Settings, Site, Spot, Stage, Wind }
-import ./street { Cells, Probe, Street }
+import ./setup { Setup }
+import ./site { Settings, Stage, Wind }
+import ./street { Street }
 
 // The air's viscosity is the open wind's speed times a cell's size, divided by this. Real air is
 // far thinner, but a grid can't hold the eddies that would follow.
@@ -23,10 +25,7 @@ const starting_veer = 30.0
 // The wind rises from nothing over this share of the warmup, since a sudden start sends out shocks.
 const rising_share = 0.25
 
-data Meter { cells: Cells, limit: Speed, tally: Tally = Tally {} }
-
-// One layout's half of a run. Each wind has its own list of meters, with an item for each spot. A
-// spot that's indoors or in too narrow a place has no meter.
+// One layout's half of a run. Each wind has its own list of meters.
 type Trial { air: Air, meters: List<List<Meter?>>, flow: Flow }
   // The flow field and each spot's count have the same number of samples.
   claim every meters in @meters {
@@ -81,47 +80,6 @@ pub spec fn Outcome.has_samples(self, samples: Int) -> Bool {
 
 // The two fields have the same cells.
 pub data Fields { existing: Field, proposed: Field }
-
-// All that the runs of a study have in common.
-pub data Setup {
-  grid: Grid,
-  existing: Street,
-  proposed: Street,
-  spots: List<Spot>,
-  settings: Settings,
-  schedule: Schedule,
-}
-
-// The grid and the schedule are the ones that the caller asked for, and each street was made from
-// the whole of its own layout.
-pub spec fn Setup.is_of(self, site: Site, settings: Settings) -> Bool {
-  identical(@spots, site.spots)
-    and identical(@settings, settings)
-    and Grid.new(site, settings) returns shared_grid
-    and identical(@grid, shared_grid)
-    and @schedule == Schedule.new(settings, @grid.extent)
-    and identical(@existing, Street.new(site.existing, site.spots, @grid))
-    and identical(@proposed, Street.new(site.proposed, site.spots, @grid))
-}
-
-pub spec fn Setup.changes_nothing(self) -> Bool { identical(@existing, @proposed) }
-
-pub fn Setup.new(site: Site, settings: Settings) -> Setup fails Problem {
-  claim if succeeds { result.schedule.samples == settings.samples }
-  claim if succeeds { result.is_of(site, settings) }
-
-  settings.check()
-  site.check()
-  shared_grid = Grid.new(site, settings)
-  Setup {
-    grid: shared_grid,
-    existing: Street.new(site.existing, site.spots, shared_grid),
-    proposed: Street.new(site.proposed, site.spots, shared_grid),
-    spots: site.spots,
-    settings,
-    schedule: Schedule.new(settings, shared_grid.extent),
-  }
-}
 
 // Each layout's air blows among its own walls and hedges, and is measured at its own spots.
 pub spec fn Run.is_in(self, setup: Setup) -> Bool {
@@ -277,14 +235,6 @@ spec fn Trial.is_in(self, street: Street, setup: Setup) -> Bool {
     and every meters in @meters { stand_at(meters, street.probes, setup.spots) }
 }
 
-// Each meter is in its own spot's cells, and has its limit.
-spec fn stand_at(meters: [Meter?], probes: [Probe], spots: [Spot]) -> Bool {
-  meters.size == spots.size <= probes.size and every i, entry in meters {
-    entry?.cells == probes[i].cells()
-      and if entry is some(meter) { meter.limit == to_speed(spots[i].comfort_limit) } else { true }
-  }
-}
-
 // The flow and every meter have one more sample than `before`, of the air as it is now.
 spec fn Trial.adds_sample_to(self, before: Trial, scales: [F64]) -> Bool {
   @flow.adds(before.flow, @air)
@@ -294,24 +244,8 @@ spec fn Trial.adds_sample_to(self, before: Trial, scales: [F64]) -> Bool {
     }
 }
 
-// One wind's sample depends on the air and on its own speed, and on no other wind.
-spec fn add_sample_to(meters: [Meter?], before: [Meter?], air: Air, scale: F64) -> Bool {
-  meters.size == before.size and every i, entry in before {
-    if entry is some(meter) {
-      speed = to_speed(F64(fastest(air, meter.cells)) * scale)
-      meters[i] == Meter { ..meter, tally: meter.tally.plus(speed, meter.limit) }
-    } else {
-      meters[i] is none
-    }
-  }
-}
-
 spec fn Trial.adds_nothing_to(self, before: Trial) -> Bool {
   identical(@flow, before.flow) and @meters == before.meters
-}
-
-spec fn has_tallies(meters: [Meter?], tallies: [Tally?]) -> Bool {
-  tallies.size == meters.size and every i, meter in meters { tallies[i] == meter?.tally }
 }
 
 fn Trial.new(street: Street, setup: Setup, wind_count: Size) -> Trial {
@@ -319,13 +253,9 @@ fn Trial.new(street: Street, setup: Setup, wind_count: Size) -> Trial {
   claim result.meters.size == wind_count
 
   viscosity = setup.settings.lattice_speed / cell_reynolds_number
-  meters: List<Meter?> = List.filled_by(setup.spots.size, i => {
-    Meter { cells: try street.probes[i].cells(), limit: to_speed(setup.spots[i].comfort_limit) }
-  })
-
   Trial {
     air: Air.new(street.walls, street.drag, grid.border, viscosity),
-    meters: List.filled(wind_count, meters),
+    meters: List.filled(wind_count, meters_at(street.probes, setup.spots)),
     flow: Flow.new(setup.grid),
   }
 }
@@ -336,30 +266,6 @@ fn Trial.sample(edit self, scales: [F64]) {
 
   @flow.sample(@air)
   for slot, edit meters in @meters { sample_spots(edit meters, @air, scales[slot]) }
-}
-
-fn sample_spots(edit meters: [Meter?], air: Air, scale: F64) {
-  claim add_sample_to(meters, old meters, air, scale)
-
-  for edit entry in meters {
-    if edit entry is some(meter) {
-      speed = to_speed(F64(fastest(air, meter.cells)) * scale)
-      meter.tally = meter.tally.plus(speed, meter.limit)
-    }
-  }
-}
-
-fn fastest(air: Air, cells: Cells) -> F32 {
-  claim any cell in cells { identical(result, air.velocity(cell).speed()) }
-  claim every cell in cells { not air.velocity(cell).speed() > result }
-
-  var speed = air.velocity(cells[0]).speed()
-  for cell in cells[1..] {
-    here = air.velocity(cell).speed()
-    if here > speed { speed = here }
-  }
-
-  speed
 }
 
 fn Trial.tallies(self, slot: Size) -> List<Tally?> { @meters[slot].map(meter => meter?.tally) }
