@@ -81,6 +81,7 @@ pub type Study {
 spec fn is_run_of(run: Run, direction: Int, rose: Rose, setup: Setup) -> Bool {
   run.is_in(setup)
     and rose.directions.get(direction) is some(winds)
+    and run.scales.size == winds.size
     and every slot, wind in winds { run.blows(rose.winds[wind], slot, setup.settings) }
 }
 
@@ -176,6 +177,7 @@ export fn Study.advance(edit self, steps: Int) -> Status {
   @status()
 }
 
+// Takes one step of the current run, and decides what the study does next.
 fn Study.step(edit self) {
   claim (@state is :unstable(_)) == (old @state is :unstable(_) or Air.step returned false)
   claim identical(@setup, old @setup) and identical(@rose, old @rose)
@@ -199,46 +201,32 @@ fn Study.step(edit self) {
   :running(current) = edit @state else return
   current.step()
   winds = @rose.directions[@flows.size]
-  if current.unstable is some(stage) {
-    @state = :unstable(Instability {
-      wind: winds[0],
-      stage,
-      step: current.steps + 1,
-      round: current.round,
-    })
-
-    return
-  }
-
-  if current.steps < current.schedule.total_steps() { return }
-
-  for slot, wind in winds {
-    // This direction's winds are recorded one by one, and no other's are touched.
-    invariant @ledger.has_shape_of(@rose.winds, @setup.spots.size, @setup.settings.rounds)
-    invariant every i, place in @rose.places {
-      if place.direction == @flows.size and place.slot < slot {
-        current.outcome(place.slot) == @ledger.winds[i].outcome
-      } else {
-        @ledger.winds[i] == (old self).ledger.winds[i]
-      }
+  if instability_in(current, winds) is some(found) {
+    @state = :unstable(found)
+  } else if current.is_round_over() {
+    @ledger.record_round(current, winds)
+    if current.has_next_round() {
+      current.start_next_round()
+    } else {
+      @flows.push(current.all_fields())
+      @runs = proof_only(@runs + [current])
+      @state.start_direction(@flows.size, @rose, @setup)
     }
-
-    total = current.outcome(slot) else panic("the round is over")
-    @ledger.record(wind, current.round, total)
   }
+}
 
-  if current.round + 1 < current.rounds {
-    current.start_next_round()
-    return
-  }
+// `winds` has the positions, in the site's list, of those that share the run.
+fn instability_in(run: Run, winds: [Size]) -> Instability? {
+  stage = try run.unstable
+  Instability { wind: winds[0], stage, step: run.steps + 1, round: run.round }
+}
 
-  @flows.push(List.filled_by(winds.size, slot => current.fields(slot)))
-  @runs = proof_only(@runs + [current])
-
+// Begins a direction's run, or finishes the study if there are no more directions.
+fn State.start_direction(edit self, direction: Size, rose: Rose, setup: Setup) {
   // This frees one run's air before the next one's is made.
-  @state = :finished
-  if @flows.size < @rose.directions.size {
-    @state = :running(Run.new(@setup, @rose.winds_from(@flows.size)))
+  self = :finished
+  if direction < rose.directions.size {
+    self = :running(Run.new(setup, rose.winds_from(direction)))
   }
 }
 

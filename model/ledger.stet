@@ -2,7 +2,7 @@
 
 import ./comfort { Tally }
 import ./rating { Change, WindTotals, add_up }
-import ./run { Outcome }
+import ./run { Outcome, Run }
 import ./site { Wind }
 
 // A round's own tallies aren't kept, since there would be winds times rounds times spots of them.
@@ -33,6 +33,32 @@ pub spec fn Ledger.has_shape_of(self, winds: [Wind], spots: Int, rounds: Int) ->
     and (every i, wind in @winds { wind.hours == winds[i].hours })
     and @round_changes.size == spots
     and every changes in @round_changes { changes.size == rounds }
+}
+
+// Records the round that a run has just ended. `sharing` has the position of each slot's wind.
+pub fn Ledger.record_round(edit self, run: Run, sharing: [Size]) {
+  proved require every slot, wind in sharing { not sharing[..slot].has(wind) }
+  claim @has_recorded(run, sharing, old self)
+
+  for slot, wind in sharing {
+    invariant @has_recorded(run, sharing[..slot], old self)
+
+    total = run.outcome(slot) else panic("the round is over")
+    @record(wind, run.round, total)
+  }
+}
+
+// Each of these winds has the tallies of its own slot, and no other wind has been touched.
+spec fn Ledger.has_recorded(self, run: Run, sharing: [Size], before: Ledger) -> Bool {
+  @winds.size == before.winds.size
+    and (every slot, wind in sharing {
+      wind < @winds.size and run.outcome(slot) == @winds[wind].outcome
+    })
+    and (every i, wind in before.winds {
+      @winds[i].hours == wind.hours and (sharing.has(i) or @winds[i] == wind)
+    })
+    and @round_changes.size == before.round_changes.size
+    and every spot, changes in @round_changes { changes.size == before.round_changes[spot].size }
 }
 
 // `total` is a wind's tallies up to the end of this round. Whatever they've gained since the wind

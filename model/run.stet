@@ -164,7 +164,7 @@ pub fn Run.step(edit self) {
 
   claim if @unstable is not none { @steps == old @steps }
 
-  if @unstable is not none or @steps == @schedule.total_steps() { return }
+  if @unstable is not none or @is_round_over() { return }
 
   open_wind = @open_wind()
   if not @existing.air.step(open_wind) {
@@ -179,6 +179,9 @@ pub fn Run.step(edit self) {
     }
   }
 }
+
+pub fn Run.is_round_over(self) -> Bool { @steps == @schedule.total_steps() }
+pub fn Run.has_next_round(self) -> Bool { @round + 1 < @rounds }
 
 // Begins the next round from still air, and keeps what has been measured.
 pub fn Run.start_next_round(edit self) {
@@ -202,7 +205,7 @@ pub fn Run.outcome(self, slot: Size) -> Outcome? {
       and has_tallies(@proposed.meters[slot], outcome.proposed)
   }
 
-  if @unstable is not none or @steps < @schedule.total_steps() { return none }
+  if @unstable is not none or not @is_round_over() { return none }
   Outcome { existing: @existing.tallies(slot), proposed: @proposed.tallies(slot) }
 }
 
@@ -217,6 +220,9 @@ pub fn Run.fields(self, slot: Size) -> Fields {
     proposed: @proposed.flow.field(@proposed.air, @scales[slot]),
   }
 }
+
+// The fields of each wind that shares the run, by its slot.
+pub fn Run.all_fields(self) -> List<Fields> { List.filled_by(@scales.size, slot => @fields(slot)) }
 
 fn Run.open_wind(self) -> Velocity {
   progress = min(F64(@steps + 1) / (rising_share * F64(@schedule.warmup_steps)), 1.0)
