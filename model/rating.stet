@@ -56,51 +56,6 @@ pub data Report {
 // One wind's tallies, over the rounds that it has had so far, and how many hours a year it blows.
 pub data WindTotals { hours: Int, outcome: Outcome }
 
-pub spec fn all_have_samples(winds: [WindTotals], samples: Int) -> Bool {
-  every wind in winds { wind.outcome.has_samples(samples) }
-}
-
-spec fn has_samples(rating: Rating, samples: Int) -> Bool {
-  if rating is :rated(year) {
-    every tally in year.winds { tally.samples == samples }
-  } else {
-    true
-  }
-}
-
-// Every tally in the report, in either layout, is of the same number of samples.
-pub spec fn Report.is_even(self) -> Bool {
-  every spot in @spots {
-    has_samples(spot.existing, @samples) and has_samples(spot.proposed, @samples)
-  }
-}
-
-// A spot worsens if it's gusty more often, or its gusts are further over the limit. Without the
-// second test, a seat that's always gusty could never get worse.
-spec fn worsens(spot: SpotRating) -> Bool {
-  spot.change is some(change) and (change.gusty > 0 or change.excess > 0)
-}
-
-spec fn is_at_least_as_bad(first: SpotRating, second: SpotRating) -> Bool {
-  first.change is some(a)
-    and second.change is some(b)
-    and (a.gusty > b.gusty or (a.gusty == b.gusty and a.excess >= b.excess))
-}
-
-// The ranking has each spot that worsens exactly once, worst first, and has nothing else. Spots
-// that tie are in the site's order.
-pub spec fn is_ranking(ranking: [Size], spots: [SpotRating]) -> Bool {
-  (every index in ranking { index < spots.size })
-    and (every index, spot in spots { ranking.has(index) == worsens(spot) })
-    and (every i in 0..ranking.size {
-      every j in i + 1..ranking.size {
-        ranking[i] != ranking[j]
-          and is_at_least_as_bad(spots[ranking[i]], spots[ranking[j]])
-          and (spots[ranking[i]].change != spots[ranking[j]].change or ranking[i] < ranking[j])
-      }
-    })
-}
-
 pub fn Report.new(
   winds: [WindTotals],
   round_changes: [List<Change>],
