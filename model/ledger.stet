@@ -1,9 +1,8 @@
 // Keeps what the finished rounds have measured.
 
-import ./comfort { Tally }
-import ./rating { Change, WindTotals, add_up }
-import ./run { Outcome, Run }
+import ./run { Run }
 import ./site { Wind }
+import ./totals { Change, Outcome, WindTotals, add_up }
 
 // A round's own tallies aren't kept, since there would be winds times rounds times spots of them.
 pub type Ledger {
@@ -76,26 +75,10 @@ pub fn Ledger.record(edit self, wind: Size, round: Size, take total: Outcome) {
 
   next = WindTotals { hours: @winds[wind].hours, outcome: total }
   for spot, edit changes in @round_changes {
-    (before, after) = (change_in(@winds[wind], spot), change_in(next, spot))
+    (before, after) = (@winds[wind].change_at(spot), next.change_at(spot))
     changes[round].gusty += after.gusty - before.gusty
     changes[round].excess += after.excess - before.excess
   }
 
   @winds[wind] = next
-}
-
-// What one wind adds to a spot's year. Where there's no tally, nothing has been counted.
-fn change_in(wind: WindTotals, spot: Size) -> Change {
-  claim result.gusty == wind.added_gusty(spot) and result.excess == wind.added_excess(spot)
-
-  before = counted(wind.outcome.existing, spot)
-  after = counted(wind.outcome.proposed, spot)
-  Change {
-    gusty: wind.hours * (after.gusty - before.gusty),
-    excess: wind.hours * (after.excess - before.excess),
-  }
-}
-
-fn counted(tallies: [Tally?], spot: Size) -> Tally {
-  if tallies.get(spot) is some(some(tally)) { tally } else { Tally {} }
 }

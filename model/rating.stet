@@ -4,9 +4,9 @@ part rating_rules
 
 import ./comfort { SampleCount, Tally }
 import ./gaps { Warning }
-import ./run { Outcome }
 import ./site { Stage }
 import ./street { Probe, Street }
+import ./totals { Change, Outcome, WindTotals, add_up, excess_total, gusty_total }
 import ./verdict { Verdict, is_verdict_on, verdict_on }
 
 // One spot in one layout, over a year.
@@ -18,10 +18,6 @@ pub data Comfort {
   // What was counted in each wind.
   winds: List<Tally>,
 }
-
-// The proposed layout's tallies less the existing one's, each multiplied by its wind's hours.
-// Divide `gusty` by the number of samples behind it to get hours a year.
-pub data Change { gusty: Int, excess: Int }
 
 // A spot has no rating where a building stands on it, or where it's in too narrow a place for the
 // grid to measure. A smaller `cell_size` cures the second.
@@ -52,9 +48,6 @@ pub data Report {
   // The positions in `spots` of those that worsen, worst first.
   ranking: List<Size>,
 }
-
-// One wind's tallies, over the rounds that it has had so far, and how many hours a year it blows.
-pub data WindTotals { hours: Int, outcome: Outcome }
 
 pub fn Report.new(
   winds: [WindTotals],
@@ -110,10 +103,8 @@ fn rate(
   }
 
   (:rated(before), :rated(after)) = (rating.existing, rating.proposed) else return rating
-  changes = List.filled_by(winds.size, i => Change {
-    gusty: winds[i].hours * (after.winds[i].gusty - before.winds[i].gusty),
-    excess: winds[i].hours * (after.winds[i].excess - before.winds[i].excess),
-  })
+  changes =
+    List.filled_by(winds.size, i => Change.between(before.winds[i], after.winds[i], winds[i].hours))
 
   proof changes_add_up(changes, winds, spot)
   change = Change {

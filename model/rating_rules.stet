@@ -2,41 +2,6 @@
 
 part of rating
 
-pub spec fn WindTotals.tally(self, stage: Stage, spot: Int) -> Tally? {
-  try match stage {
-    :existing => @outcome.existing.get(spot)
-    :proposed => @outcome.proposed.get(spot)
-  }
-}
-
-spec fn WindTotals.gusty(self, stage: Stage, spot: Int) -> Int {
-  if @tally(stage, spot) is some(tally) { @hours * tally.gusty } else { 0 }
-}
-
-spec fn WindTotals.excess(self, stage: Stage, spot: Int) -> Int {
-  if @tally(stage, spot) is some(tally) { @hours * tally.excess } else { 0 }
-}
-
-spec fn WindTotals.peak(self, stage: Stage, spot: Int) -> Int {
-  if @tally(stage, spot) is some(tally) { tally.peak } else { 0 }
-}
-
-pub spec fn WindTotals.added_gusty(self, spot: Int) -> Int {
-  @gusty(:proposed, spot) - @gusty(:existing, spot)
-}
-
-pub spec fn WindTotals.added_excess(self, spot: Int) -> Int {
-  @excess(:proposed, spot) - @excess(:existing, spot)
-}
-
-spec fn gusty_total(winds: [WindTotals], stage: Stage, spot: Int) -> Int {
-  winds.sum(wind => wind.gusty(stage, spot))
-}
-
-spec fn excess_total(winds: [WindTotals], stage: Stage, spot: Int) -> Int {
-  winds.sum(wind => wind.excess(stage, spot))
-}
-
 pub spec fn all_have_samples(winds: [WindTotals], samples: Int) -> Bool {
   every wind in winds { wind.outcome.has_samples(samples) }
 }
@@ -130,14 +95,6 @@ spec fn SpotRating.has_change_of(self, winds: [WindTotals], spot: Int) -> Bool {
   }
 }
 
-// These parts make up the whole of a spot's change over the year.
-pub spec fn add_up(parts: [Change], winds: [WindTotals], spot: Int) -> Bool {
-  parts.sum(part => part.gusty)
-      == gusty_total(winds, :proposed, spot) - gusty_total(winds, :existing, spot)
-    and parts.sum(part => part.excess)
-      == excess_total(winds, :proposed, spot) - excess_total(winds, :existing, spot)
-}
-
 // Just the spots that have a change have one for each round, and any verdict comes from those.
 pub spec fn SpotRating.has_rounds(
   self,
@@ -204,15 +161,6 @@ proof fn changes_add_up(changes: [Change], winds: [WindTotals], spot: Int) {
   }
 
   claim add_up(changes, winds, spot)
-}
-
-// The spot is outdoors in both layouts, and neither of this wind's counts is higher in `lower`.
-spec fn WindTotals.is_ordered(self, spot: Int, lower: Stage, higher: Stage) -> Bool {
-  @hours >= 0
-    and @tally(lower, spot) is some(low)
-    and @tally(higher, spot) is some(high)
-    and low.gusty <= high.gusty
-    and low.excess <= high.excess
 }
 
 // A planner is never sent to a seat that's no worse in any wind.

@@ -13,6 +13,7 @@ import ./rose { bearing, turned }
 import ./setup { Setup }
 import ./site { Settings, Stage, Wind }
 import ./street { Street }
+import ./totals { Outcome }
 
 // The air's viscosity is the open wind's speed times a cell's size, divided by this. Real air is
 // far thinner, but a grid can't hold the eddies that would follow.
@@ -65,18 +66,6 @@ pub type Run {
   claim @existing.flow.samples
     == @proposed.flow.samples
     == @round * @schedule.samples + @schedule.samples_by(@steps)
-
-// What a run measured at each spot, in one wind. A spot without a meter has no tally.
-pub data Outcome { existing: List<Tally?>, proposed: List<Tally?> }
-
-pub spec fn Outcome.has_samples(self, samples: Int) -> Bool {
-  (every entry in @existing {
-    if entry is some(tally) { tally.samples == samples }
-  })
-    and (every entry in @proposed {
-      if entry is some(tally) { tally.samples == samples }
-    })
-}
 
 // The two fields have the same cells.
 pub data Fields { existing: Field, proposed: Field }

@@ -1,7 +1,7 @@
 // Says whether a spot's change stands out from the chance differences between its rounds.
 
 import ./comfort { SampleCount }
-import ./rating { Change }
+import ./totals { Change }
 
 // With fewer rounds than this, their spread says too little about chance.
 const min_rounds = 5
