@@ -292,11 +292,7 @@ export fn Study.report(self) -> Report fails NoResult {
     :running(_) => fail :unfinished
     :unstable(instability) => fail :unstable(instability)
     :finished => {
-      samples = @setup.settings.rounds * @setup.schedule.samples
-      report = Report.new(
-        @ledger.winds, @ledger.round_changes, @setup.existing, @setup.proposed, samples,
-        @setup.settings.allowance,
-      )
+      report = Report.new(@ledger, @setup)
 
       // Each wind's tallies come from its direction's run, which has a meter at each probe's cells.
       prove every i, wind in @ledger.winds {

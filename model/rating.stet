@@ -4,6 +4,8 @@ part rating_rules
 
 import ./comfort { SampleCount, Tally }
 import ./gaps { Warning }
+import ./ledger { Ledger }
+import ./setup { Setup }
 import ./site { Stage }
 import ./street { Probe, Street }
 import ./totals { Change, Outcome, WindTotals, add_up, excess_total, gusty_total }
@@ -49,83 +51,75 @@ pub data Report {
   ranking: List<Size>,
 }
 
-pub fn Report.new(
-  winds: [WindTotals],
-  round_changes: [List<Change>],
-  existing: Street,
-  proposed: Street,
-  samples: SampleCount,
-  allowance: Size,
-) -> Report {
-  claim result.samples == samples and result.spots.size == existing.probes.size
-  claim every i, spot in result.spots { spot.is_placed_as(existing, proposed, i) }
-  claim if all_have_samples(winds, samples) { result.is_even() }
+pub fn Report.new(ledger: Ledger, setup: Setup) -> Report {
+  claim result.samples == setup.total_samples() and result.spots.size == setup.existing.probes.size
+  claim every i, spot in result.spots { spot.is_placed_as(setup.existing, setup.proposed, i) }
+  claim if all_have_samples(ledger.winds, result.samples) { result.is_even() }
   claim is_ranking(result.ranking, result.spots)
-  claim result.follows_from(winds)
-  claim every i, spot in result.spots { spot.has_rounds(round_changes[i], samples, allowance) }
+  claim result.follows_from(ledger.winds)
+  claim every i, spot in result.spots {
+    spot.has_rounds(ledger.round_changes[i], result.samples, setup.settings.allowance)
+  }
 
-  spots = List.filled_by(
-    existing.probes.size,
-    spot => rate(winds, round_changes[spot], existing, proposed, spot, samples, allowance),
-  )
-  Report { samples, ranking: rank(spots), spots }
+  spots = List.filled_by(setup.existing.probes.size, spot => rate(spot, ledger, setup))
+  Report { samples: setup.total_samples(), ranking: rank(spots), spots }
 }
 
-fn rate(
-  winds: [WindTotals],
-  round_changes: [Change],
-  existing: Street,
-  proposed: Street,
-  spot: Size,
-  samples: SampleCount,
-  allowance: Size,
-) -> SpotRating {
-  claim if all_have_samples(winds, samples) {
-    has_samples(result.existing, samples) and has_samples(result.proposed, samples)
+fn rate(spot: Size, ledger: Ledger, setup: Setup) -> SpotRating {
+  require spot < ledger.round_changes.size
+  spec count = setup.total_samples()
+
+  claim if all_have_samples(ledger.winds, count) {
+    has_samples(result.existing, count) and has_samples(result.proposed, count)
   }
 
-  claim result.is_placed_as(existing, proposed, spot)
-  claim is_year_of(result.existing, winds, :existing, spot, samples)
-  claim is_year_of(result.proposed, winds, :proposed, spot, samples)
-  claim result.has_change_of(winds, spot)
-  claim result.has_worst_wind_of(winds, spot)
-  claim result.has_rounds(round_changes, samples, allowance)
+  claim result.is_placed_as(setup.existing, setup.proposed, spot)
+  claim is_year_of(result.existing, ledger.winds, :existing, spot, count)
+  claim is_year_of(result.proposed, ledger.winds, :proposed, spot, count)
+  claim result.has_change_of(ledger.winds, spot)
+  claim result.has_worst_wind_of(ledger.winds, spot)
+  claim result.has_rounds(ledger.round_changes[spot], count, setup.settings.allowance)
 
-  rating = SpotRating {
-    existing: rating_of(winds, :existing, spot, existing.probes[spot], samples),
-    proposed: rating_of(winds, :proposed, spot, proposed.probes[spot], samples),
-    existing_warning: existing.warnings[spot],
-    proposed_warning: proposed.warnings[spot],
-    change: none,
-    worst_wind: none,
-    round_changes: [],
-    verdict: none,
+  samples = setup.total_samples()
+  existing = rating_of(ledger.winds, :existing, spot, setup.existing.probes[spot], samples)
+  proposed = rating_of(ledger.winds, :proposed, spot, setup.proposed.probes[spot], samples)
+  by_wind = changes_by_wind(existing, proposed, ledger.winds)
+  proof if by_wind is some(changes) { changes_add_up(changes, ledger.winds, spot) }
+
+  round_changes: List<Change> = if by_wind is none { [] } else { ledger.round_changes[spot] }
+  verdict = verdict_on(round_changes, samples, setup.settings.allowance)
+  SpotRating {
+    existing,
+    proposed,
+    existing_warning: setup.existing.warnings[spot],
+    proposed_warning: setup.proposed.warnings[spot],
+    change: by_wind.map(changes => sum_of(changes)),
+    worst_wind: if by_wind is some(changes) { worst_of(changes) } else { none },
+    round_changes,
+    verdict,
   }
+}
 
-  (:rated(before), :rated(after)) = (rating.existing, rating.proposed) else return rating
-  changes =
-    List.filled_by(winds.size, i => Change.between(before.winds[i], after.winds[i], winds[i].hours))
+// What each wind adds to a spot's year. This is none unless the spot is rated in both layouts.
+fn changes_by_wind(existing: Rating, proposed: Rating, winds: [WindTotals]) -> List<Change>? {
+  (:rated(before), :rated(after)) = (existing, proposed) else return none
+  List.filled_by(winds.size, i => Change.between(before.winds[i], after.winds[i], winds[i].hours))
+}
 
-  proof changes_add_up(changes, winds, spot)
-  change = Change {
-    gusty: changes.sum(part => part.gusty),
-    excess: changes.sum(part => part.excess),
-  }
+fn sum_of(changes: [Change]) -> Change {
+  Change { gusty: changes.sum(part => part.gusty), excess: changes.sum(part => part.excess) }
+}
 
-  worst_wind = if change.gusty > 0 {
+// Returns the position of the change that adds the most to a rise in gusty hours, or else to a rise
+// in excess. It's none if neither rises.
+fn worst_of(changes: [Change]) -> Size? {
+  total = sum_of(changes)
+  if total.gusty > 0 {
     changes.find_max_by(part => part.gusty)
-  } else if change.excess > 0 {
+  } else if total.excess > 0 {
     changes.find_max_by(part => part.excess)
   } else {
     none
-  }
-
-  SpotRating {
-    ..rating,
-    change,
-    worst_wind,
-    round_changes,
-    verdict: verdict_on(round_changes, samples, allowance),
   }
 }
 

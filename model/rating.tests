@@ -1,8 +1,9 @@
+import ./comfort { Schedule }
 import ./geometry { Cell }
-import ./ledger { Ledger }
+import ./grid { Grid }
 import ./shapes
-import ./site { Wind }
-import ./streets { westerly }
+import ./site { Settings, Wind }
+import ./streets { kiosk_site, seat, westerly }
 import ./walls { Walls }
 
 fn Rating.year(self) -> Comfort {
@@ -37,14 +38,16 @@ fn report_of(
     Ledger.new(winds.map(wind => Wind { ..westerly, hours: wind.hours }), existing.size, 1)
   for i, wind in winds { ledger.record(i, 0, wind.outcome) }
 
-  Report.new(
-    winds,
-    ledger.round_changes,
-    street_of(existing, unmeasured),
-    street_of(proposed, unmeasured),
-    samples,
-    allowance: 0,
-  )
+  settings = Settings { samples }
+  shared_grid = Grid.new(kiosk_site(), settings)
+  Report.new(ledger, Setup {
+    grid: shared_grid,
+    existing: street_of(existing, unmeasured),
+    proposed: street_of(proposed, unmeasured),
+    spots: existing.map(_ => seat(0.0, 0.0)),
+    settings,
+    schedule: Schedule.new(settings, shared_grid.extent),
+  })
 }
 
 fn ranking_of(spots: [(Tally?, Tally?)]) -> List<Size> { report_of([wind_of(100, spots)]).ranking }

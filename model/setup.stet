@@ -1,6 +1,6 @@
 // Checks a site, and prepares it once for all of a study's runs.
 
-import ./comfort { Schedule }
+import ./comfort { SampleCount, Schedule }
 import ./grid { Grid }
 import ./site { Problem, Settings, Site, Spot }
 import ./street { Street }
@@ -45,3 +45,6 @@ pub fn Setup.new(site: Site, settings: Settings) -> Setup fails Problem {
     schedule: Schedule.new(settings, shared_grid.extent),
   }
 }
+
+// The samples that each wind has once all of its rounds are over.
+pub fn Setup.total_samples(self) -> SampleCount { @settings.rounds * @schedule.samples }
