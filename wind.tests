@@ -1,10 +1,8 @@
 import ./model/comfort { Tally }
 import ./model/flow
+import ./model/maps { at, built, kiosk_site, open_ground, passage_site, rectangle, seat, westerly }
 import ./model/rating { Comfort, Rating }
 import ./model/site { Hedge, Layout, Point, Spot, Wind }
-import ./model/streets {
-  at, built, kiosk_site, open_ground, passage_site, rectangle, seat, westerly,
-}
 
 // The smallest study that the settings allow. test/hosts.sh runs realistic ones.
 const quick = Settings {
@@ -93,7 +91,7 @@ test "a seat in a passage that's too narrow to carry the wind is unrated, and no
 }
 
 test "a seat that's too cramped to measure doesn't cost the others their ratings" {
-  (plain, crowded) = (quick_report(streets.lane_site()), quick_report(streets.crowded_lane_site()))
+  (plain, crowded) = (quick_report(maps.lane_site()), quick_report(maps.crowded_lane_site()))
   expect crowded.spots[..3] == plain.spots and crowded.ranking == plain.ranking
   expect crowded.spots[3].proposed is :too_narrow and crowded.spots[4].proposed is :indoors
   for spot in crowded.spots[3..] {
@@ -103,7 +101,7 @@ test "a seat that's too cramped to measure doesn't cost the others their ratings
 }
 
 test "a site whose spots are all unrated still gives its report and fields" {
-  var site = Site { ..streets.lane_site(), spots: [seat(10.0, 1.5)] }
+  var site = Site { ..maps.lane_site(), spots: [seat(10.0, 1.5)] }
   site.existing = built([rectangle(0.0, 0.0, 20.0, 3.0)])
   var study = Study.new(site, Settings { ..quick, lattice_speed: 0.08 })
   expect study.advance(Int.max_value()) == :finished
@@ -113,7 +111,7 @@ test "a site whose spots are all unrated still gives its report and fields" {
 }
 
 test "a seat just beyond a narrow passage has a warning" {
-  spots = quick_report(streets.lane_site()).spots
+  spots = quick_report(maps.lane_site()).spots
   expect spots.map(spot => spot.proposed_warning?.gap_length) == [3.0, 3.0, none]
   expect spots.all(spot => spot.existing_warning is none)
 }
@@ -330,8 +328,7 @@ test "an allowance changes nothing in a study but an unsure spot's finding" {
 }
 
 test "a warning changes no verdict" {
-  report =
-    finished(streets.lane_site(), Settings { ..quick, lattice_speed: 0.08, rounds: 5 }).report()
+  report = finished(maps.lane_site(), Settings { ..quick, lattice_speed: 0.08, rounds: 5 }).report()
   expect report.spots[0].proposed_warning is not none
   for spot in report.spots {
     expect spot.verdict is not none

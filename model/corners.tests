@@ -1,5 +1,5 @@
 import random
-import ./streets { at, rectangle, turned }
+import ./maps { at, rectangle, turned }
 
 fn in_order(points: [Point]) -> List<Point> { points.sorted_by(point => (point.x, point.y)) }
 

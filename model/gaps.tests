@@ -1,8 +1,8 @@
 import random
 import ./grid { Grid }
+import ./maps { at, built, kiosk_site, lane, rectangle, seat, turned, turned_layout }
 import ./site { Hedge, Layout, Settings, Site }
 import ./street { Street }
-import ./streets { at, built, kiosk_site, lane, rectangle, seat, turned }
 
 fn street_of(layout: Layout, places: [Point], cell_size: F64) -> Street {
   spots = places.map(place => seat(place.x, place.y))
@@ -45,11 +45,8 @@ test "a warning gives the shortest gap in reach, and not the nearest" {
 // it.
 fn warned_when_turned(buildings: [Building], place: Point) -> Int? {
   (degrees, origin) = (F64(each(0..24)) * 15.0, each(at(0.0, 0.0), at(512_345.67, 5_712_345.89)))
-  moved = buildings.map(building => Building {
-    outline: building.outline.map(corner => turned(corner, degrees, origin)),
-  })
-
-  warned(moved, turned(place, degrees, origin))
+  layout = turned_layout(built(buildings), degrees, origin)
+  warned(layout.buildings, turned(place, degrees, origin))
 }
 
 test "a terrace has no gaps, however it's turned" {
@@ -79,7 +76,7 @@ test "a hedge makes no gap with a building, and fills none between buildings" {
   between = Hedge { path: [at(-1.0, 1.5), at(21.0, 1.5)], width: each(0.5, 3.0), porosity: 0.05 }
   (count, expected): (Int, F64?) = each((1, none), (2, 3.0))
   site = Site {
-    ..streets.lane_site(),
+    ..maps.lane_site(),
     proposed: Layout { buildings: lane(3.0)[..count], hedges: [between] },
   }
 

@@ -1,5 +1,5 @@
+import ./maps { at, built, kiosk_site, open_ground, rectangle, seat }
 import ./site { Hedge, Layout }
-import ./streets { at, built, kiosk_site, open_ground, rectangle, seat }
 
 test "the grid covers both layouts and the spots, with a margin and a border" {
   var site = kiosk_site()

@@ -1,5 +1,5 @@
+import ./maps { at, kiosk_site, open_ground, rectangle, seat }
 import ./site { Building, Settings, Site }
-import ./streets { at, kiosk_site, open_ground, rectangle, seat }
 
 // A grid with room for any of these tests' hedges.
 fn park() -> Grid {

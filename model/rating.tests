@@ -1,9 +1,9 @@
 import ./comfort { Schedule }
 import ./geometry { Cell }
 import ./grid { Grid }
+import ./maps { kiosk_site, seat, westerly }
 import ./shapes
 import ./site { Settings, Wind }
-import ./streets { kiosk_site, seat, westerly }
 import ./walls { Walls }
 
 fn Rating.year(self) -> Comfort {

@@ -1,4 +1,4 @@
-import ./streets { westerly }
+import ./maps { westerly }
 
 fn directions_of(degrees: [F64]) -> List<List<Size>> {
   Rose.new(degrees.map(from_degrees => Wind { ..westerly, from_degrees })).directions

@@ -1,7 +1,7 @@
 import ./comfort { to_speed }
 import ./geometry { Cell }
+import ./maps { built, kiosk_site, rectangle, westerly }
 import ./site { Site }
-import ./streets { built, kiosk_site, rectangle, westerly }
 
 // The schedule is cut short, so that these tests stay quick. test/hosts.sh runs whole ones.
 fn short_run(site: Site, warmup_steps: comfort.Steps, lattice_speed: F64 = 0.1) -> Run {

@@ -1,4 +1,4 @@
-import ./streets { at, kiosk_site, westerly }
+import ./maps { at, kiosk_site, westerly }
 
 const not_finite = [F64.nan(), F64.infinity(), -F64.infinity()]
 

@@ -1,7 +1,7 @@
 import random
+import ./maps { built, kiosk_site, rectangle, seat, turned, turned_layout }
 import ./shapes
 import ./site { Building, Hedge, Point, Settings, Site }
-import ./streets { built, kiosk_site, rectangle, seat, turned }
 
 fn probe_for(spot: Spot, buildings: [Building]) -> (Probe, Grid) {
   site = Site { ..kiosk_site(), proposed: built(buildings), spots: [spot] }
@@ -12,7 +12,7 @@ fn probe_for(spot: Spot, buildings: [Building]) -> (Probe, Grid) {
 // Returns the centers of the cells where a seat is measured, in meters. Cells are 2 m across.
 fn measured_at(spot: Spot, buildings: [Building]) -> List<(Int, Int)>? {
   (probe, grid) = probe_for(spot, buildings)
-  origin = grid.position(streets.at(0.0, 0.0))
+  origin = grid.position(maps.at(0.0, 0.0))
   centers = (try probe.cells()).map(cell => cell.center())
   centers.map(center => ((center.x - origin.x) / 512, (center.y - origin.y) / 512))
 }
@@ -46,18 +46,15 @@ test "a seat against a wall, or in a square corner, is measured however that's t
   east: u8,
   north: u8,
 ) {
-  place = streets.at(F64(east) / 128.0, F64(north) / 128.0)
+  place = maps.at(F64(east) / 128.0, F64(north) / 128.0)
   walls = [rectangle(-30.0, -9.0, 30.0, -0.1), rectangle(-9.0, -30.0, -0.1, 30.0)]
-  buildings = walls[..each(1, 2)].map(wall => Building {
-    outline: wall.outline.map(corner => turned(corner, F64(degrees) * 1.5, place)),
-  })
-
-  expect measured_at(seat(place.x, place.y), buildings) is not none
+  layout = turned_layout(built(walls[..each(1, 2)]), F64(degrees) * 1.5, place)
+  expect measured_at(seat(place.x, place.y), layout.buildings) is not none
 }
 
 test "a layout is the same whatever order it's listed and drawn in" (sketches: shapes.Sketches) {
   paths = sketches
-    .map(sketch => sketch.map(((x, y)) => streets.at(F64(x) * 0.3, F64(y) * 0.3)))
+    .map(sketch => sketch.map(((x, y)) => maps.at(F64(x) * 0.3, F64(y) * 0.3)))
     .filter(path => not path.is_empty())
   layout = Layout {
     buildings: paths.map(outline => Building { outline }),
@@ -103,18 +100,6 @@ fn yard(thickness: F64, is_one_outline: Bool) -> List<Building> {
   ]
 }
 
-fn moved(layout: Layout, degrees: F64, offset: Point) -> Layout {
-  Layout {
-    buildings: layout.buildings.map(building => Building {
-      outline: building.outline.map(corner => turned(corner, degrees, offset)),
-    }),
-    hedges: layout.hedges.map(hedge => Hedge {
-      ..hedge,
-      path: hedge.path.map(point => turned(point, degrees, offset)),
-    }),
-  }
-}
-
 // All that decides the wind in the street: the closed links and the drag of each cell that air can
 // reach from the grid's edge, and where its seats are measured.
 fn outside(layout: Layout, spots: [Spot]) -> (List<(Int, u8, F32)>, List<Probe>) {
@@ -142,7 +127,7 @@ fn in_yard(edit rng: random.Rng, count: Int, clearance: F64) -> List<Point> {
   var points = List<Point>()
   for _ in 0..count {
     x = (rng.float() * 18.0 - 3.0).clamp(clearance, 12.0 - clearance)
-    points.push(streets.at(x, (rng.float() * 18.0 - 3.0).clamp(clearance, 12.0 - clearance)))
+    points.push(maps.at(x, (rng.float() * 18.0 - 3.0).clamp(clearance, 12.0 - clearance)))
   }
 
   points
@@ -165,12 +150,12 @@ test "nothing that's wholly inside a sealed yard changes the street outside it" 
   offset = in_yard(edit rng, 1, 0.0)[0]
   spots = [(-1.1, 3.0), (6.0, 13.5), (14.0, 14.0), (-4.0, -4.0), (16.0, -4.0), (-4.0, 16.0)].map(
     ((x, y)) => {
-      Spot { at: turned(streets.at(x, y), degrees, offset), comfort_limit: 4.0 }
+      Spot { at: turned(maps.at(x, y), degrees, offset), comfort_limit: 4.0 }
     }
   )
 
-  expect outside(moved(full, degrees, offset), spots)
-    == outside(moved(empty, degrees, offset), spots)
+  expect outside(turned_layout(full, degrees, offset), spots)
+    == outside(turned_layout(empty, degrees, offset), spots)
 }
 
 // A layout's grid and street, without the warnings, which are measured from every listed point.
@@ -183,7 +168,7 @@ fn as_blown(layout: Layout, spots: [Spot]) -> (Grid, Street) {
 fn beside(from: Point, to: Point, share: F64, left: F64) -> Point {
   (east, north) = (to.x - from.x, to.y - from.y)
   aside = if from == to { 0.0 } else { left / east.hypot(north) }
-  streets.at(from.x + east * share - north * aside, from.y + north * share + east * aside)
+  maps.at(from.x + east * share - north * aside, from.y + north * share + east * aside)
 }
 
 // Adds points along each wall, repeats some corners, and starts from anywhere, in either direction.
@@ -211,14 +196,14 @@ test "extra points along the walls change neither the grid nor the street" (seed
   var rng = random.new(seed), corners = List<Point>()
   for _ in 0..rng.between(3, 8) {
     x = F64(rng.below(16))
-    corners.push(streets.at(x, F64(rng.below(16))))
+    corners.push(maps.at(x, F64(rng.below(16))))
   }
 
-  hedge = Hedge { path: [corners[0], streets.at(7.3, 8.1)], width: 0.5, porosity: 0.3 }
+  hedge = Hedge { path: [corners[0], maps.at(7.3, 8.1)], width: 0.5, porosity: 0.3 }
   buildings = if rng.chance(0.7) { [Building { outline: corners }] } else { yard(0.3, true) }
   degrees = if rng.chance(0.7) { 0.0 } else { rng.float() * 360.0 }
-  origin = if rng.chance(0.5) { streets.at(0.0, 0.0) } else { streets.at(512_346.0, 5_712_346.0) }
-  plain = moved(Layout { buildings, hedges: [hedge] }, degrees, origin)
+  origin = if rng.chance(0.5) { maps.at(0.0, 0.0) } else { maps.at(512_346.0, 5_712_346.0) }
+  plain = turned_layout(Layout { buildings, hedges: [hedge] }, degrees, origin)
   spots = in_yard(edit rng, 3, 2.0)
     .map(place => Spot { at: turned(place, degrees, origin), comfort_limit: 4.0 })
 
@@ -229,7 +214,7 @@ test "extra points along the walls change neither the grid nor the street" (seed
 // Each corner of this tower is within a micrometer of the line between its neighbors.
 test "a round tower of 10,000 corners is still solid" {
   corners =
-    List.filled_by(10_000, i => turned(streets.at(2.0, 0.0), F64(i) * 0.036, streets.at(0.0, 0.0)))
+    List.filled_by(10_000, i => turned(maps.at(2.0, 0.0), F64(i) * 0.036, maps.at(0.0, 0.0)))
   (_, street) = as_blown(built([Building { outline: corners }]), [
     seat(0.0, 0.0),
     seat(1.9, 0.0),

@@ -1,6 +1,6 @@
 // Small maps that several modules' tests share.
 
-import ./site { Building, Layout, Point, Site, Spot, Wind }
+import ./site { Building, Hedge, Layout, Point, Site, Spot, Wind }
 
 pub const open_ground = Layout { buildings: [], hedges: [] }
 pub const westerly = Wind { from_degrees: 270.0, speed: 5.0, hours: 1000 }
@@ -18,6 +18,18 @@ pub fn turned(point: Point, degrees: F64, offset: Point) -> Point {
   at(point.x * cos - point.y * sin + offset.x, point.x * sin + point.y * cos + offset.y)
 }
 
+pub fn turned_layout(layout: Layout, degrees: F64, offset: Point) -> Layout {
+  Layout {
+    buildings: layout.buildings.map(building => Building {
+      outline: building.outline.map(corner => turned(corner, degrees, offset)),
+    }),
+    hedges: layout.hedges.map(hedge => Hedge {
+      ..hedge,
+      path: hedge.path.map(point => turned(point, degrees, offset)),
+    }),
+  }
+}
+
 // Two blocks are proposed, and the wind blows straight down the passage between them. Before it's
 // turned, that runs 30 m from west to east. The first seat is beside a block, and the second is in
 // the middle of the passage.
@@ -26,9 +38,7 @@ pub fn passage_site(width: F64, degrees: F64, middle: Point) -> Site {
   beside = turned(at(0.0, 13.0), degrees, middle)
   Site {
     existing: open_ground,
-    proposed: built(blocks.map(block => Building {
-      outline: block.outline.map(corner => turned(corner, degrees, middle)),
-    })),
+    proposed: turned_layout(built(blocks), degrees, middle),
     spots: [seat(beside.x, beside.y), seat(middle.x, middle.y)],
     winds: [Wind { ..westerly, from_degrees: 270.0 - degrees }],
   }
