@@ -1,7 +1,7 @@
 import ./model/comfort { Tally }
 import ./model/flow
 import ./model/maps { at, built, kiosk_site, open_ground, passage_site, rectangle, seat, westerly }
-import ./model/rating { Comfort, Rating }
+import ./model/reports { year_of }
 import ./model/site { Hedge, Layout, Point, Spot, Wind }
 
 // The smallest study that the settings allow. test/hosts.sh runs realistic ones.
@@ -13,19 +13,17 @@ const quick = Settings {
   samples: 8,
 }
 
+// For sites with passages, where the air speeds up more.
+const steadier = Settings { ..quick, lattice_speed: 0.08 }
+
 fn two_winds() -> Site {
   Site { ..kiosk_site(), winds: [westerly, Wind { from_degrees: 0.0, speed: 1.0, hours: 50 }] }
 }
 
-fn Rating.year(self) -> Comfort {
-  :rated(year) = self else panic("the spot has no rating")
-  year
-}
-
-fn quick_report(site: Site) -> Report {
-  var study = Study.new(site, Settings { ..quick, lattice_speed: 0.08 })
+fn finished(site: Site, settings: Settings) -> Study {
+  var study = Study.new(site, settings)
   expect study.advance(Int.max_value()) == :finished
-  study.report()
+  study
 }
 
 test "a study runs each wind in turn, and only then gives its report" {
@@ -44,8 +42,8 @@ test "a study runs each wind in turn, and only then gives its report" {
   // The westerly speeds up beside the kiosk, and the northerly is too gentle to matter.
   Report { spots, ranking, samples } = study.report()
   expect samples == 8 and ranking == [0] and spots[0].worst_wind == 0
-  expect spots[0].existing.year().gusty_hours == 0.0
-    and spots[0].proposed.year().gusty_hours == 1000.0
+  expect year_of(spots[0].existing).gusty_hours == 0.0
+    and year_of(spots[0].proposed).gusty_hours == 1000.0
   expect spots[2].proposed is :indoors
 }
 
@@ -64,7 +62,7 @@ test "a wind's fields lie on the map, and agree with its comfort counts" {
   }
 
   // The first seat is at (3, 13).
-  peak = study.report().spots[0].proposed.year().peak_speed
+  peak = year_of(study.report().spots[0].proposed).peak_speed
   expect F64(proposed.cells[10 * 11 + 5].peak_speed).is_near(peak, 0.001)
 }
 
@@ -80,22 +78,22 @@ test "an unstable study says so, stays so, and gives no rating" {
 test "a steady wind over open ground has no gusts, even at a high lattice speed" {
   spots = [at(0.0, 0.0), at(40.0, 40.0)].map(place => Spot { at: place, comfort_limit: 5.05 })
   site = Site { ..kiosk_site(), proposed: open_ground, spots }
-  var study = Study.new(site, Settings { margin: 0.3, lattice_speed: 0.2, sampling_crossings: 1.0 })
-  expect study.advance(Int.max_value()) == :finished
-  expect study.report().spots.map(spot => spot.existing.year().gusty_hours) == [0.0, 0.0]
+  study = finished(site, Settings { margin: 0.3, lattice_speed: 0.2, sampling_crossings: 1.0 })
+  expect study.report().spots.map(spot => year_of(spot.existing).gusty_hours) == [0.0, 0.0]
 }
 
 test "a seat in a passage that's too narrow to carry the wind is unrated, and not called calm" {
   site = passage_site(each(1.5, 3.0), each(10.0, 30.0), at(0.3, 0.2))
-  expect quick_report(site).spots[1].proposed is :too_narrow
+  expect finished(site, steadier).report().spots[1].proposed is :too_narrow
 }
 
 test "a seat that's too cramped to measure doesn't cost the others their ratings" {
-  (plain, crowded) = (quick_report(maps.lane_site()), quick_report(maps.crowded_lane_site()))
+  plain = finished(maps.lane_site(), steadier).report()
+  crowded = finished(maps.crowded_lane_site(), steadier).report()
   expect crowded.spots[..3] == plain.spots and crowded.ranking == plain.ranking
   expect crowded.spots[3].proposed is :too_narrow and crowded.spots[4].proposed is :indoors
   for spot in crowded.spots[3..] {
-    expect spot.existing.year().gusty_hours == 0.0
+    expect year_of(spot.existing).gusty_hours == 0.0
     expect spot.change is none and spot.worst_wind is none
   }
 }
@@ -103,15 +101,14 @@ test "a seat that's too cramped to measure doesn't cost the others their ratings
 test "a site whose spots are all unrated still gives its report and fields" {
   var site = Site { ..maps.lane_site(), spots: [seat(10.0, 1.5)] }
   site.existing = built([rectangle(0.0, 0.0, 20.0, 3.0)])
-  var study = Study.new(site, Settings { ..quick, lattice_speed: 0.08 })
-  expect study.advance(Int.max_value()) == :finished
+  study = finished(site, steadier)
   Report { spots, ranking, .. } = study.report()
   expect spots[0].existing is :indoors and spots[0].proposed is :too_narrow and ranking == []
   expect study.fields(0).proposed.cells.any(cell => cell.peak_speed > 5.0)
 }
 
 test "a seat just beyond a narrow passage has a warning" {
-  spots = quick_report(maps.lane_site()).spots
+  spots = finished(maps.lane_site(), steadier).report().spots
   expect spots.map(spot => spot.proposed_warning?.gap_length) == [3.0, 3.0, none]
   expect spots.all(spot => spot.existing_warning is none)
 }
@@ -135,7 +132,8 @@ test "a seat in any passage is either unrated or feels the wind that blows down 
     return
   }
 
-  expect quick_report(site).spots[1].proposed.year().peak_speed > 0.75 * westerly.speed
+  spots = finished(site, steadier).report().spots
+  expect year_of(spots[1].proposed).peak_speed > 0.75 * westerly.speed
 }
 
 test "a site or a setting that's wrong is refused, and can be described" {
@@ -170,14 +168,13 @@ test "each wind of a study gives what it would alone, for its own hours" {
     Wind { from_degrees: 90.0, speed: 6.0, hours: 5000 },
   ]
 
-  var together = Study.new(Site { ..kiosk_site(), winds }, quick), hours = 0.0
-  expect together.advance(Int.max_value()) == :finished
-  year = together.report().spots[0].proposed.year()
+  together = finished(Site { ..kiosk_site(), winds }, quick)
+  year = year_of(together.report().spots[0].proposed)
+  var hours = 0.0
   for i, wind in winds {
-    var alone = Study.new(Site { ..kiosk_site(), winds: [wind] }, quick)
-    expect alone.advance(Int.max_value()) == :finished
+    alone = finished(Site { ..kiosk_site(), winds: [wind] }, quick)
     expect alone.fields(0) == together.fields(i)
-    expect alone.report().spots[0].proposed.year().winds == [year.winds[i]]
+    expect year_of(alone.report().spots[0].proposed).winds == [year.winds[i]]
     hours += F64(wind.hours * year.winds[i].gusty) / 8.0
   }
 
@@ -194,12 +191,6 @@ fn rose_site() -> Site {
     (270.0, 20.0, 0),
   ].map(((from_degrees, speed, hours)) => Wind { from_degrees, speed, hours })
   Site { ..kiosk_site(), winds }
-}
-
-fn finished(site: Site, settings: Settings) -> Study {
-  var study = Study.new(site, settings)
-  expect study.advance(Int.max_value()) == :finished
-  study
 }
 
 fn Study.has_fields(self, wind: Int) -> Bool {
@@ -234,8 +225,8 @@ test "sharing a run changes no wind's counts or fields" {
     expect alone.fields(0) == together.fields(i)
     for spot in 0..2 {
       (own, shared) = (alone.report().spots[spot], together.report().spots[spot])
-      expect own.existing.year().winds == [shared.existing.year().winds[i]]
-      expect own.proposed.year().winds == [shared.proposed.year().winds[i]]
+      expect year_of(own.existing).winds == [year_of(shared.existing).winds[i]]
+      expect year_of(own.proposed).winds == [year_of(shared.proposed).winds[i]]
     }
   }
 }
@@ -328,7 +319,7 @@ test "an allowance changes nothing in a study but an unsure spot's finding" {
 }
 
 test "a warning changes no verdict" {
-  report = finished(maps.lane_site(), Settings { ..quick, lattice_speed: 0.08, rounds: 5 }).report()
+  report = finished(maps.lane_site(), Settings { ..steadier, rounds: 5 }).report()
   expect report.spots[0].proposed_warning is not none
   for spot in report.spots {
     expect spot.verdict is not none
@@ -338,7 +329,7 @@ test "a warning changes no verdict" {
 
 fn Study.tally(self, stage: Stage, spot: Size, wind: Size) -> Tally {
   rating = @report().spots[spot]
-  (if stage is :existing { rating.existing } else { rating.proposed }).year().winds[wind]
+  year_of(if stage is :existing { rating.existing } else { rating.proposed }).winds[wind]
 }
 
 fn Study.field(self, stage: Stage, wind: Size) -> flow.Field {
@@ -350,12 +341,11 @@ test "a wind that never blows is run, but doesn't set the year's peak" {
   (winds, peak): (List<Wind>, F64) = each(([westerly, gale], 5.0), ([gale], 0.0))
   spots = [at(0.0, 0.0), at(40.0, 40.0)].map(place => Spot { at: place, comfort_limit: 5.5 })
   site = Site { existing: open_ground, proposed: open_ground, spots, winds }
-  var study = Study.new(site, Settings { ..quick, warmup_crossings: 2.0 })
-  expect study.advance(Int.max_value()) == :finished
+  study = finished(site, Settings { ..quick, warmup_crossings: 2.0 })
   expect study.fields(winds.size - 1).existing.cells.all(cell => cell.east.is_near(20.0, 0.1))
   for spot in study.report().spots {
     for layout in [spot.existing, spot.proposed] {
-      year = layout.year()
+      year = year_of(layout)
       expect year.peak_speed.is_near(peak, 0.02)
       expect (year.winds[winds.size - 1].peak - 20_000).abs() < 100
     }
@@ -364,13 +354,11 @@ test "a wind that never blows is run, but doesn't set the year's peak" {
 
 // Powers of two scale exactly, so not even the last bit may differ.
 test "a site that's scaled with its cells, and moved by whole ones, has the same wind" {
-  var plain = Study.new(hedged_site(1.0, at(0.0, 0.0)), quick)
-  expect plain.advance(Int.max_value()) == :finished
+  plain = finished(hedged_site(1.0, at(0.0, 0.0)), quick)
   expected = plain.fields(0).proposed
 
   (scale, origin) = (each(0.25, 4.0), at(-4096.0, 1024.0))
-  var moved = Study.new(hedged_site(scale, origin), Settings { ..quick, cell_size: 2.0 * scale })
-  expect moved.advance(Int.max_value()) == :finished
+  moved = finished(hedged_site(scale, origin), Settings { ..quick, cell_size: 2.0 * scale })
   expect moved.report() == plain.report()
   field = moved.fields(0).proposed
   expect field.cells == expected.cells and field.cell_size == 2.0 * scale

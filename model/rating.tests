@@ -2,14 +2,10 @@ import ./comfort { Schedule }
 import ./geometry { Cell }
 import ./grid { Grid }
 import ./maps { kiosk_site, seat, westerly }
+import ./reports { year_of }
 import ./shapes
 import ./site { Settings, Wind }
 import ./walls { Walls }
-
-fn Rating.year(self) -> Comfort {
-  :rated(year) = self else panic("the spot has no rating")
-  year
-}
 
 fn tally(gusty: SampleCount, excess: Size) -> Tally? {
   Tally { samples: 10, gusty, excess, peak: 4000 + excess }
@@ -70,8 +66,8 @@ test "a spot that's indoors or cramped is rated only where it isn't, and isn't r
   (unmeasured, unrated): (Probe, Rating) = each((:indoors, :indoors), (:too_narrow, :too_narrow))
   wind = wind_of(100, [(tally(1, 1), none), (none, tally(9, 9)), (none, none)])
   Report { spots, ranking, .. } = report_of([wind], 10, unmeasured)
-  expect spots[0].existing.year().gusty_hours == 10.0 and spots[0].proposed == unrated
-  expect spots[1].existing == unrated and spots[1].proposed.year().gusty_hours == 90.0
+  expect year_of(spots[0].existing).gusty_hours == 10.0 and spots[0].proposed == unrated
+  expect spots[1].existing == unrated and year_of(spots[1].proposed).gusty_hours == 90.0
   expect spots[2].existing == unrated and spots[2].proposed == unrated
   expect spots.all(spot => spot.change is none and spot.worst_wind is none) and ranking == []
   expect spots.all(spot => spot.round_changes == [])
@@ -84,9 +80,10 @@ test "each wind counts for as long as it blows" {
   ]
 
   Report { spots, ranking, .. } = report_of(winds)
-  expect spots[0].existing.year().gusty_hours == 200.0
-    and spots[0].proposed.year().gusty_hours == 310.0
-  expect spots[0].existing.year().peak_speed == 4.02 and spots[0].proposed.year().peak_speed == 4.7
+  expect year_of(spots[0].existing).gusty_hours == 200.0
+    and year_of(spots[0].proposed).gusty_hours == 310.0
+  expect year_of(spots[0].existing).peak_speed == 4.02
+    and year_of(spots[0].proposed).peak_speed == 4.7
   expect spots[0].change == Change { gusty: 1100, excess: 7000 }
   expect spots[0].round_changes == [Change { gusty: 1100, excess: 7000 }]
   expect spots.map(spot => spot.worst_wind) == [1, none] and ranking == [0]
@@ -140,5 +137,5 @@ test "the largest tallies don't overflow" {
   }
 
   report = report_of([wind_of(8784, [(Tally { samples: 1_000_000 }, most)])], 1_000_000)
-  expect report.spots[0].proposed.year().gusty_hours == 8784.0
+  expect year_of(report.spots[0].proposed).gusty_hours == 8784.0
 }
