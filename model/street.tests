@@ -70,18 +70,21 @@ test "a layout is the same whatever order it's listed and drawn in" (sketches: s
   expect Street.new(backward, [], grid) == Street.new(layout, [], grid)
 }
 
-test "the nearest cell that the seat can see is one of them, whichever way that is" {
-  // A post stands on the center of the seat's own cell, at (3, 3).
-  post = rectangle(2.9, 2.9, 3.1, 3.1)
+test "a seat whose own cell is hidden is measured in the nearest other, whichever way that is" {
   (x, y, nearest) =
-    each((3.5, 3.2, (5, 3)), (3.2, 3.5, (3, 5)), (2.5, 2.8, (1, 3)), (2.8, 2.5, (3, 1)))
-  expect measured_at(seat(x, y), [post]) is some(cells)
-    and cells.has(nearest)
-    and not cells.has((3, 3))
+    each((3.8, 3.4, (5, 3)), (3.4, 3.8, (3, 5)), (2.2, 2.6, (1, 3)), (2.6, 2.2, (3, 1)))
+
+  // The post is halfway to the center of the seat's own cell, at (3, 3). It mustn't touch a link,
+  // or the seat would be near a wall, and be measured in every cell that it can see.
+  (east, north) = ((x + 3.0) / 2.0, (y + 3.0) / 2.0)
+  post = rectangle(east - 0.01, north - 0.01, east + 0.01, north + 0.01)
+  expect measured_at(seat(x, y), [post]) == [nearest]
 }
 
-test "a post that touches no link only hides a cell, so the seat is measured in the next nearest" {
-  expect measured_at(seat(3.8, 3.4), [rectangle(3.39, 3.19, 3.41, 3.21)]) == [(5, 3)]
+test "a seat with a post on the center of its own cell is measured in the eight around it" {
+  spot = each(seat(3.5, 3.2), seat(3.2, 3.5), seat(2.5, 2.8), seat(2.8, 2.5))
+  expect measured_at(spot, [rectangle(2.9, 2.9, 3.1, 3.1)])
+    == [(1, 1), (3, 1), (5, 1), (1, 3), (5, 3), (1, 5), (3, 5), (5, 5)]
 }
 
 // The ground from (0, 0) to (12, 12), inside four separate walls or a single outline.
