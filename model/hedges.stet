@@ -45,9 +45,10 @@ type Barrier { untouched_walls: List<Segment>, is_overlapped: Bool }
 
 // Overlaps are found in meters, since rounding could push a wall into a hedge that rests on it.
 fn Barrier.new(outline: [Point], hedge: Hedge, on: Grid) -> Barrier {
-  pieces = spans.along(hedge.path)
+  (box, half_width) = (Bounds.around(outline), hedge.width / 2.0)
+  pieces = spans.along(hedge.path).filter(piece => piece.bounds().may_reach(box, half_width))
   untouched_walls = spans.around(outline)
-    .filter(wall => not pieces.any(piece => piece.is_closer_than(hedge.width / 2.0, wall)))
+    .filter(wall => not pieces.any(piece => piece.is_closer_than(half_width, wall)))
     .map(wall => Segment { from: on.position(wall.from), to: on.position(wall.to) })
   Barrier { untouched_walls, is_overlapped: untouched_walls.size < outline.size }
 }
