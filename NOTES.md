@@ -38,9 +38,10 @@
 - A wind's speed only scales its results. The pattern of the flow depends on its direction alone.
 
 ### Spots
-- A spot on a building's outline is indoors, like one inside it.
-- A spot is near a wall if its own cell, or one of the eight around it, has a closed link. If it can
-  see none of those nine that's open, it's in too narrow a place.
+- A spot on a building's outline, once both are rounded to the grid, is indoors.
+- A spot is measured in the open cells that it can see, among its own and the eight around it. It's
+  near a wall if any of those nine has a closed link, and then reads the fastest at each sample.
+  Otherwise it reads the nearest. If it can see none, it's in too narrow a place.
 - So is a spot that can't see a square of four cells by four, within six cells of its own. That takes
   in a spot well inside a passage of three cells, and none in a plain passage of five. A closed yard
   needs up to six.
@@ -59,7 +60,18 @@
 - A hedge has no effect through a wall that it doesn't overlap. One that only rests against a wall
   doesn't overlap it, and nor does one that's wholly inside a building. One that overlaps a straight
   wall anywhere acts on both sides, wherever it runs beside that wall.
-- A gap starts only from a listed point of an outline or of a hedge's path. So an extra point along
-  a straight wall or hedge can add a warning.
-- For narrow gaps and their warnings, lengths that differ by less than a micrometer count as equal,
-  and things that come that close touch. A corner with several nearest points has a line to each.
+- A point within a micrometer of the straight wall between its neighbors changes no rating or field.
+  A curve that's drawn so finely that every point is like that keeps its shape, to two micrometers.
+
+### Narrow gaps
+- A gap between buildings is a straight line from a listed point of one to a nearest point of
+  another, that touches no building between its ends. Hedges play no part in it.
+- A gap between hedges is a straight line from a listed point of one's path to a nearest point of
+  another's, that touches no building and no hedge's path between its ends. Its length is the line's,
+  less half of each hedge's width, whatever their porosity.
+- A gap starts only from a listed point, so an extra one along a straight wall or hedge can add a
+  warning. A point with several nearest points has a line to each.
+- Two buildings, or two hedges, that overlap, cross or anywhere come closer than 1 m, so measured,
+  have no gap with each other.
+- A spot's distance from a gap is measured to its line, whatever stands between.
+- Lengths that differ by less than a micrometer count as equal, and things that come that close touch.
