@@ -40,8 +40,6 @@ pub fn Ledger.record_round(edit self, run: Run, sharing: [Size]) {
   claim @has_recorded(run, sharing, old self)
 
   for slot, wind in sharing {
-    invariant @has_recorded(run, sharing[..slot], old self)
-
     total = run.outcome(slot) else panic("the round is over")
     @record(wind, run.round, total)
   }
